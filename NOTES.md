@@ -1,0 +1,31 @@
+# Notes
+
+## Open questions for the owner
+
+1. **When is timing "verified"?** SPEC.md gives no tolerance. Here the measured on and off times
+   must each be within 5% of the interrupter's setting. An uploader can't change that figure, and
+   one measurement stands for the whole of a day's file.
+2. **Which criteria are there besides -850 mV instant-off?** SPEC.md speaks of criteria and defines
+   one. Here a station that misses -850 mV is judged on 100 mV of polarization, but only if the file
+   gives its depolarized potential. Nothing flags overprotection, or an off reading that is more
+   negative than its on reading.
+3. **What makes two readings the same station?** Here it's the same chainage, to the centimetre. So
+   a repeat survey that lands between the old stations adds to them, and the old ones stay on the
+   work list. Replacing the whole stretch could drop a failing station that nobody measured again.
+4. **Which of two overlapping surveys wins?** Here it's the one walked later, and on the same day
+   the one uploaded later, even if its timing is unverified. So an old pass never hides a newer
+   doubt, but an unverified survey moves a station from "dig" to "repeat".
+5. **Who may use the service?** Here it serves one company. An admin adds its engineers, and each
+   of them may read and upload to every pipeline.
+
+## Rules that must always hold
+
+1. A station passes the -850 mV instant-off criterion only if its off reading is at or below
+   -850 mV and its timing was verified.
+2. A station without verified timing is reported as unverified, never as passing.
+3. Each verdict names the criterion that it was judged on.
+4. A pipeline's profile has strictly increasing chainage and one reading for each station, which is
+   the latest survey's.
+5. No reading that the service accepted is ever lost or changed, even after it has been replaced.
+6. Every station that doesn't pass is on the list for digging or for a repeat survey.
+7. Only the company's engineers can see or add readings.
