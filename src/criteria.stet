@@ -1,0 +1,98 @@
+// The protection criteria: when timing is verified, a station's verdict, and what it calls for.
+// Numbers are exact decimals, so that nothing is rounded across a threshold.
+
+pub type Milliseconds = Decimal(2)
+pub type SetTime = Milliseconds where 0 < it <= 3_600_000
+
+// This may be 0, which is what an interrupter that has stuck measures.
+pub type MeasuredTime = Milliseconds where 0 <= it <= 3_600_000
+
+pub data CycleSettings { on_ms: SetTime, off_ms: SetTime }
+pub data MeasuredCycle { on_ms: MeasuredTime, off_ms: MeasuredTime }
+pub data Interruption { settings: CycleSettings, measured: MeasuredCycle? }
+
+pub type Timing = verified | not_measured | out_of_tolerance
+
+const tolerance_percent = 5
+
+fn is_within_tolerance(measured: MeasuredTime, setting: SetTime) -> Bool {
+  (measured.units - setting.units).abs() * 100 <= setting.units * tolerance_percent
+}
+
+pub fn Interruption.timing(self) -> Timing {
+  claim (result is :not_measured) == (@measured is none)
+  claim if @measured is some(cycle) {
+    (result is :verified)
+      == (@settings.on_ms * 95 <= cycle.on_ms * 100 <= @settings.on_ms * 105
+        and @settings.off_ms * 95 <= cycle.off_ms * 100 <= @settings.off_ms * 105)
+  }
+
+  // If the current never went off, the "off" readings are really on readings.
+  claim if @measured is some(cycle) and cycle.off_ms == 0 { result is not :verified }
+
+  measured = @measured else return :not_measured
+  is_on_time = is_within_tolerance(measured.on_ms, @settings.on_ms)
+    and is_within_tolerance(measured.off_ms, @settings.off_ms)
+  if is_on_time { :verified } else { :out_of_tolerance }
+}
+
+pub type Millivolts = Decimal(2)
+pub type Potential = Millivolts where -100_000 <= it <= 100_000
+
+// Pipe-to-soil potentials at one station. The more negative one is, the better the protection.
+pub data Potentials { on_mv: Potential, off_mv: Potential, depolarized_mv: Potential? = none }
+
+pub type Criterion = instant_off_850_mv | polarization_100_mv
+pub type Outcome = passed | failed | unverified
+pub data Verdict { outcome: Outcome, criterion: Criterion }
+
+const instant_off_limit: Millivolts = -850
+const least_polarization: Millivolts = 100
+
+// The on reading plays no part, since it includes the voltage drop through the soil.
+pub fn judge(potentials: Potentials, timing: Timing) -> Verdict {
+  claim (result.outcome is :unverified) == (timing is not :verified)
+  claim (result == Verdict { outcome: :passed, criterion: :instant_off_850_mv })
+    == (timing is :verified and potentials.off_mv <= -850)
+  claim (result.criterion is :polarization_100_mv)
+    == (timing is :verified and potentials.off_mv > -850 and potentials.depolarized_mv is not none)
+  claim if result.criterion is :polarization_100_mv and potentials.depolarized_mv is some(base) {
+    (result.outcome is :passed) == (potentials.off_mv <= base - 100)
+  }
+
+  if timing is not :verified {
+    return Verdict { outcome: :unverified, criterion: :instant_off_850_mv }
+  }
+
+  if potentials.off_mv <= instant_off_limit {
+    return Verdict { outcome: :passed, criterion: :instant_off_850_mv }
+  }
+
+  depolarized = potentials.depolarized_mv
+    else return Verdict { outcome: :failed, criterion: :instant_off_850_mv }
+  is_polarized = depolarized - potentials.off_mv >= least_polarization
+  Verdict { outcome: if is_polarized { :passed } else { :failed }, criterion: :polarization_100_mv }
+}
+
+// Nobody is sent to dig at a station that's better protected than one that passes, and a good on
+// reading never excuses a bad off reading.
+pub proof fn better_off_reading_passes_too(passing: Potentials, other: Potentials, timing: Timing) {
+  require other.off_mv <= passing.off_mv and other.depolarized_mv == passing.depolarized_mv
+  claim if judge(passing, timing).outcome is :passed { judge(other, timing).outcome is :passed }
+}
+
+pub type Action = dig | repeat
+
+pub table action_for(outcome: Outcome) -> Action? {
+  :passed     => none
+  :failed     => :dig
+  :unverified => :repeat
+}
+
+// No station is left without either a pass or some work, and nobody digs on unverified readings.
+pub proof fn doubt_leads_to_work(potentials: Potentials, timing: Timing) {
+  claim (action_for(judge(potentials, timing).outcome) is none)
+    == (judge(potentials, timing).outcome is :passed)
+  claim (action_for(judge(potentials, timing).outcome) is some(:repeat))
+    == (timing is not :verified)
+}
