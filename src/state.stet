@@ -1,6 +1,8 @@
 // The stored data, and the rules that every change to it has to pass.
 import server/saved_state { Tx }
 import server/store
+import ./criteria { Potentials }
+import ./survey { Chainage, Reading, Survey, SurveyRank }
 
 // Ids appear in paths and in the names of downloads, so each has only one spelling.
 pub type PipelineId = Text
@@ -10,19 +12,70 @@ pub type PipelineId = Text
 pub type PipelineName = Text where 1 <= it.size <= 200
 pub data Pipeline { name: PipelineName }
 
-pub type State { pub pipelines: store.Table<Text, Pipeline> = store.Table() }
+// The reading that stands for a station. It's a copy of one in the archive, so that a long profile
+// is read in one pass.
+pub data Station { survey: SurveyRank, potentials: Potentials }
+
+// Every key begins with the pipeline's id. The profile's key is what keeps it in strictly
+// increasing chainage, with one reading for each station.
+pub type State {
+  pub pipelines: store.Table<Text, Pipeline> = store.Table(),
+  pub readonly surveys: store.Table<(Text, Int), Survey> = store.Table(),
+  pub readonly archive: store.Table<(Text, Chainage, SurveyRank), Potentials> = store.Table(),
+  pub readonly profile: store.Table<(Text, Chainage), Station> = store.Table(),
+}
+
 pub State is store.Tables
 
 pub const database = saved_state.Database<State>.new()
+
+// Archives a survey, and puts its readings in the profile wherever no later survey has one. Returns
+// its number. No two of the readings may have the same chainage.
+pub fn State.add_survey(edit self, pipeline: Str, take survey: Survey, readings: [Reading]) -> Int {
+  number = @surveys.count_under(pipeline) + 1
+  rank = SurveyRank { surveyed_on: survey.surveyed_on, number }
+  @surveys.insert((pipeline, number), survey)
+
+  for reading in readings {
+    Reading { chainage_m, potentials } = reading
+    @archive.insert((pipeline, chainage_m, rank), potentials)
+    if @profile.get((pipeline, chainage_m)) is some(current) and current.survey > rank { continue }
+    @profile.put((pipeline, chainage_m), Station { survey: rank, potentials })
+  }
+
+  number
+}
 
 pub State is saved_state.Stored {
   keeps_members = true
 
   fn rules(before: State, after: State, edit tx: Tx) {
     // A new table won't compile until it's listed here.
-    State { pipelines } = after
+    State { pipelines, surveys, archive, profile } = after
 
     pipelines_stay = pipelines.all_changes(before.pipelines, (id, _, _) => pipelines.has(id))
     tx.guard_rule("a pipeline is never removed", pipelines_stay)
+
+    surveys_stay = surveys.all_old_rows(before.surveys, _ => false)
+    tx.guard_rule("a survey's date and timing never change", surveys_stay)
+
+    readings_stay = archive.all_old_rows(before.archive, _ => false)
+    tx.guard_rule("an archived reading is never changed or removed", readings_stay)
+
+    stations_are_archived = profile.all_changes(before.profile, ((id, chainage), _, station) => {
+      station is some(it) and archive.get((id, chainage, it.survey)) == some(it.potentials)
+    })
+
+    tx.guard_rule("a station shows a reading that's in the archive", stations_are_archived)
+
+    only_later_replaces = profile.all_changes(before.profile, (_, earlier, later) => {
+      if earlier is some(replaced) {
+        later is some(it) and it.survey > replaced.survey
+      } else {
+        true
+      }
+    })
+
+    tx.guard_rule("only a later survey replaces a reading", only_later_replaces)
   }
 }

@@ -1,0 +1,105 @@
+import time
+import ./criteria { CycleSettings, Interruption, Potential }
+
+fn survey_on(day: Int) -> Survey {
+  Survey {
+    surveyed_on: time.Date.of(2027, 1, day) else panic("January has that day"),
+    interruption: Interruption {
+      settings: CycleSettings { on_ms: 800, off_ms: 200 },
+      measured: none,
+    },
+    file_name: "day.csv",
+    uploaded_by: "ann",
+    uploaded_at: Moment.epoch(),
+  }
+}
+
+fn off_at(off_mv: Potential) -> Potentials { Potentials { on_mv: -1200, off_mv } }
+
+// There are few of each, so that surveys often share a pipeline, a day and some stations.
+type Day = Int where 1 <= it <= 3
+type Peg = Int where -2 <= it <= 2
+data Walk { is_north: Bool, day: Day, offs: Map<Peg, Potential> }
+
+fn Walk.pipeline(self) -> Str {
+  if @is_north { "north" } else { "north-2" }
+}
+
+fn State.add_walk(edit self, walk: Walk) -> Int {
+  readings =
+    walk.offs.map((peg, off) => Reading { chainage_m: Chainage(peg), potentials: off_at(off) })
+  @add_survey(walk.pipeline(), survey_on(walk.day), readings)
+}
+
+// The plain version: go through the days in order, and let each walk overwrite those before it.
+fn expected_profile(walks: [Walk], pipeline: Str) -> List<(Chainage, Potential)> {
+  var latest = Map<Peg, Potential>()
+  for day in 1..=3 {
+    for walk in walks.filter(walk => walk.day == day and walk.pipeline() == pipeline) {
+      for peg, off in walk.offs { latest[peg] = off }
+    }
+  }
+
+  latest.keys().sorted().map(peg => (Chainage(peg), latest[peg]))
+}
+
+fn State.offs_along(self, pipeline: Str) -> List<(Chainage, Potential)> {
+  @profile.all()
+    .under(pipeline)
+    .to_list()
+    .map(((key, station)) => (key.1, station.potentials.off_mv))
+}
+
+fn passes_rules(before: State, after: State) -> Bool {
+  var tx = saved_state.fake_tx("ann", Moment.epoch())
+  saved_state.run_rules(before, after, edit tx)
+  tx.broken_rule is none
+}
+
+test "the profile has each station's latest reading, and the archive has all" (walks: List<Walk>) {
+  var state = State {}
+  for walk in walks {
+    before = copy state
+    _ = state.add_walk(walk)
+    expect passes_rules(before, state)
+  }
+
+  for id in ["north", "north-2"] { expect state.offs_along(id) == expected_profile(walks, id) }
+  expect state.archive.size() == walks.sum(walk => walk.offs.size)
+}
+
+// The routes never break a rule, so only these tests would notice if one were weakened. They start
+// from two surveys of the station at 0 m.
+fn is_allowed(make_edit: fn(edit State)) -> Bool {
+  var before = State {}
+  before.pipelines.insert("north", Pipeline { name: "North" })
+  _ = before.add_walk(Walk { is_north: true, day: 1, offs: Map.of_pairs([(0, -900)]) })
+  _ = before.add_walk(Walk { is_north: true, day: 2, offs: Map.of_pairs([(0, -700)]) })
+  var after = copy before
+  make_edit(edit after)
+  passes_rules(before, after)
+}
+
+fn rank_of(number: Int) -> SurveyRank {
+  SurveyRank { surveyed_on: survey_on(number).surveyed_on, number }
+}
+
+fn State.show(edit self, number: Int, off_mv: Potential) {
+  @profile.put(("north", 0), Station { survey: rank_of(number), potentials: off_at(off_mv) })
+}
+
+test "nothing that was archived can be changed or removed" {
+  expect is_allowed(_ => {})
+  expect not is_allowed(state => state.pipelines.remove("north"))
+  expect not is_allowed(state => state.surveys.remove(("north", 1)))
+  expect not is_allowed(state => state.surveys.put(("north", 1), survey_on(3)))
+  expect not is_allowed(state => state.archive.remove(("north", 0, rank_of(1))))
+  expect not is_allowed(state => state.archive.put(("north", 0, rank_of(1)), off_at(-1)))
+}
+
+test "a failing station can't be dropped, improved or put back to an older reading" {
+  expect not is_allowed(state => state.profile.remove(("north", 0)))
+  expect not is_allowed(state => state.show(2, -900))
+  expect not is_allowed(state => state.show(3, -900))
+  expect not is_allowed(state => state.show(1, -900))
+}
