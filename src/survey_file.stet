@@ -1,0 +1,54 @@
+// Reads a survey file, which is CSV with a header row. One bad row refuses the whole file, since
+// skipping it would leave a station without a verdict and nobody would know.
+import csv
+import error
+import ./criteria { Potential, Potentials }
+import ./survey { Chainage, Reading }
+
+// That's 50 km at one reading a metre, which is several days' walking.
+pub const max_readings = 50_000
+
+const max_columns = 200
+
+data Row { chainage_m: Chainage, on_mv: Potential, off_mv: Potential, depolarized_mv: Potential? }
+Row is csv.Csv
+
+const row_options = csv.RecordOptions { allow_missing: ["depolarized_mv"], trim_cells: true }
+
+// Returns at least one reading, in strictly increasing chainage, whichever way the line was walked.
+pub fn read(file: [u8], limit: Int = max_readings) -> List<Reading> {
+  // The columns that count are ASCII, so a logger's remarks may be in any encoding that extends it.
+  readings = read_rows(file.utf8_lossy(), limit) catch e {
+    match e {
+      csv.ParseError(problem) => fail problem.error()
+      csv.RecordError(problem) => fail problem.error()
+      error.Error(problem) => fail problem
+    }
+  }
+
+  error.check(not readings.is_empty(), "the file has no readings")
+  readings.sorted_by(reading => reading.chainage_m)
+}
+
+fn read_rows(text: Str, limit: Int) -> List<Reading> {
+  var rows = csv.named_reader(text, ',', max_columns)
+  rows.rename_columns(name => name.trim().lower_ascii())
+
+  var readings = List<Reading>(), line_of = Map<Chainage, Int>()
+  while rows.next() {
+    if rows.row.all(cell => cell.is_blank()) { continue }
+    if readings.size >= limit {
+      fail error.new(413, "a file may have at most {limit} readings")
+    }
+
+    Row { chainage_m, on_mv, off_mv, depolarized_mv } = rows.decode<Row>(row_options)
+    if line_of.get(chainage_m) is some(earlier) {
+      fail error.bad_request("lines {earlier} and {rows.line} have the same chainage")
+    }
+
+    line_of[chainage_m] = rows.line
+    readings.push(Reading { chainage_m, potentials: Potentials { on_mv, off_mv, depolarized_mv } })
+  }
+
+  readings
+}

@@ -1,0 +1,62 @@
+const header = "chainage_m,on_mv,off_mv\n"
+
+fn refusal_of(text: Str) -> Text {
+  _ = read(text, limit: 3) catch e { return "{e.status} {e.public_message()}" }
+  "accepted"
+}
+
+test "a logger's file is read by its column names, whichever way it was walked" {
+  file = concat([
+    "\u{feff}Remark, OFF_mV ,on_mv,Chainage_m,depolarized_mv\r\n",
+    "\"road, north side\",-849.990,-1100,2.5,\r\n,,,,\r\n12",
+    [0xb0],
+    "C, -780 ,-1000.5,0,-650\r\n",
+  ])
+  expect read(file) == [
+    Reading {
+      chainage_m: 0,
+      potentials: Potentials { on_mv: -1000.5, off_mv: -780, depolarized_mv: -650 },
+    },
+    Reading { chainage_m: 2.5, potentials: Potentials { on_mv: -1100, off_mv: -849.99 } },
+  ]
+}
+
+test "a bad file is refused, and the message says where" {
+  expect refusal_of("") == "400 the file has no readings"
+  expect refusal_of(header) == "400 the file has no readings"
+  expect refusal_of("{header}1,-1,-1\n2,-1,-1\n1.0,-2,-2")
+    == "400 lines 2 and 4 have the same chainage"
+  expect refusal_of("chainage_m,on_mv\n1,-900").starts_with("400 off_mv")
+  expect refusal_of("{header}1,-900").starts_with("400")
+}
+
+test "an off reading is never rounded, guessed or left out" {
+  off = each("-849.999", "", "NaN", "low", "-100000.01", "-99999999999999999999")
+  refusal = refusal_of("{header}0,-1100,-900\n1,-1100,{off}")
+  expect refusal.starts_with("400 off_mv") and refusal.contains("line 3")
+}
+
+test "a file may have as many readings as the limit, and no more" {
+  three = "{header}1,-1,-1\n2,-1,-1\n3,-1,-1\n"
+  expect refusal_of(three) == "accepted"
+  expect refusal_of("{three}4,-1,-1") == "413 a file may have at most 3 readings"
+}
+
+test "every reading comes back exactly, in chainage order" (walked: Map<Chainage, Potentials>) {
+  if walked.is_empty() { return }
+  var text = "chainage_m,on_mv,off_mv,depolarized_mv\n"
+  for chainage, it in walked {
+    text.add("{chainage},{it.on_mv},{it.off_mv},{it.depolarized_mv.map(mv => mv.text()) else ""}\n")
+  }
+
+  expect read(text) == walked.keys()
+    .sorted()
+    .map(chainage_m => Reading { chainage_m, potentials: walked[chainage_m] })
+}
+
+test "any bytes are either read or refused as the sender's fault" (rest: List<u8>) {
+  _ = read(concat([header, rest])) catch e {
+    expect e.status == 400
+    return
+  }
+}
