@@ -12,10 +12,12 @@ import server/saved_state
 import ./accounts
 import ./pipelines
 import ./state { database }
+import ./surveys
 
 fn add_routes(edit router: http.Router<Text>) {
   accounts.add_routes(edit router)
   pipelines.add_routes(edit router)
+  surveys.add_routes(edit router)
   router.health("/healthz", () => true)
 }
 

@@ -4,11 +4,16 @@ import error
 import json { Json }
 import server/http { Created, Reply, Request, Response, SignedIn }
 import server/verbs { Verbs }
-import ./state { database, Pipeline, PipelineId, PipelineName }
+import ./state { database, Pipeline, PipelineId, PipelineName, State }
 
 pub fn add_routes(edit router: http.Router<Text>) {
   router.write("POST /pipelines", register)
   router.read("GET /pipelines", list)
+}
+
+// An unknown pipeline gets 404, since an empty list would read as "nothing to dig".
+pub fn check_registered(state: State, id: Str) {
+  if not state.pipelines.has(id) { fail error.not_found("there's no such pipeline") }
 }
 
 data NamedPipeline is Json { id: PipelineId, name: PipelineName }
@@ -21,8 +26,8 @@ fn register(caller: SignedIn<Text>, request: Request, new: NamedPipeline) -> Res
   })
 }
 
-type PageSize = Int where 1 <= it <= 1_000
-data Paging is http.Query { cursor: Text = "", limit: PageSize = 100 }
+pub type PageSize = Int where 1 <= it <= 1_000
+pub data Paging is http.Query { cursor: Text = "", limit: PageSize = 100 }
 
 data PipelineView is Json { id: Text, name: Text }
 data PipelinePage { pipelines: List<PipelineView>, next: Text? }

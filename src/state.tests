@@ -1,5 +1,6 @@
 import time
 import ./criteria { CycleSettings, Interruption, Potential }
+import ./survey { Extent }
 
 fn survey_on(day: Int) -> Survey {
   Survey {
@@ -8,6 +9,7 @@ fn survey_on(day: Int) -> Survey {
       settings: CycleSettings { on_ms: 800, off_ms: 200 },
       measured: none,
     },
+    extent: Extent { from_m: -2, to_m: 2, reading_count: 5 },
     file_name: "day.csv",
     uploaded_by: "ann",
     uploaded_at: Moment.epoch(),

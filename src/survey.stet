@@ -9,14 +9,22 @@ pub type Chainage = Metres where -100_000_000 <= it <= 100_000_000
 
 pub data Reading { chainage_m: Chainage, potentials: Potentials }
 
+// The stretch that a survey covered.
+pub data Extent { from_m: Chainage, to_m: Chainage, reading_count: Size }
+
 // What's known about a survey apart from its readings.
 pub data Survey {
   surveyed_on: time.Date,
   interruption: Interruption,
+  extent: Extent,
   file_name: Text,
   uploaded_by: Text,
   uploaded_at: Moment,
 }
+
+// No time zone is more than 14 hours ahead of UTC. A date that hasn't begun anywhere is a slip, and
+// that survey would outrank every real one until the day came.
+pub fn could_have_been_walked(day: time.Date, now: Moment) -> Bool { day <= time.date(now + 14h) }
 
 // Names one of a pipeline's surveys. Where two share a station, the greater one wins, so the order
 // of the fields matters: the day it was walked, and then the order of uploading.

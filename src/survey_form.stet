@@ -1,0 +1,82 @@
+// Reads the form that a survey is uploaded in: its file, its date and the interrupter's timing.
+import error
+import multipart { Fields }
+import time
+import ./criteria {
+  CycleSettings, Interruption, MeasuredCycle, MeasuredTime, Milliseconds, SetTime,
+}
+import ./survey { Extent, Reading }
+import ./survey_file
+
+pub data Upload {
+  surveyed_on: time.Date,
+  interruption: Interruption,
+  file_name: Text,
+  extent: Extent,
+  readings: List<Reading>,
+}
+
+const field_names: List<Text> = [
+  "surveyed_on", "cycle_on_ms", "cycle_off_ms", "measured_on_ms", "measured_off_ms",
+]
+
+pub fn read(form: multipart.Form) -> Upload {
+  // A misspelled name would otherwise leave a whole day's stations unverified.
+  for (name, _) in form.fields.all {
+    if not field_names.has(name) {
+      fail error.with_field(error.bad_request("isn't known"), name)
+    }
+  }
+
+  date = time.Date.read(text_in(form.fields, "surveyed_on"))
+  surveyed_on = error.check_field("surveyed_on", date, "must be a date, such as 2027-01-31")
+  interruption = interruption_in(form.fields)
+
+  error.check(
+    form.files.size == 1 and form.files[0].header.field_name == "readings",
+    "the form needs one file, in the field `readings`",
+  )
+  file = form.files[0]
+  readings = survey_file.read(file.content)
+  extent = Extent {
+    from_m: readings[0].chainage_m,
+    to_m: readings[readings.size - 1].chainage_m,
+    reading_count: readings.size,
+  }
+
+  Upload { surveyed_on, interruption, file_name: file.header.client_file_name, extent, readings }
+}
+
+fn interruption_in(fields: Fields) -> Interruption {
+  settings = CycleSettings {
+    on_ms: set_time_in(fields, "cycle_on_ms"),
+    off_ms: set_time_in(fields, "cycle_off_ms"),
+  }
+
+  if text_in(fields, "measured_on_ms") == "" and text_in(fields, "measured_off_ms") == "" {
+    return Interruption { settings, measured: none }
+  }
+
+  measured = MeasuredCycle {
+    on_ms: measured_time_in(fields, "measured_on_ms"),
+    off_ms: measured_time_in(fields, "measured_off_ms"),
+  }
+
+  Interruption { settings, measured }
+}
+
+// A field that's left out is the same as a blank one.
+fn text_in(fields: Fields, name: Str) -> Text { (fields.get(name) else "").trim() }
+
+fn milliseconds_in(fields: Fields, name: Str) -> Milliseconds {
+  number = Milliseconds.read(text_in(fields, name))
+  error.check_field(name, number, "must be a number with at most 2 decimal places")
+}
+
+fn set_time_in(fields: Fields, name: Str) -> SetTime {
+  error.check_field(name, SetTime.of(milliseconds_in(fields, name)), "must be 0.01 to 3600000")
+}
+
+fn measured_time_in(fields: Fields, name: Str) -> MeasuredTime {
+  error.check_field(name, MeasuredTime.of(milliseconds_in(fields, name)), "must be 0 to 3600000")
+}
