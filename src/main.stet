@@ -5,6 +5,7 @@ import cores
 import settings
 import system
 import server/auth
+import server/compression
 import server/config
 import server/http
 import server/members
@@ -12,12 +13,14 @@ import server/saved_state
 import ./accounts
 import ./pipelines
 import ./state { database }
+import ./stations
 import ./surveys
 
 fn add_routes(edit router: http.Router<Text>) {
   accounts.add_routes(edit router)
   pipelines.add_routes(edit router)
   surveys.add_routes(edit router)
+  stations.add_routes(edit router)
   router.health("/healthz", () => true)
 }
 
@@ -46,6 +49,7 @@ fn main() {
         http.coded_errors,
         add_routes,
         store: database.upkeep(),
+        order: compression.Gzipped(),
       )
     })
   }

@@ -154,3 +154,73 @@ test "a survey may be dated tomorrow once that day has begun somewhere" with sce
     expect upload(ann, Sent { rows: "0,-1100,-900", day: "2027-03-02" }).status() == 201
   })
 }
+
+// ## Profiles
+
+// One line for each item of a reply's list, made of the fields that are named.
+fn lines_of(reply: Reply, list: Str, fields: Str) -> List<Text> {
+  expect reply.status() == 200
+  List.filled_by(reply.int_at("{list}.size"), i => {
+    fields.words().map(field => reply.json_at("{list}.{i}.{field}").replace(`"`, "")).join(" ")
+  })
+}
+
+fn profile_of(engineer: TestClient, query: Str = "") -> List<Text> {
+  lines_of(
+    engineer.get("/pipelines/north/profile?{query}"),
+    "stations",
+    "chainage_m verdict survey",
+  )
+}
+
+test "each station has its readings, a verdict and the criterion" with scenarios {
+  with_north(ann => {
+    _ = upload(ann, Sent { rows: "10,-1100,-850 2.5,-1300,-849.99" })
+    _ = upload(ann, Sent { rows: "12,-1200,-1000", measured: "" })
+    reply = ann.get("/pipelines/north/profile")
+    expect lines_of(reply, "stations", "chainage_m on_mv off_mv verdict criterion timing action")
+      == [
+        "2.50 -1300.00 -849.99 failed instant_off_850_mv verified dig",
+        "10.00 -1100.00 -850.00 passed instant_off_850_mv verified null",
+        "12.00 -1200.00 -1000.00 unverified instant_off_850_mv not_measured repeat",
+      ]
+  })
+}
+
+test "where surveys overlap, the one walked last wins, whenever it was uploaded" with scenarios {
+  with_north(ann => {
+    _ = upload(ann, Sent { rows: "0,-1100,-900 2,-1100,-900 4,-1100,-900" })
+    _ = upload(ann, Sent { rows: "5,-1100,-900 4,-1100,-900", day: "2027-02-11", measured: "" })
+    _ = upload(ann, Sent { rows: "-2,-900,-700 0,-900,-700", day: "2026-12-31" })
+    _ = upload(ann, Sent { rows: "2.00,-900,-700" })
+    expect profile_of(ann) == [
+      "-2.00 failed 3", "0.00 passed 1", "2.00 failed 4", "4.00 unverified 2", "5.00 unverified 2",
+    ]
+  })
+}
+
+test "a profile can be cut to a stretch and read in pages" with scenarios {
+  with_north(ann => {
+    _ = register(ann, "north-2")
+    _ = upload(ann, Sent { rows: "1,-900,-700 9,-900,-700", pipeline: "north-2" })
+    _ = upload(ann, Sent { rows: "0,-1100,-900 1,-1100,-900 2,-1100,-900 3,-1100,-900" })
+    expect profile_of(ann, "from_m=1&to_m=2") == ["1.00 passed 1", "2.00 passed 1"]
+    expect profile_of(ann, "from_m=2.01") == ["3.00 passed 1"]
+
+    next = ann.get("/pipelines/north/profile?to_m=2&limit=2").text_at("next")
+    expect profile_of(ann, "to_m=2&limit=2&cursor={next}") == ["2.00 passed 1"]
+
+    expect ann.get("/pipelines/north/profile?from_m=2&to_m=1").status() == 400
+    expect ann.get("/pipelines/south/profile").status() == 404
+  })
+}
+
+test "a long profile is compressed for a client that accepts it" with scenarios {
+  with_north(ann => {
+    _ = upload(ann, Sent { rows: List.filled_by(200, i => "{i},-1100,-900").join(" ") })
+    plain = ann.get("/pipelines/north/profile")
+    packed = ann.with_header("accept-encoding", "gzip").get("/pipelines/north/profile")
+    expect packed.header("content-encoding") == "gzip"
+    expect packed.bytes().size * 10 < plain.bytes().size
+  })
+}

@@ -4,8 +4,10 @@ import ./criteria { Interruption, Potentials }
 
 pub type Metres = Decimal(2)
 
+pub const max_chainage: Metres = 100_000_000
+
 // The distance along the pipeline. It's negative upstream of the datum.
-pub type Chainage = Metres where -100_000_000 <= it <= 100_000_000
+pub type Chainage = Metres where -max_chainage <= it <= max_chainage
 
 pub data Reading { chainage_m: Chainage, potentials: Potentials }
 

@@ -1,0 +1,65 @@
+// What's reported about a station. Every reply that has a verdict gets it from here.
+import json { Json }
+import time
+import ./criteria { Action, Criterion, Outcome, Potential, Timing, Verdict, action_for, judge }
+import ./state { State, Station }
+import ./survey { Chainage }
+
+pub data StationReport {
+  chainage_m: Chainage,
+  on_mv: Potential,
+  off_mv: Potential,
+  depolarized_mv: Potential?,
+  verdict: Outcome,
+  criterion: Criterion,
+  timing: Timing,
+  action: Action?,
+  survey: Int,
+  surveyed_on: time.Date,
+}
+
+pub StationReport is Json { writes_null = true }
+
+pub fn timing_of(state: State, pipeline: Str, number: Int) -> Timing {
+  survey = state.surveys.get((pipeline, number)) else panic("a reading's survey is never removed")
+  survey.interruption.timing()
+}
+
+// Verdicts aren't stored, so a change to the criteria applies to the old surveys too.
+pub fn on_station(
+  state: State,
+  pipeline: Str,
+  chainage_m: Chainage,
+  station: Station,
+) -> StationReport {
+  claim result.chainage_m == chainage_m and result.survey == station.survey.number
+  claim result.on_mv == station.potentials.on_mv and result.off_mv == station.potentials.off_mv
+  claim result.depolarized_mv == station.potentials.depolarized_mv
+
+  // The timing is that of the survey which took this reading, and the verdict follows from the
+  // figures that are shown beside it.
+  claim state.surveys.row((pipeline, result.survey)) is some(survey)
+    and result.timing == survey.interruption.timing()
+  claim (result.verdict is :unverified) == (result.timing is not :verified)
+  claim (result.verdict is :passed and result.criterion is :instant_off_850_mv)
+    == (result.timing is :verified and result.off_mv <= -850)
+  claim Verdict { outcome: result.verdict, criterion: result.criterion }
+    == judge(station.potentials, result.timing)
+  claim (result.action is some(:dig)) == (result.verdict is :failed)
+  claim (result.action is some(:repeat)) == (result.verdict is :unverified)
+
+  timing = timing_of(state, pipeline, station.survey.number)
+  verdict = judge(station.potentials, timing)
+  StationReport {
+    chainage_m,
+    on_mv: station.potentials.on_mv,
+    off_mv: station.potentials.off_mv,
+    depolarized_mv: station.potentials.depolarized_mv,
+    verdict: verdict.outcome,
+    criterion: verdict.criterion,
+    timing,
+    action: action_for(verdict.outcome),
+    survey: station.survey.number,
+    surveyed_on: station.survey.surveyed_on,
+  }
+}
