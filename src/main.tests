@@ -224,3 +224,31 @@ test "a long profile is compressed for a client that accepts it" with scenarios 
     expect packed.bytes().size * 10 < plain.bytes().size
   })
 }
+
+// ## The work list
+
+fn work_of(engineer: TestClient, query: Str = "") -> List<Text> {
+  lines_of(engineer.get("/pipelines/north/work-list?{query}"), "stations", "chainage_m action")
+}
+
+test "failed stations are listed for digging, and unverified ones for a repeat" with scenarios {
+  with_north(ann => {
+    _ = upload(ann, Sent { rows: "0,-1100,-900 2,-1100,-800 6,-1100,-900 8,-900,-700" })
+    _ = upload(ann, Sent { rows: "4,-1100,-900 5,-900,-700", measured: "" })
+    expect work_of(ann) == ["2.00 dig", "4.00 repeat", "5.00 repeat", "8.00 dig"]
+    expect work_of(ann, "action=dig") == ["2.00 dig", "8.00 dig"]
+    expect work_of(ann, "action=repeat&from_m=5") == ["5.00 repeat"]
+    expect ann.get("/pipelines/north/work-list?action=digg").status() == 400
+
+    next = ann.get("/pipelines/north/work-list?action=dig&limit=1").text_at("next")
+    expect work_of(ann, "action=dig&cursor={next}") == ["8.00 dig"]
+  })
+}
+
+test "a repeat survey settles just the stations that it measured again" with scenarios {
+  with_north(ann => {
+    _ = upload(ann, Sent { rows: "0,-1100,-900 2,-1100,-900 4,-1100,-900", measured: "" })
+    _ = upload(ann, Sent { rows: "0,-1100,-900 4,-900,-700", day: "2027-02-11" })
+    expect work_of(ann) == ["2.00 repeat", "4.00 dig"]
+  })
+}

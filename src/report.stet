@@ -63,3 +63,28 @@ pub fn on_station(
     surveyed_on: station.survey.surveyed_on,
   }
 }
+
+// Which stations go in a list.
+pub type Selection = every_station | needing_work | needing(Action)
+
+pub fn Selection.has(self, station: StationReport) -> Bool {
+  match self {
+    :every_station => true
+    :needing_work => station.action is not none
+    :needing(action) => station.action == some(action)
+  }
+}
+
+pub proof fn work_list_is_what_did_not_pass(
+  state: State,
+  pipeline: Str,
+  chainage: Chainage,
+  station: Station,
+) {
+  claim Selection.needing_work.has(on_station(state, pipeline, chainage, station))
+    == (on_station(state, pipeline, chainage, station).verdict is not :passed)
+  claim Selection.needing(:dig).has(on_station(state, pipeline, chainage, station))
+    == (on_station(state, pipeline, chainage, station).verdict is :failed)
+  claim Selection.needing(:repeat).has(on_station(state, pipeline, chainage, station))
+    == (on_station(state, pipeline, chainage, station).verdict is :unverified)
+}

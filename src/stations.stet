@@ -1,11 +1,12 @@
 // Serving the stations along a pipeline, with their verdicts.
 import json { Json }
 import system
-import server/http { Request, SignedIn }
+import server/http { Request, Response, SignedIn }
 import server/store
 import server/verbs { Verbs }
+import ./criteria { Action }
 import ./pipelines
-import ./report { StationReport }
+import ./report { Selection, StationReport }
 import ./state { database, State, Station }
 import ./stretch { LongPaging, Stretch }
 import ./survey { Chainage }
@@ -13,6 +14,7 @@ import ./survey { Chainage }
 pub fn add_routes(edit router: http.Router<Text>) {
   router.with(http.Options { cpu: 10s }, group => {
     group.read("GET /pipelines/:pipeline/profile", profile)
+    group.read("GET /pipelines/:pipeline/work-list", work_list)
   })
 }
 
@@ -32,21 +34,49 @@ fn along(
 data StationPage { stations: List<StationReport>, next: Text? }
 StationPage is Json { writes_null = true }
 
+fn page_of(
+  state: State,
+  pipeline: Str,
+  stretch: Stretch,
+  paging: LongPaging,
+  selection: Selection,
+) -> Response {
+  page = along(state, pipeline, stretch).page(
+    paging.cursor,
+    paging.limit,
+    ((_, chainage), station) => {
+      found = report.on_station(state, pipeline, chainage, station)
+      if selection.has(found) { found } else { none }
+    },
+    max_bytes: system.no_limit,
+  )
+
+  http.json_of(200, StationPage { stations: page.items, next: page.next })
+}
+
 fn profile(
   _: SignedIn<Text>,
   request: Request,
   pipeline: Str,
   stretch: Stretch,
   paging: LongPaging,
-) -> http.Response {
-  database.read(request, state => {
-    page = along(state, pipeline, stretch).page(
-      paging.cursor,
-      paging.limit,
-      ((_, chainage), station) => report.on_station(state, pipeline, chainage, station),
-      max_bytes: system.no_limit,
-    )
+) -> Response {
+  database.read(request, state => page_of(state, pipeline, stretch, paging, :every_station))
+}
 
-    http.json_of(200, StationPage { stations: page.items, next: page.next })
-  })
+data Wanted is http.Query { action: Action? }
+
+fn Wanted.selection(self) -> Selection {
+  if @action is some(action) { :needing(action) } else { :needing_work }
+}
+
+fn work_list(
+  _: SignedIn<Text>,
+  request: Request,
+  pipeline: Str,
+  stretch: Stretch,
+  paging: LongPaging,
+  wanted: Wanted,
+) -> Response {
+  database.read(request, state => page_of(state, pipeline, stretch, paging, wanted.selection()))
 }
