@@ -1,4 +1,5 @@
 // These tests run the real server on a simulated network, disk and clock.
+import csv
 import json
 import multipart
 import server/scenarios { Reply, TestClient, anonymous, as_user, kill, start, wait }
@@ -250,5 +251,33 @@ test "a repeat survey settles just the stations that it measured again" with sce
     _ = upload(ann, Sent { rows: "0,-1100,-900 2,-1100,-900 4,-1100,-900", measured: "" })
     _ = upload(ann, Sent { rows: "0,-1100,-900 4,-900,-700", day: "2027-02-11" })
     expect work_of(ann) == ["2.00 repeat", "4.00 dig"]
+  })
+}
+
+// ## Sheets
+
+fn sheet_lines(reply: Reply) -> List<Text> {
+  expect reply.status() == 200 and reply.header("content-type").starts_with("text/csv")
+  csv.rows(reply.body, ',').map(row => row.join(","))
+}
+
+test "verdicts and the dig list are exported as CSV" with scenarios {
+  with_north(ann => {
+    _ = upload(ann, Sent { rows: "0,-1100,-900 2.5,-1100,-800" })
+    _ = upload(ann, Sent { rows: "5,-1100,-900", measured: "" })
+    header =
+      "chainage_m,on_mv,off_mv,depolarized_mv,verdict,criterion,timing,action,survey,surveyed_on"
+    passed = "0.00,-1100.00,-900.00,,passed,instant_off_850_mv,verified,,1,2027-02-10"
+    dig = "2.50,-1100.00,-800.00,,failed,instant_off_850_mv,verified,dig,1,2027-02-10"
+    again = "5.00,-1100.00,-900.00,,unverified,instant_off_850_mv,not_measured,repeat,2,2027-02-10"
+
+    expect sheet_lines(ann.get("/pipelines/north/verdicts.csv")) == [header, passed, dig, again]
+    expect sheet_lines(ann.get("/pipelines/north/verdicts.csv?to_m=1")) == [header, passed]
+    expect sheet_lines(ann.get("/pipelines/north/work-list.csv")) == [header, dig, again]
+
+    dig_list = ann.get("/pipelines/north/work-list.csv?action=dig")
+    expect sheet_lines(dig_list) == [header, dig]
+    expect dig_list.header("content-disposition").contains("north-dig-list.csv")
+    expect ann.get("/pipelines/south/work-list.csv").status() == 404
   })
 }

@@ -1,4 +1,5 @@
 // What's reported about a station. Every reply that has a verdict gets it from here.
+import csv
 import json { Json }
 import time
 import ./criteria { Action, Criterion, Outcome, Potential, Timing, Verdict, action_for, judge }
@@ -19,6 +20,7 @@ pub data StationReport {
 }
 
 pub StationReport is Json { writes_null = true }
+pub StationReport is csv.Csv
 
 pub fn timing_of(state: State, pipeline: Str, number: Int) -> Timing {
   survey = state.surveys.get((pipeline, number)) else panic("a reading's survey is never removed")

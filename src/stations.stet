@@ -1,7 +1,9 @@
 // Serving the stations along a pipeline, with their verdicts.
+import csv
 import json { Json }
 import system
 import server/http { Request, Response, SignedIn }
+import server/sheets
 import server/store
 import server/verbs { Verbs }
 import ./criteria { Action }
@@ -15,6 +17,12 @@ pub fn add_routes(edit router: http.Router<Text>) {
   router.with(http.Options { cpu: 10s }, group => {
     group.read("GET /pipelines/:pipeline/profile", profile)
     group.read("GET /pipelines/:pipeline/work-list", work_list)
+  })
+
+  // A sheet has no pages, so it may hold a whole pipeline.
+  router.with(http.Options { cpu: 60s, memory: 2 << 30, priority: :low }, group => {
+    group.read("GET /pipelines/:pipeline/verdicts.csv", verdict_sheet)
+    group.read("GET /pipelines/:pipeline/work-list.csv", work_sheet)
   })
 }
 
@@ -79,4 +87,35 @@ fn work_list(
   wanted: Wanted,
 ) -> Response {
   database.read(request, state => page_of(state, pipeline, stretch, paging, wanted.selection()))
+}
+
+fn sheet_of(state: State, pipeline: Str, stretch: Stretch, selection: Selection) -> csv.Writer {
+  var sheet = csv.Writer.for_people(',')
+  sheet.write_header<StationReport>()
+  for row in along(state, pipeline, stretch) {
+    found = report.on_station(state, pipeline, row.key().1, row.value())
+    if not selection.has(found) { continue }
+    sheet.write_record(found) catch _ { panic("the header came from the same record") }
+  }
+
+  sheet
+}
+
+fn verdict_sheet(_: SignedIn<Text>, request: Request, pipeline: Str, stretch: Stretch) -> Response {
+  database.read(request, state => {
+    sheets.download("{pipeline}-verdicts.csv", sheet_of(state, pipeline, stretch, :every_station))
+  })
+}
+
+fn work_sheet(
+  _: SignedIn<Text>,
+  request: Request,
+  pipeline: Str,
+  stretch: Stretch,
+  wanted: Wanted,
+) -> Response {
+  name = "{pipeline}-{wanted.action?.name else "work"}-list.csv"
+  database.read(request, state => {
+    sheets.download(name, sheet_of(state, pipeline, stretch, wanted.selection()))
+  })
 }
