@@ -11,6 +11,7 @@ import server/http
 import server/members
 import server/saved_state
 import ./accounts
+import ./archive
 import ./pipelines
 import ./state { database }
 import ./stations
@@ -21,6 +22,7 @@ fn add_routes(edit router: http.Router<Text>) {
   pipelines.add_routes(edit router)
   surveys.add_routes(edit router)
   stations.add_routes(edit router)
+  archive.add_routes(edit router)
   router.health("/healthz", () => true)
 }
 

@@ -2,7 +2,7 @@
 import csv
 import json
 import multipart
-import server/scenarios { Reply, TestClient, anonymous, as_user, kill, start, wait }
+import server/scenarios { Reply, TestClient, anonymous, as_user, kill, power_loss, start, wait }
 
 fn with_server(scene: fn()) {
   scenarios.run(main, settings: ["ADMIN_NAME=chief", "ADMIN_PASSWORD=chief password"], scene)
@@ -279,5 +279,36 @@ test "verdicts and the dig list are exported as CSV" with scenarios {
     expect sheet_lines(dig_list) == [header, dig]
     expect dig_list.header("content-disposition").contains("north-dig-list.csv")
     expect ann.get("/pipelines/south/work-list.csv").status() == 404
+  })
+}
+
+// ## The archive
+
+fn archive_of(engineer: TestClient, query: Str = "") -> List<Text> {
+  reply = engineer.get("/pipelines/north/archive?{query}")
+  lines_of(reply, "readings", "chainage_m off_mv survey status")
+}
+
+test "replaced readings stay in the archive, by chainage and then by date" with scenarios {
+  with_north(ann => {
+    _ = upload(ann, Sent { rows: "0,-1100,-901 2,-1100,-902" })
+    _ = upload(ann, Sent { rows: "2,-1100,-703 4,-1100,-704", day: "2027-02-11" })
+    _ = upload(ann, Sent { rows: "2,-1100,-805", day: "2026-05-01" })
+    power_loss()
+    start([])
+
+    at_two: List<Text> = [
+      "2.00 -805.00 3 replaced",
+      "2.00 -902.00 1 replaced",
+      "2.00 -703.00 2 current",
+    ]
+    expect archive_of(ann).size == 5
+    expect archive_of(ann, "from_m=2&to_m=2") == at_two
+    expect archive_of(ann, "survey=1") == ["0.00 -901.00 1 current", "2.00 -902.00 1 replaced"]
+    expect archive_of(ann, "survey=1&from_m=3") == []
+    expect ann.get("/pipelines/north/archive?survey=4").status() == 404
+
+    next = ann.get("/pipelines/north/archive?limit=2").text_at("next")
+    expect archive_of(ann, "limit=2&cursor={next}") == at_two[1..]
   })
 }
