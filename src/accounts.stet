@@ -8,8 +8,6 @@ import server/members
 import server/verbs { Verbs }
 import ./state { database }
 
-pub const admin_role = 1
-
 pub fn add_routes(edit router: http.Router<Text>) {
   router.write("POST /logout", log_out)
   router.write("POST /engineers/:name/disable", disable_engineer)

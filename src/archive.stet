@@ -18,7 +18,12 @@ pub fn add_routes(edit router: http.Router<Text>) {
   })
 }
 
-type Status = current | replaced
+type Status = current | replaced | withdrawn
+
+fn status_of(state: State, pipeline: Str, chainage: Chainage, rank: SurveyRank) -> Status {
+  if state.is_withdrawn(pipeline, rank.number) { return :withdrawn }
+  if state.profile.get((pipeline, chainage))?.survey == some(rank) { :current } else { :replaced }
+}
 
 // It has no verdict, so that a pass which has been replaced can't be mistaken for today's.
 data ArchivedReading {
@@ -41,7 +46,6 @@ fn view_of(
   rank: SurveyRank,
   potentials: Potentials,
 ) -> ArchivedReading {
-  is_current = state.profile.get((pipeline, chainage_m))?.survey == some(rank)
   ArchivedReading {
     chainage_m,
     on_mv: potentials.on_mv,
@@ -50,7 +54,7 @@ fn view_of(
     timing: report.timing_of(state, pipeline, rank.number),
     survey: rank.number,
     surveyed_on: rank.surveyed_on,
-    status: if is_current { :current } else { :replaced },
+    status: status_of(state, pipeline, chainage_m, rank),
   }
 }
 

@@ -312,3 +312,28 @@ test "replaced readings stay in the archive, by chainage and then by date" with 
     expect archive_of(ann, "limit=2&cursor={next}") == at_two[1..]
   })
 }
+
+// ## Withdrawals
+
+fn withdraw(admin: TestClient, number: Int) -> Reply {
+  admin.post("/pipelines/north/surveys/{number}/withdraw", `{"reason":"It was the south line."}`)
+}
+
+test "withdrawing a mistaken survey brings back the readings that it hid" with scenarios {
+  with_north(ann => {
+    _ = upload(ann, Sent { rows: "0,-900,-700" })
+    _ = upload(ann, Sent { rows: "0,-1100,-900 2,-1100,-900" })
+    expect work_of(ann) == []
+
+    chief = log_in("chief")
+    expect withdraw(ann, 2).status() == 403
+    expect withdraw(chief, 3).status() == 404
+    expect withdraw(chief, 2).status() == 200
+    expect withdraw(chief, 2).status() == 409
+
+    expect profile_of(ann) == ["0.00 failed 1"]
+    expect archive_of(ann)
+      == ["0.00 -700.00 1 current", "0.00 -900.00 2 withdrawn", "2.00 -900.00 2 withdrawn"]
+    expect ann.get("/pipelines/north/surveys").text_at("surveys.1.withdrawal.by") == "chief"
+  })
+}

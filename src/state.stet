@@ -2,7 +2,10 @@
 import server/saved_state { Tx }
 import server/store
 import ./criteria { Potentials }
-import ./survey { Chainage, Reading, Survey, SurveyRank }
+import ./survey { Chainage, Reading, Survey, SurveyRank, Withdrawal }
+
+// Engineers have the role 0.
+pub const admin_role = 1
 
 // Ids appear in paths and in the names of downloads, so each has only one spelling.
 pub type PipelineId = Text
@@ -21,6 +24,7 @@ pub data Station { survey: SurveyRank, potentials: Potentials }
 pub type State {
   pub pipelines: store.Table<Text, Pipeline> = store.Table(),
   pub readonly surveys: store.Table<(Text, Int), Survey> = store.Table(),
+  pub readonly withdrawals: store.Table<(Text, Int), Withdrawal> = store.Table(),
   pub readonly archive: store.Table<(Text, Chainage, SurveyRank), Potentials> = store.Table(),
   pub readonly profile: store.Table<(Text, Chainage), Station> = store.Table(),
 }
@@ -46,12 +50,51 @@ pub fn State.add_survey(edit self, pipeline: Str, take survey: Survey, readings:
   number
 }
 
+pub fn State.is_withdrawn(self, pipeline: Str, number: Int) -> Bool {
+  @withdrawals.has((pipeline, number))
+}
+
+// Takes a survey's readings out of the profile, and brings back those that it had replaced. The
+// survey must exist, and not have been withdrawn already.
+pub fn State.withdraw(edit self, pipeline: Str, number: Int, take withdrawal: Withdrawal) {
+  @withdrawals.insert((pipeline, number), withdrawal)
+
+  for chainage in @chainages_showing(pipeline, number) {
+    if @latest_reading(pipeline, chainage) is some(station) {
+      @profile.put((pipeline, chainage), station)
+    } else {
+      @profile.remove((pipeline, chainage))
+    }
+  }
+}
+
+fn State.chainages_showing(self, pipeline: Str, number: Int) -> List<Chainage> {
+  var found = List<Chainage>()
+  for row in @profile.all().under(pipeline) {
+    if row.value().survey.number == number { found.push(row.key().1) }
+  }
+
+  found
+}
+
+// The archive's latest reading at a station, leaving out the surveys that have been withdrawn.
+fn State.latest_reading(self, pipeline: Str, chainage: Chainage) -> Station? {
+  for row in @archive.all().under((pipeline, chainage)).reversed() {
+    survey = row.key().2
+    if not @is_withdrawn(pipeline, survey.number) {
+      return Station { survey, potentials: row.value() }
+    }
+  }
+
+  none
+}
+
 pub State is saved_state.Stored {
   keeps_members = true
 
   fn rules(before: State, after: State, edit tx: Tx) {
     // A new table won't compile until it's listed here.
-    State { pipelines, surveys, archive, profile } = after
+    State { pipelines, surveys, withdrawals, archive, profile } = after
 
     pipelines_stay = pipelines.all_changes(before.pipelines, (id, _, _) => pipelines.has(id))
     tx.guard_rule("a pipeline is never removed", pipelines_stay)
@@ -62,20 +105,26 @@ pub State is saved_state.Stored {
     readings_stay = archive.all_old_rows(before.archive, _ => false)
     tx.guard_rule("an archived reading is never changed or removed", readings_stay)
 
+    withdrawals_stay = withdrawals.all_old_rows(before.withdrawals, _ => false)
+    tx.guard_rule("a withdrawal is final", withdrawals_stay)
+
+    only_admin_withdraws =
+      withdrawals.all_changes(before.withdrawals, (_, _, _) => tx.role >= admin_role)
+    tx.guard_rule("only an admin withdraws a survey", only_admin_withdraws)
+
     stations_are_archived = profile.all_changes(before.profile, ((id, chainage), _, station) => {
-      station is some(it) and archive.get((id, chainage, it.survey)) == some(it.potentials)
+      shown = station else return true
+      archive.get((id, chainage, shown.survey)) == some(shown.potentials)
     })
 
     tx.guard_rule("a station shows a reading that's in the archive", stations_are_archived)
 
-    only_later_replaces = profile.all_changes(before.profile, (_, earlier, later) => {
-      if earlier is some(replaced) {
-        later is some(it) and it.survey > replaced.survey
-      } else {
-        true
-      }
+    only_later_replaces = profile.all_changes(before.profile, ((id, _), earlier, later) => {
+      replaced = earlier else return true
+      after.is_withdrawn(id, replaced.survey.number)
+        or later is some(it) and it.survey > replaced.survey
     })
 
-    tx.guard_rule("only a later survey replaces a reading", only_later_replaces)
+    tx.guard_rule("a reading stands until it's withdrawn or surveyed again", only_later_replaces)
   }
 }

@@ -52,22 +52,38 @@ fn State.offs_along(self, pipeline: Str) -> List<(Chainage, Potential)> {
     .map(((key, station)) => (key.1, station.potentials.off_mv))
 }
 
-fn passes_rules(before: State, after: State) -> Bool {
-  var tx = saved_state.fake_tx("ann", Moment.epoch())
+fn passes_rules(before: State, after: State, role: Int = admin_role) -> Bool {
+  var tx = saved_state.fake_tx("ann", Moment.epoch(), role: role)
   saved_state.run_rules(before, after, edit tx)
   tx.broken_rule is none
 }
 
-test "the profile has each station's latest reading, and the archive has all" (walks: List<Walk>) {
-  var state = State {}
-  for walk in walks {
-    before = copy state
-    _ = state.add_walk(walk)
-    expect passes_rules(before, state)
-  }
+fn in_error() -> Withdrawal {
+  Withdrawal { by: "chief", at: Moment.epoch(), reason: "wrong line" }
+}
 
-  for id in ["north", "north-2"] { expect state.offs_along(id) == expected_profile(walks, id) }
-  expect state.archive.size() == walks.sum(walk => walk.offs.size)
+type Step = add(Walk) | withdraw(pick: u8)
+
+test "the profile has each station's latest reading, and the archive has all" (steps: List<Step>) {
+  var state = State {}, standing = List<(Int, Walk)>(), reading_count = 0
+  for step in steps {
+    before = copy state
+    match step {
+      :add(walk) => {
+        standing.push((state.add_walk(walk), walk))
+        reading_count += walk.offs.size
+      }
+      :withdraw(pick) => if not standing.is_empty() {
+        (number, walk) = standing.remove(Int(pick) % standing.size)
+        state.withdraw(walk.pipeline(), number, in_error())
+      }
+    }
+
+    expect passes_rules(before, state)
+    expect state.archive.size() == reading_count
+    walks = standing.map(((_, walk)) => walk)
+    for id in ["north", "north-2"] { expect state.offs_along(id) == expected_profile(walks, id) }
+  }
 }
 
 // The routes never break a rule, so only these tests would notice if one were weakened. They start
@@ -104,4 +120,14 @@ test "a failing station can't be dropped, improved or put back to an older readi
   expect not is_allowed(state => state.show(2, -900))
   expect not is_allowed(state => state.show(3, -900))
   expect not is_allowed(state => state.show(1, -900))
+}
+
+test "only an admin withdraws a survey, and that's final" {
+  var before = State {}
+  number = before.add_walk(Walk { is_north: true, day: 1, offs: Map.of_pairs([(0, -700)]) })
+  var after = copy before
+  after.withdraw("north", number, in_error())
+  expect passes_rules(before, after)
+  expect not passes_rules(before, after, role: 0)
+  expect not passes_rules(after, before)
 }

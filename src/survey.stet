@@ -24,6 +24,11 @@ pub data Survey {
   uploaded_at: Moment,
 }
 
+pub type Reason = Text where 1 <= it.size <= 1_000
+
+// Says that a survey was uploaded in error, as to the wrong pipeline or with the wrong timing.
+pub data Withdrawal { by: Text, at: Moment, reason: Reason }
+
 // No time zone is more than 14 hours ahead of UTC. A date that hasn't begun anywhere is a slip, and
 // that survey would outrank every real one until the day came.
 pub fn could_have_been_walked(day: time.Date, now: Moment) -> Bool { day <= time.date(now + 14h) }

@@ -3,20 +3,24 @@ import error
 import json { Json }
 import multipart
 import time
-import server/http { Created, Reply, Request, Response, SignedIn }
+import server/http { Created, Reply, Request, Response, SignedIn, Staff }
+import server/saved_state { Tx }
 import server/verbs { Verbs }
 import ./criteria { MeasuredTime, SetTime, Timing }
 import ./pipelines { Paging }
 import ./state { database }
-import ./survey { Chainage, Survey, could_have_been_walked }
+import ./survey { Chainage, Reason, Survey, Withdrawal, could_have_been_walked }
 import ./survey_form
 
 pub fn add_routes(edit router: http.Router<Text>) {
   router.read("GET /pipelines/:pipeline/surveys", list)
   router.with(http.Options { max_body: 16 << 20, cpu: 10s }, group => {
     group.write("POST /pipelines/:pipeline/surveys", upload)
+    group.write("POST /pipelines/:pipeline/surveys/:number/withdraw", withdraw)
   })
 }
+
+data WithdrawalView { by: Text, at: Moment, reason: Text }
 
 data SurveyView {
   number: Int,
@@ -32,11 +36,12 @@ data SurveyView {
   file_name: Text,
   uploaded_by: Text,
   uploaded_at: Moment,
+  withdrawal: WithdrawalView?,
 }
 
 SurveyView is Json { writes_null = true }
 
-fn view_of(number: Int, survey: Survey) -> SurveyView {
+fn view_of(number: Int, survey: Survey, withdrawal: Withdrawal?) -> SurveyView {
   Survey { surveyed_on, interruption, extent, file_name, uploaded_by, uploaded_at } = survey
   SurveyView {
     number,
@@ -52,7 +57,13 @@ fn view_of(number: Int, survey: Survey) -> SurveyView {
     file_name,
     uploaded_by,
     uploaded_at,
+    withdrawal: withdrawal.map(it => WithdrawalView { by: it.by, at: it.at, reason: it.reason }),
   }
+}
+
+fn author_of(tx: Tx) -> Text {
+  author = tx.members.get(tx.user_id) else panic("a signed-in caller is a member")
+  author.name
 }
 
 // The file is read before the change, which other writers wait for. It's then saved in that one
@@ -70,18 +81,37 @@ fn upload(
       fail error.with_field(error.bad_request("can't be in the future"), "surveyed_on")
     }
 
-    uploader = tx.members.get(tx.user_id) else panic("a signed-in caller is a member")
     survey = Survey {
       surveyed_on: sent.surveyed_on,
       interruption: sent.interruption,
       extent: sent.extent,
       file_name: sent.file_name,
-      uploaded_by: uploader.name,
+      uploaded_by: author_of(tx),
       uploaded_at: tx.now,
     }
 
     number = state.add_survey(pipeline, survey, sent.readings)
-    Created(view_of(number, survey)).respond()
+    Created(view_of(number, survey, withdrawal: none)).respond()
+  })
+}
+
+data Why is Json { reason: Reason }
+
+// This is for admins, since it can take a failing station off the dig list.
+fn withdraw(
+  admin: Staff<Text>,
+  request: Request,
+  pipeline: Str,
+  number: Int,
+  why: Why,
+) -> Response {
+  database.write(request, admin, (state, tx) => {
+    survey = error.found(state.surveys.get((pipeline, number)))
+    if state.is_withdrawn(pipeline, number) { fail error.conflict("it's already withdrawn") }
+
+    withdrawal = Withdrawal { by: author_of(tx), at: tx.now, reason: why.reason }
+    state.withdraw(pipeline, number, withdrawal)
+    http.json_of(200, view_of(number, survey, withdrawal))
   })
 }
 
@@ -92,7 +122,10 @@ fn list(_: SignedIn<Text>, request: Request, pipeline: Str, paging: Paging) -> S
   database.read(request, state => {
     pipelines.check_registered(state, pipeline)
     rows = state.surveys.all().under(pipeline)
-    page = rows.page(paging.cursor, paging.limit, ((_, number), survey) => view_of(number, survey))
+    page = rows.page(paging.cursor, paging.limit, ((_, number), survey) => {
+      view_of(number, survey, state.withdrawals.get((pipeline, number)))
+    })
+
     SurveyPage { surveys: page.items, next: page.next }
   })
 }
