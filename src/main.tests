@@ -2,6 +2,9 @@
 import csv
 import json
 import multipart
+import tasks
+import server/access_test { Customer }
+import server/request_search
 import server/scenarios { Reply, TestClient, anonymous, as_user, kill, power_loss, start, wait }
 
 fn with_server(scene: fn()) {
@@ -84,7 +87,7 @@ fn upload(engineer: TestClient, sent: Sent) -> Reply {
   }
 
   parts.push(:file("readings", "day.csv", "text/csv", file))
-  form = multipart.encode(parts)
+  form = multipart.encode(parts) catch _ { panic("the names are plain") }
   engineer.with_header("content-type", form.content_type)
     .call_with_bytes("POST", "/pipelines/{sent.pipeline}/surveys", form.body)
 }
@@ -336,4 +339,74 @@ test "withdrawing a mistaken survey brings back the readings that it hid" with s
       == ["0.00 -700.00 1 current", "0.00 -900.00 2 withdrawn", "2.00 -900.00 2 withdrawn"]
     expect ann.get("/pipelines/north/surveys").text_at("surveys.1.withdrawal.by") == "chief"
   })
+}
+
+// ## Races, faults and strangers
+
+// The three surveys share the station at 0 m, and each has one more of its own.
+fn upload_day(engineer: TestClient, i: Int) -> Reply {
+  upload(engineer, Sent { rows: "0,-1100,-90{i} {i + 1},-1100,-90{i}", day: "2027-02-1{i}" })
+}
+
+test "overlapping uploads and a withdrawal give one profile, in any order" with scenarios {
+  with_north(ann => {
+    _ = upload(ann, Sent { rows: "0,-900,-700 9,-900,-700", day: "2027-02-20" })
+    chief = log_in("chief")
+    statuses = simulate(only: [], () => tasks.map_index(5, i => {
+      (if i < 3 { upload_day(ann, i) } else { withdraw(chief, 1) }).status()
+    }))
+
+    expect statuses.sorted() == [200, 201, 201, 201, 409]
+    expect lines_of(ann.get("/pipelines/north/profile"), "stations", "chainage_m off_mv")
+      == ["0.00 -902.00", "1.00 -900.00", "2.00 -901.00", "3.00 -902.00"]
+    expect archive_of(ann).size == 8
+  })
+}
+
+test "whatever fails, an acknowledged survey is kept, and none is half saved" with scenarios {
+  with_north(ann => {
+    replies = simulate(() => tasks.map_index(3, i => upload_day(ann, i)))
+
+    for i, reply in replies {
+      if reply.end is not :status(201) { continue }
+      kept = ann.get("/pipelines/north/archive?survey={reply.int_at("number")}")
+      expect lines_of(kept, "readings", "off_mv") == ["-90{i}.00", "-90{i}.00"]
+    }
+
+    saved = ann.get("/pipelines/north/surveys").int_at("surveys.size")
+    expect archive_of(ann).size == 2 * saved
+    expect profile_of(ann).size == if saved == 0 { 0 } else { saved + 1 }
+  })
+}
+
+// The next two tests find each route by themselves, including any that's added later. If they can't
+// make a request to one work, send it one here.
+fn set_up_team(name: Str) -> Customer {
+  (engineer, spare, chief) = (new_engineer(name), new_engineer("{name}-spare"), log_in("chief"))
+  _ = register(engineer, name)
+  for _ in 0..2 {
+    _ = upload(engineer, Sent { rows: "0,-1100,-900 2,-900,-700", pipeline: name })
+  }
+
+  _ = chief.post("/pipelines/{name}/surveys/1/withdraw", `{"reason":"It was sent twice."}`)
+  change =
+    json.object().put("old_password", "{name}-spare password").put("new_password", "a new secret")
+  _ = log_in("{name}-spare").post("/password", change.finish())
+  _ = chief.post("/engineers/{name}-spare/disable", "")
+
+  Customer {
+    people: [engineer],
+    staff: [chief],
+    staff_only: ["/engineers/*", "/pipelines/:pipeline/surveys/:number/withdraw"],
+    refused: [(spare, "/* except /login /healthz")],
+  }
+}
+
+test "strangers are kept out, and engineers out of the admin's routes" with scenarios {
+  set_time_limit(5m)
+  access_test.run(with_server, set_up_team, [:shared("/*")])
+}
+
+test "no sequence of requests breaks a rule or panics" (seed: request_search.Seed) with scenarios {
+  request_search.run(with_server, seed, set_up_team)
 }
