@@ -1,0 +1,102 @@
+#!/usr/bin/env python3
+"""Sends the built server the largest files that it allows, kills it, and reads everything back."""
+import csv
+import gzip
+import io
+import json
+import os
+import subprocess
+import urllib.error
+import urllib.request
+
+MAX_READINGS = 50_000
+SURVEYS = 4
+STATIONS = SURVEYS * MAX_READINGS
+ADMIN = {"name": "chief", "password": "a long password"}
+
+opener = urllib.request.build_opener(urllib.request.ProxyHandler({}))
+headers = {"accept-encoding": "gzip"}
+
+
+def start():
+    settings = dict(os.environ, ADMIN_NAME=ADMIN["name"], ADMIN_PASSWORD=ADMIN["password"])
+    server = subprocess.Popen([os.environ["PROGRAM"]], env=settings, stdout=subprocess.PIPE)
+    assert server.stdout.readline().startswith(b"ready")
+    return server
+
+
+def call(path, status=200, body=None, content_type="application/json"):
+    request = urllib.request.Request(
+        os.environ["URL"] + path, body, {**headers, "content-type": content_type})
+    try:
+        reply = opener.open(request, timeout=60)
+    except urllib.error.HTTPError as refusal:
+        reply = refusal
+    content = reply.read()
+    assert reply.status == status, (path, reply.status, content[:200])
+    is_packed = reply.headers["content-encoding"] == "gzip"
+    return (gzip.decompress(content) if is_packed else content).decode("utf-8-sig")
+
+
+def post(path, status, value):
+    return json.loads(call(path, status, json.dumps(value).encode()))
+
+
+def upload(chainages, off_mv_at, status=201):
+    fields = {"surveyed_on": "2026-06-01", "cycle_on_ms": 800, "cycle_off_ms": 200,
+              "measured_on_ms": 801, "measured_off_ms": 199}
+    remark = "x" * 300  # This brings the file close to the largest body.
+    rows = "".join(f"{at},-1200,{off_mv_at(at)},{remark}\n" for at in chainages)
+    part = '--cut\r\nContent-Disposition: form-data; name="{}"{}\r\n\r\n{}\r\n'.format
+    form = "".join(part(name, "", value) for name, value in fields.items())
+    form += part("readings", '; filename="day.csv"', "chainage_m,on_mv,off_mv,remark\n" + rows)
+    call("/pipelines/north/surveys", status, (form + "--cut--\r\n").encode(),
+         "multipart/form-data; boundary=cut")
+
+
+def all_pages(route, name):
+    items, cursor = [], ""
+    while cursor is not None:
+        page = json.loads(call(f"/pipelines/north/{route}?cursor={cursor}"))
+        items += page[name]
+        cursor = page["next"]
+    return items
+
+
+def sheet(route):
+    return list(csv.DictReader(io.StringIO(call(f"/pipelines/north/{route}"))))
+
+
+def off_mv_at(chainage):
+    return -849.99 if chainage % 7 == 0 else -850
+
+
+server = start()
+try:
+    headers["authorization"] = "Bearer " + post("/login", 200, ADMIN)["token"]
+    post("/pipelines", 201, {"id": "north", "name": "North"})
+    for first in range(0, STATIONS, MAX_READINGS):
+        upload(reversed(range(first, first + MAX_READINGS)), off_mv_at)
+    upload(range(MAX_READINGS + 1), off_mv_at, status=413)
+    upload(range(0, STATIONS, SURVEYS), lambda _: -1000)
+    post(f"/pipelines/north/surveys/{SURVEYS + 1}/withdraw", 200, {"reason": "The wrong line."})
+
+    server.kill()
+    server.wait()
+    server = start()
+
+    verdicts = [(at, "failed" if at % 7 == 0 else "passed") for at in range(STATIONS)]
+    digs = [(at, "failed") for at in range(0, STATIONS, 7)]
+    for stations, expected in [
+        (all_pages("profile", "stations"), verdicts),
+        (sheet("verdicts.csv"), verdicts),
+        (all_pages("work-list", "stations"), digs),
+        (sheet("work-list.csv?action=dig"), digs),
+    ]:
+        assert [(float(it["chainage_m"]), it["verdict"]) for it in stations] == expected
+    assert len(all_pages("archive", "readings")) == STATIONS + MAX_READINGS
+
+    server.terminate()
+    assert server.wait(timeout=20) == 0
+finally:
+    server.kill()
