@@ -50,6 +50,11 @@ pub fn on_station(
   claim (result.action is some(:dig)) == (result.verdict is :failed)
   claim (result.action is some(:repeat)) == (result.verdict is :unverified)
 
+  // The work list is just the stations that didn't pass.
+  claim Selection.needing_work.has(result) == (result.verdict is not :passed)
+  claim Selection.needing(:dig).has(result) == (result.verdict is :failed)
+  claim Selection.needing(:repeat).has(result) == (result.verdict is :unverified)
+
   timing = timing_of(state, pipeline, station.survey.number)
   verdict = judge(station.potentials, timing)
   StationReport {
@@ -75,18 +80,4 @@ pub fn Selection.has(self, station: StationReport) -> Bool {
     :needing_work => station.action is not none
     :needing(action) => station.action == some(action)
   }
-}
-
-pub proof fn work_list_is_what_did_not_pass(
-  state: State,
-  pipeline: Str,
-  chainage: Chainage,
-  station: Station,
-) {
-  claim Selection.needing_work.has(on_station(state, pipeline, chainage, station))
-    == (on_station(state, pipeline, chainage, station).verdict is not :passed)
-  claim Selection.needing(:dig).has(on_station(state, pipeline, chainage, station))
-    == (on_station(state, pipeline, chainage, station).verdict is :failed)
-  claim Selection.needing(:repeat).has(on_station(state, pipeline, chainage, station))
-    == (on_station(state, pipeline, chainage, station).verdict is :unverified)
 }

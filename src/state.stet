@@ -33,17 +33,92 @@ pub State is store.Tables
 
 pub const database = saved_state.Database<State>.new()
 
+// ## What's proved of the tables
+
+spec fn State.keeps_archive_of(self, earlier: State) -> Bool {
+  every key: (Text, Chainage, SurveyRank) {
+    if earlier.archive.row(key) is some(potentials) { @archive.row(key) == some(potentials) }
+  }
+}
+
+// Whether this survey has a reading at this station, and hasn't been withdrawn.
+spec fn State.stands(self, pipeline: Text, chainage: Chainage, rank: SurveyRank) -> Bool {
+  @archive.row((pipeline, chainage, rank)) is not none
+    and @withdrawals.row((pipeline, rank.number)) is none
+}
+
+// Whether `station` is the latest reading that stands at this chainage, or none if none does.
+spec fn State.is_latest(self, pipeline: Text, chainage: Chainage, station: Station?) -> Bool {
+  match station {
+    some(it) => @stands(pipeline, chainage, it.survey)
+      and @archive.row((pipeline, chainage, it.survey)) == some(it.potentials)
+      and every rank: SurveyRank {
+        if @stands(pipeline, chainage, rank) { rank <= it.survey }
+      }
+    none => every rank: SurveyRank { not @stands(pipeline, chainage, rank) }
+  }
+}
+
+spec fn State.shows_latest_readings(self) -> Bool {
+  every pipeline: Text {
+    every chainage: Chainage {
+      @is_latest(pipeline, chainage, @profile.row((pipeline, chainage)))
+    }
+  }
+}
+
+spec fn State.withdraws_only_surveys(self) -> Bool {
+  every key: (Text, Int) {
+    if @withdrawals.row(key) is not none { @surveys.row(key) is not none }
+  }
+}
+
+spec fn State.knows_survey_of_each_reading(self) -> Bool {
+  every key: (Text, Chainage, SurveyRank) {
+    if @archive.row(key) is not none {
+      @surveys.row((key.0, key.2.number))?.surveyed_on == some(key.2.surveyed_on)
+    }
+  }
+}
+
+spec fn State.is_valid(self) -> Bool {
+  @shows_latest_readings() and @withdraws_only_surveys() and @knows_survey_of_each_reading()
+}
+
+pub proof fn new_state_is_valid() { claim State {}.is_valid() }
+
+// ## Changes
+
 // Archives a survey, and puts its readings in the profile wherever no later survey has one. Returns
 // its number. No two of the readings may have the same chainage.
 pub fn State.add_survey(edit self, pipeline: Str, take survey: Survey, readings: [Reading]) -> Int {
+  claim @keeps_archive_of(old self)
+  claim @surveys.row((pipeline, result)) == some(old survey)
+  claim if (old self).is_valid() { @is_valid() }
+  claim every reading in readings {
+    @archive.row(
+      (
+        pipeline,
+        reading.chainage_m,
+        SurveyRank { surveyed_on: (old survey).surveyed_on, number: result },
+      )
+    ) == some(reading.potentials)
+  }
+
   number = @surveys.count_under(pipeline) + 1
   rank = SurveyRank { surveyed_on: survey.surveyed_on, number }
   @surveys.insert((pipeline, number), survey)
 
-  for reading in readings {
+  for done, reading in readings {
+    invariant @keeps_archive_of(old self)
+    invariant if (old self).is_valid() { @is_valid() }
+    invariant every earlier in readings[..done] {
+      @archive.row((pipeline, earlier.chainage_m, rank)) == some(earlier.potentials)
+    }
+
     Reading { chainage_m, potentials } = reading
     @archive.insert((pipeline, chainage_m, rank), potentials)
-    if @profile.get((pipeline, chainage_m)) is some(current) and current.survey > rank { continue }
+    if @profile.get((pipeline, chainage_m)) is some(current) and current.survey >= rank { continue }
     @profile.put((pipeline, chainage_m), Station { survey: rank, potentials })
   }
 
@@ -55,11 +130,24 @@ pub fn State.is_withdrawn(self, pipeline: Str, number: Int) -> Bool {
 }
 
 // Takes a survey's readings out of the profile, and brings back those that it had replaced. The
-// survey must exist, and not have been withdrawn already.
+// survey must not have been withdrawn already.
 pub fn State.withdraw(edit self, pipeline: Str, number: Int, take withdrawal: Withdrawal) {
+  require @surveys.has((pipeline, number))
+  claim @is_withdrawn(pipeline, number)
+  claim if (old self).is_valid() { @is_valid() }
+
   @withdrawals.insert((pipeline, number), withdrawal)
 
-  for chainage in @chainages_showing(pipeline, number) {
+  chainages = @chainages_showing(pipeline, number)
+  for done, chainage in chainages {
+    invariant if (old self).is_valid() {
+      every id: Text {
+        every at: Chainage {
+          @is_latest(id, at, @profile.row((id, at))) or id == pipeline and chainages[done..].has(at)
+        }
+      }
+    }
+
     if @latest_reading(pipeline, chainage) is some(station) {
       @profile.put((pipeline, chainage), station)
     } else {
@@ -69,17 +157,34 @@ pub fn State.withdraw(edit self, pipeline: Str, number: Int, take withdrawal: Wi
 }
 
 fn State.chainages_showing(self, pipeline: Str, number: Int) -> List<Chainage> {
+  claim every chainage: Chainage {
+    result.has(chainage) == (@profile.row((pipeline, chainage))?.survey.number == some(number))
+  }
+
   var found = List<Chainage>()
   for row in @profile.all().under(pipeline) {
+    invariant every chainage: Chainage {
+      found.has(chainage)
+        == (@profile.row((pipeline, chainage))?.survey.number == some(number)
+          and _rest.rows_left().get((pipeline, chainage)) is none)
+    }
+
     if row.value().survey.number == number { found.push(row.key().1) }
   }
 
   found
 }
 
-// The archive's latest reading at a station, leaving out the surveys that have been withdrawn.
 fn State.latest_reading(self, pipeline: Str, chainage: Chainage) -> Station? {
+  claim @is_latest(pipeline, chainage, result)
+
   for row in @archive.all().under((pipeline, chainage)).reversed() {
+    invariant every rank: SurveyRank {
+      if @stands(pipeline, chainage, rank) {
+        _rest.rows_left().get((pipeline, chainage, rank)) is not none
+      }
+    }
+
     survey = row.key().2
     if not @is_withdrawn(pipeline, survey.number) {
       return Station { survey, potentials: row.value() }
@@ -89,6 +194,8 @@ fn State.latest_reading(self, pipeline: Str, chainage: Chainage) -> Station? {
   none
 }
 
+// ## Rules
+
 pub State is saved_state.Stored {
   keeps_members = true
 
@@ -97,20 +204,27 @@ pub State is saved_state.Stored {
     State { pipelines, surveys, withdrawals, archive, profile } = after
 
     pipelines_stay = pipelines.all_changes(before.pipelines, (id, _, _) => pipelines.has(id))
-    tx.guard_rule("a pipeline is never removed", pipelines_stay)
+    kept_pipelines_stay = tx.keeps_rule("a pipeline is never removed", pipelines_stay)
+    proved require kept_pipelines_stay
 
     surveys_stay = surveys.all_old_rows(before.surveys, _ => false)
-    tx.guard_rule("a survey's date and timing never change", surveys_stay)
+    kept_surveys_stay = tx.keeps_rule("a survey's date and timing never change", surveys_stay)
+    proved require kept_surveys_stay
 
     readings_stay = archive.all_old_rows(before.archive, _ => false)
-    tx.guard_rule("an archived reading is never changed or removed", readings_stay)
+    kept_readings_stay =
+      tx.keeps_rule("an archived reading is never changed or removed", readings_stay)
+    proved require kept_readings_stay
 
     withdrawals_stay = withdrawals.all_old_rows(before.withdrawals, _ => false)
-    tx.guard_rule("a withdrawal is final", withdrawals_stay)
+    kept_withdrawals_stay = tx.keeps_rule("a withdrawal is final", withdrawals_stay)
+    proved require kept_withdrawals_stay
 
     only_admin_withdraws =
       withdrawals.all_changes(before.withdrawals, (_, _, _) => tx.role >= admin_role)
-    tx.guard_rule("only an admin withdraws a survey", only_admin_withdraws)
+    kept_only_admin_withdraws =
+      tx.keeps_rule("only an admin withdraws a survey", only_admin_withdraws)
+    proved require kept_only_admin_withdraws
 
     stations_are_archived = profile.all_changes(before.profile, ((id, chainage), _, station) => {
       shown = station else return true
@@ -126,5 +240,11 @@ pub State is saved_state.Stored {
     })
 
     tx.guard_rule("a reading stands until it's withdrawn or surveyed again", only_later_replaces)
+
+    // Every change leaves each station with its latest reading. The `if` lets the tests break
+    // rules.
+    if not tx.skips_proof {
+      proved require if before.is_valid() { after.is_valid() }
+    }
   }
 }

@@ -37,3 +37,12 @@ pub fn could_have_been_walked(day: time.Date, now: Moment) -> Bool { day <= time
 // of the fields matters: the day it was walked, and then the order of uploading.
 pub data SurveyRank { surveyed_on: time.Date, number: Int }
 pub SurveyRank is Ordered
+
+pub proof fn later_walk_outranks_later_upload(a: SurveyRank, b: SurveyRank) {
+  claim (a > b)
+    == if a.surveyed_on == b.surveyed_on {
+      a.number > b.number
+    } else {
+      a.surveyed_on > b.surveyed_on
+    }
+}
