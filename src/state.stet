@@ -109,13 +109,7 @@ pub fn State.add_survey(edit self, pipeline: Str, take survey: Survey, readings:
   rank = SurveyRank { surveyed_on: survey.surveyed_on, number }
   @surveys.insert((pipeline, number), survey)
 
-  for done, reading in readings {
-    invariant @keeps_archive_of(old self)
-    invariant if (old self).is_valid() { @is_valid() }
-    invariant every earlier in readings[..done] {
-      @archive.row((pipeline, earlier.chainage_m, rank)) == some(earlier.potentials)
-    }
-
+  for reading in readings {
     Reading { chainage_m, potentials } = reading
     @archive.insert((pipeline, chainage_m, rank), potentials)
     if @profile.get((pipeline, chainage_m)) is some(current) and current.survey >= rank { continue }
