@@ -54,7 +54,8 @@ fn add_engineer(admin: Staff<Text>, request: Request, new: NewEngineer) -> Respo
 // The account is kept, because its surveys say who uploaded them.
 fn disable_engineer(admin: Staff<Text>, request: Request, name: Str) -> Response {
   database.write(request, admin, (_, tx) => {
-    engineer = error.found(tx.members.by_name(name))
+    // `by_name` would miss an engineer who's named by an email address, which nobody confirms here.
+    engineer = error.found(tx.members.any_by_name(name))
     members.disable(edit tx, engineer.id, members.as_staff(admin), database)
     http.empty(204)
   })

@@ -56,6 +56,14 @@ test "only an admin adds an engineer, and a disabled one is shut out" with scena
   })
 }
 
+test "an engineer who's named by an email address can be disabled too" with scenarios {
+  with_server(() => {
+    ann = new_engineer("ann@example.com")
+    expect log_in("chief").post("/engineers/ann@example.com/disable", "").status() == 204
+    expect ann.get("/pipelines").status() == 401
+  })
+}
+
 test "an engineer can replace the password that the admin chose" with scenarios {
   with_server(() => {
     change = `{"old_password":"ann password","new_password":"only ann knows"}`
