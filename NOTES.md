@@ -29,3 +29,23 @@
 5. No reading that the service accepted is ever lost or changed, even after it has been replaced.
 6. Every station that doesn't pass is on the list for digging or for a repeat survey.
 7. Only the company's engineers can see or add readings.
+
+## Other rules
+
+- One bad row refuses a whole file, and the error gives its line. That includes a missing off
+  reading, a chainage that comes twice, and a number that would have to be rounded.
+- Column names ignore case and surrounding spaces. Blank rows are skipped. Other columns, such as
+  remarks or GPS positions, are ignored and aren't archived. A file may have 200 columns.
+- Potentials keep their sign as sent, so +900 mV fails. They may be up to 100 V either way, chainage
+  up to 100,000 km either way, and an on or off time up to an hour.
+- A form is refused if it has an unknown field, or only one of the two measured times.
+- A survey can't be dated a day that hasn't yet begun in any time zone.
+- Each upload is a new survey, numbered from 1 within its pipeline, even if its file was sent before.
+  To supply timing that was left out, upload the file again with the same date.
+- A withdrawal brings back the readings that the survey had replaced. A station that only it
+  measured leaves the profile. It can't be undone, but the file can be uploaded again.
+- Verdicts are worked out when they're asked for, and don't expire with a survey's age.
+- Each page of a list shows the data as it is then, so an upload may fall between two pages.
+- A pipeline's id is 1 to 64 lower-case letters, digits and hyphens. A pipeline can't be renamed or
+  removed, and an unknown one gets 404, never an empty list.
+- There's no password reset and no way to enable an account again. An admin adds a new account.
