@@ -6,6 +6,7 @@ import tasks
 import server/access_test { Customer }
 import server/request_search
 import server/scenarios { Reply, TestClient, anonymous, as_user, kill, power_loss, start, wait }
+import server/two_worlds
 
 fn with_server(scene: fn()) {
   scenarios.run(main, settings: ["ADMIN_NAME=chief", "ADMIN_PASSWORD=chief password"], scene)
@@ -61,6 +62,34 @@ test "an engineer who's named by an email address can be disabled too" with scen
     ann = new_engineer("ann@example.com")
     expect log_in("chief").post("/engineers/ann@example.com/disable", "").status() == 204
     expect ann.get("/pipelines").status() == 401
+  })
+}
+
+test "signing out ends that session for good, and no other" with scenarios {
+  with_server(() => {
+    (laptop, phone) = (new_engineer("ann"), log_in("ann"))
+    expect laptop.post("/logout", "").status() == 204
+    for _ in 0..2 {
+      expect laptop.get("/pipelines").status() == 401
+      expect register(laptop, "north").status() == 401
+      expect phone.get("/pipelines").body == `{"pipelines":[],"next":null}`
+      power_loss()
+      start([])
+    }
+  })
+}
+
+test "a new password needs the old one, and ends the sessions that it began" with scenarios {
+  with_server(() => {
+    (laptop, phone) = (new_engineer("ann"), log_in("ann"))
+    guess = `{"old_password":"a wrong guess","new_password":"only eve knows"}`
+    expect phone.post("/password", guess).status() == 403
+
+    change = `{"old_password":"ann password","new_password":"only ann knows"}`
+    renewed = as_user("ann").with_login(laptop.post("/password", change))
+    expect phone.get("/pipelines").status() == 401
+    expect laptop.get("/pipelines").status() == 401
+    expect renewed.get("/pipelines").status() == 200
   })
 }
 
@@ -384,6 +413,21 @@ test "whatever fails, an acknowledged survey is kept, and none is half saved" wi
     saved = ann.get("/pipelines/north/surveys").int_at("surveys.size")
     expect archive_of(ann).size == 2 * saved
     expect profile_of(ann).size == if saved == 0 { 0 } else { saved + 1 }
+  })
+}
+
+test "nobody outside the company can tell what a survey found" with scenarios {
+  set_time_limit(5m)
+  two_worlds.run(with_server, worlds => {
+    (ann, signed_out, disabled) = (new_engineer("ann"), new_engineer("cy"), new_engineer("bo"))
+    expect signed_out.post("/logout", "").status() == 204
+    expect log_in("chief").post("/engineers/bo/disable", "").status() == 204
+    expect register(ann, "north").status() == 201
+    _ = worlds.secretly(
+      owner: ann,
+      outsiders: [anonymous(), signed_out, disabled],
+      () => upload(ann, Sent { rows: "0,-1100,-900 2,-900,-700" }),
+    )
   })
 }
 
