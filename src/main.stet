@@ -18,6 +18,11 @@ import ./stations
 import ./surveys
 
 fn add_routes(edit router: http.Router<Text>) {
+  // A stranger can only sign in, or ask whether the server is up.
+  claim before http.Router.adds(_, route, _) {
+    route.entry is :credential | :staff or route.text is "POST /login" | "GET /healthz"
+  }
+
   accounts.add_routes(edit router)
   pipelines.add_routes(edit router)
   surveys.add_routes(edit router)
