@@ -353,6 +353,75 @@ test "replaced readings stay in the archive, by chainage and then by date" with 
   })
 }
 
+// ## Pages
+
+// Follows a list's cursors to its end, and returns each page's lines. `path` has a query.
+fn pages_of(engineer: TestClient, path: Str, list: Str, fields: Str) -> List<List<Text>> {
+  var pages = List<List<Text>>(), cursor = ""
+  loop {
+    reply = engineer.get("{path}&cursor={cursor}")
+    pages.push(lines_of(reply, list, fields))
+    if reply.json_at("next") == "null" { return pages }
+    expect reply.text_at("next") != cursor
+    cursor = reply.text_at("next")
+  }
+}
+
+test "the pipelines are read in pages, by id" with scenarios {
+  with_north(ann => {
+    for id in ["west", "north-2", "east"] { expect register(ann, id).status() == 201 }
+    expect pages_of(ann, "/pipelines?limit=3", "pipelines", "id")
+      == [["east", "north", "north-2"], ["west"]]
+    expect pages_of(ann, "/pipelines?limit=2", "pipelines", "id")
+      == [["east", "north"], ["north-2", "west"]]
+    for limit in [0, 1_001] { expect ann.get("/pipelines?limit={limit}").status() == 400 }
+  })
+}
+
+test "a pipeline's surveys are read in pages, by number, with their withdrawals" with scenarios {
+  with_north(ann => {
+    _ = register(ann, "north-2")
+    _ = upload(ann, Sent { rows: "0,-1100,-900", pipeline: "north-2" })
+    for _ in 0..11 { _ = upload(ann, Sent { rows: "0,-1100,-900" }) }
+    expect withdraw(log_in("chief"), 10).status() == 200
+
+    expect pages_of(ann, "/pipelines/north/surveys?limit=4", "surveys", "number")
+      == [["1", "2", "3", "4"], ["5", "6", "7", "8"], ["9", "10", "11"]]
+    last = pages_of(ann, "/pipelines/north/surveys?limit=4", "surveys", "withdrawal")[2]
+    expect last[0] == "null" and last[1].contains("It was the south line.") and last[2] == "null"
+    expect ann.get("/pipelines/south/surveys").status() == 404
+  })
+}
+
+test "an upload between two pages makes the list skip or repeat no station" with scenarios {
+  with_north(ann => {
+    _ = upload(ann, Sent { rows: "-4,-900,-700 -2.5,-900,-700 0,-900,-700" })
+    next = ann.get("/pipelines/north/work-list?limit=2").text_at("next")
+
+    // The first page's last station leaves the list, and new ones come on either side of it.
+    _ = upload(ann, Sent { rows: "-3,-900,-700 -2.5,-1100,-900 -2.49,-900,-700" })
+    expect work_of(ann, "cursor={next}") == ["-2.49 dig", "0.00 dig"]
+  })
+}
+
+test "a cursor that isn't this list's gets the first page, and hides no station" with scenarios {
+  with_north(ann => {
+    _ = register(ann, "north-2")
+    for pipeline in ["north", "north-2"] {
+      _ = upload(ann, Sent { rows: "0,-900,-700 2,-900,-700", pipeline })
+    }
+
+    for cursor in [
+      ann.get("/pipelines/north-2/work-list?limit=1").text_at("next"),
+      ann.get("/pipelines/north/archive?limit=1").text_at("next"),
+      "nonsense",
+      "1",
+    ] {
+      expect work_of(ann, "cursor={cursor}") == ["0.00 dig", "2.00 dig"]
+    }
+  })
+}
+
 // ## Withdrawals
 
 fn withdraw(admin: TestClient, number: Int) -> Reply {
