@@ -7,6 +7,7 @@ import server/access_test { Customer }
 import server/request_search
 import server/scenarios { Reply, TestClient, anonymous, as_user, kill, power_loss, start, wait }
 import server/two_worlds
+import ./model { Model, Peg, Walk, archive_fields, station_fields }
 
 fn with_server(scene: fn()) {
   scenarios.run(main, settings: ["ADMIN_NAME=chief", "ADMIN_PASSWORD=chief password"], scene)
@@ -107,6 +108,7 @@ test "an engineer can replace the password that the admin chose" with scenarios 
 // A scene starts on 2027-03-01, at 09:00 UTC.
 data Sent {
   rows: Text,
+  columns: Text = "chainage_m,on_mv,off_mv",
   pipeline: Text = "north",
   day: Text = "2027-02-10",
   cycle: Text = "cycle_on_ms=800 cycle_off_ms=200",
@@ -116,7 +118,7 @@ data Sent {
 // `rows` has a space between the rows of the file.
 fn upload(engineer: TestClient, sent: Sent) -> Reply {
   fields = "surveyed_on={sent.day} {sent.cycle} {sent.measured}"
-  file = "chainage_m,on_mv,off_mv\n{sent.rows.replace(" ", "\n")}"
+  file = "{sent.columns}\n{sent.rows.replace(" ", "\n")}"
   var parts = List<multipart.Part>()
   for field in fields.words() {
     (name, value) = field.cut('=')
@@ -353,6 +355,39 @@ test "replaced readings stay in the archive, by chainage and then by date" with 
   })
 }
 
+// ## Polarization
+
+const with_depolarized = "chainage_m,on_mv,off_mv,depolarized_mv"
+
+test "a depolarized reading and its verdict reach every reply" with scenarios {
+  with_north(ann => {
+    rows = "0,-900,-750,-650 1,-900,-749.99,-650 2,-900,-750, 3,-1100,-860,-800"
+    _ = upload(ann, Sent { rows, columns: with_depolarized })
+    _ = upload(ann, Sent { rows: "4,-900,-750,-500", columns: with_depolarized, measured: "" })
+    power_loss()
+    start([])
+
+    stations: List<Text> = [
+      "0.00 -750.00 -650.00 passed polarization_100_mv null",
+      "1.00 -749.99 -650.00 failed polarization_100_mv dig",
+      "2.00 -750.00 null failed instant_off_850_mv dig",
+      "3.00 -860.00 -800.00 passed instant_off_850_mv null",
+      "4.00 -750.00 -500.00 unverified instant_off_850_mv repeat",
+    ]
+    fields = "chainage_m off_mv depolarized_mv verdict criterion action"
+    expect lines_of(ann.get("/pipelines/north/profile"), "stations", fields) == stations
+    expect lines_of(ann.get("/pipelines/north/work-list"), "stations", fields)
+      == [stations[1], stations[2], stations[4]]
+    expect lines_of(ann.get("/pipelines/north/archive"), "readings", "depolarized_mv")
+      == ["-650.00", "-650.00", "null", "-800.00", "-500.00"]
+
+    passed = "0.00,-900.00,-750.00,-650.00,passed,polarization_100_mv,verified,,1,2027-02-10"
+    dig = "1.00,-900.00,-749.99,-650.00,failed,polarization_100_mv,verified,dig,1,2027-02-10"
+    expect sheet_lines(ann.get("/pipelines/north/verdicts.csv?to_m=1"))[1..] == [passed, dig]
+    expect sheet_lines(ann.get("/pipelines/north/work-list.csv?to_m=1"))[1..] == [dig]
+  })
+}
+
 // ## Pages
 
 // Follows a list's cursors to its end, and returns each page's lines. `path` has a query.
@@ -444,6 +479,84 @@ test "withdrawing a mistaken survey brings back the readings that it hid" with s
     expect archive_of(ann)
       == ["0.00 -700.00 1 current", "0.00 -900.00 2 withdrawn", "2.00 -900.00 2 withdrawn"]
     expect ann.get("/pipelines/north/surveys").text_at("surveys.1.withdrawal.by") == "chief"
+  })
+}
+
+// ## Against a plain model
+
+type Step = add(Walk) | add_bad_file(Walk) | withdraw(pick: u8) | lose_power
+type Steps = List<Step> where it.size <= 8
+
+type SmallPage = Int where 1 <= it <= 4
+data Asked { ends: (Peg, Peg), limit: SmallPage }
+
+fn sent_for(walk: Walk) -> Sent {
+  Sent {
+    rows: walk.rows().join(" "),
+    columns: with_depolarized,
+    pipeline: walk.pipeline(),
+    day: walk.date(),
+    measured: walk.timing.fields,
+  }
+}
+
+fn expect_pages(pages: [List<Text>], lines: [Text], limit: SmallPage) {
+  expect pages == if lines.is_empty() { [[]] } else { lines.chunks(limit).map(page => copy page) }
+}
+
+fn expect_same_lists(ann: TestClient, model: Model, pipeline: Str, asked: Asked) {
+  (from, to) = (min(asked.ends.0, asked.ends.1), max(asked.ends.0, asked.ends.1))
+  (at, stretch) = ("/pipelines/{pipeline}", "from_m={from}&to_m={to}")
+  for (list, sheet, verdicts) in [
+    ("profile?", "verdicts.csv?", "passed failed unverified"),
+    ("work-list?", "work-list.csv?", "failed unverified"),
+    ("work-list?action=dig&", "work-list.csv?action=dig&", "failed"),
+    ("work-list?action=repeat&", "work-list.csv?action=repeat&", "unverified"),
+  ] {
+    lines = model.stations(pipeline, from, to, verdicts)
+    pages = pages_of(ann, "{at}/{list}{stretch}&limit={asked.limit}", "stations", station_fields)
+    expect_pages(pages, lines, asked.limit)
+    expect sheet_lines(ann.get("{at}/{sheet}{stretch}"))[1..]
+      == lines.map(line => line.replace("null", "").replace(" ", ","))
+  }
+
+  for survey in 0..=model.survey_count(pipeline) {
+    wanted = if survey == 0 { "" } else { "&survey={survey}" }
+    path = "{at}/archive?{stretch}{wanted}&limit={asked.limit}"
+    lines = model.archive(pipeline, from, to, if survey == 0 { none } else { survey })
+    expect_pages(pages_of(ann, path, "readings", archive_fields), lines, asked.limit)
+  }
+}
+
+test "every list and sheet agrees with a plain model" (steps: Steps, asked: Asked) with scenarios {
+  set_time_limit(5m)
+  with_north(ann => {
+    expect register(ann, "north-2").status() == 201
+    chief = log_in("chief")
+    var model = Model {}
+    for step in steps {
+      match step {
+        :add(walk) => expect upload(ann, sent_for(walk)).int_at("number") == model.add(walk)
+        :add_bad_file(walk) => {
+          twice = (walk.rows() + walk.rows()).join(" ")
+          expect upload(ann, Sent { ..sent_for(walk), rows: twice }).status() == 400
+        }
+        :withdraw(pick) => if model.withdraw(pick) is some(survey) {
+          path = "/pipelines/{survey.walk.pipeline()}/surveys/{survey.number}/withdraw"
+          expect chief.post(path, `{"reason":"A slip."}`).status()
+            == if survey.is_withdrawn { 409 } else { 200 }
+        }
+        :lose_power => {
+          power_loss()
+          start([])
+        }
+      }
+    }
+
+    for pipeline in ["north", "north-2"] {
+      expect_same_lists(ann, model, pipeline, Asked { ends: (-2, 2), limit: 4 })
+      expect_same_lists(ann, model, pipeline, asked)
+    }
   })
 }
 

@@ -1,0 +1,129 @@
+// A slow, plain version of the service, for main.tests to compare it with. It's written from
+// README.md, and imports none of the service's code, so that no slip can be in both.
+
+// There are few of each, so that surveys often share a day and some stations, and sit on a limit.
+pub type Peg = Int where -2 <= it <= 2
+pub type Day = Int where 1 <= it <= 3
+
+pub table Off | mv: Int {
+  good        | -900
+  at_limit    | -850
+  just_short  | -849
+  poor        | -750
+}
+
+pub table Depolarized | mv: Int? {
+  left_blank          | none
+  far                 | -650
+  near                | -651
+}
+
+// The interrupter is set to 800 ms on and 200 ms off.
+pub table Measured | fields: Str                              | shown: Str {
+  on_time          | "measured_on_ms=801 measured_off_ms=199" | "verified"
+  at_edge          | "measured_on_ms=760 measured_off_ms=210" | "verified"
+  late             | "measured_on_ms=800 measured_off_ms=211" | "out_of_tolerance"
+  skipped          | ""                                       | "not_measured"
+}
+
+pub data Taken { off: Off, depolarized: Depolarized }
+pub type Pegs = Map<Peg, Taken> where not it.is_empty()
+pub data Walk { is_north_2: Bool, day: Day, timing: Measured, pegs: Pegs }
+
+pub fn Walk.pipeline(self) -> Str {
+  if @is_north_2 { "north-2" } else { "north" }
+}
+
+pub fn Walk.date(self) -> Text { "2027-02-0{@day}" }
+
+fn on_mv_at(peg: Peg) -> Int { -1_200 + peg }
+
+pub fn Walk.rows(self) -> List<Text> {
+  @pegs.map((peg, taken) => {
+    "{peg},{on_mv_at(peg)},{taken.off.mv},{taken.depolarized.mv.map(mv => "{mv}") else ""}"
+  })
+}
+
+pub data Filed { walk: Walk, number: Int, is_withdrawn: Bool = false }
+pub data Model { surveys: List<Filed> = [] }
+
+pub fn Model.survey_count(self, pipeline: Str) -> Int {
+  @surveys.count(survey => survey.walk.pipeline() == pipeline)
+}
+
+// Returns the survey's number.
+pub fn Model.add(edit self, walk: Walk) -> Int {
+  number = @survey_count(walk.pipeline()) + 1
+  @surveys.push(Filed { walk, number })
+  number
+}
+
+// Withdraws one of the surveys, if there are any, and returns it as it was before.
+pub fn Model.withdraw(edit self, pick: u8) -> Filed? {
+  if @surveys.is_empty() { return none }
+  at = Int(pick) % @surveys.size
+  before = copy @surveys[at]
+  @surveys[at].is_withdrawn = true
+  before
+}
+
+// The surveys that measured a station, from the first that was walked to the last.
+fn Model.history(self, pipeline: Str, peg: Peg) -> List<Filed> {
+  @surveys
+    .filter(survey => survey.walk.pipeline() == pipeline and survey.walk.pegs.has(peg))
+    .sorted_by(survey => survey.walk.day)
+}
+
+fn Model.standing(self, pipeline: Str, peg: Peg) -> Filed? {
+  @history(pipeline, peg).filter(survey => not survey.is_withdrawn).last()
+}
+
+// README.md's table: the verdict, the criterion and the action.
+fn row_for(taken: Taken, timing: Measured) -> (Str, Str, Str) {
+  if timing.shown != "verified" { return ("unverified", "instant_off_850_mv", "repeat") }
+  if taken.off.mv <= -850 { return ("passed", "instant_off_850_mv", "null") }
+  depolarized = taken.depolarized.mv else return ("failed", "instant_off_850_mv", "dig")
+  if taken.off.mv <= depolarized - 100 { return ("passed", "polarization_100_mv", "null") }
+  ("failed", "polarization_100_mv", "dig")
+}
+
+fn figures(peg: Peg, taken: Taken) -> Text {
+  depolarized = taken.depolarized.mv.map(mv => "{mv}.00") else "null"
+  "{peg}.00 {on_mv_at(peg)}.00 {taken.off.mv}.00 {depolarized}"
+}
+
+pub const station_fields =
+  "chainage_m on_mv off_mv depolarized_mv verdict criterion timing action survey surveyed_on"
+
+// A line of `station_fields` for each station that has one of the verdicts.
+pub fn Model.stations(self, pipeline: Str, from: Peg, to: Peg, verdicts: Str) -> List<Text> {
+  var lines = List<Text>()
+  for peg in from..=to {
+    Filed { walk, number, .. } = @standing(pipeline, peg) else continue
+    (verdict, criterion, action) = row_for(walk.pegs[peg], walk.timing)
+    if not verdicts.words().has(verdict) { continue }
+    judged = "{verdict} {criterion} {walk.timing.shown} {action}"
+    lines.push("{figures(peg, walk.pegs[peg])} {judged} {number} {walk.date()}")
+  }
+
+  lines
+}
+
+pub const archive_fields = "chainage_m on_mv off_mv depolarized_mv timing survey surveyed_on status"
+
+// A line of `archive_fields` for each reading, or for each of one survey's.
+pub fn Model.archive(self, pipeline: Str, from: Peg, to: Peg, wanted: Int?) -> List<Text> {
+  var lines = List<Text>()
+  for peg in from..=to {
+    for survey in @history(pipeline, peg) {
+      Filed { walk, number, is_withdrawn } = survey
+      if wanted is not none and wanted != some(number) { continue }
+      is_current = @standing(pipeline, peg)?.number == some(number)
+      status = if is_withdrawn { "withdrawn" } else if is_current { "current" } else { "replaced" }
+      source = "{walk.timing.shown} {number} {walk.date()}"
+      lines.push("{figures(peg, walk.pegs[peg])} {source} {status}")
+    }
+  }
+
+  lines
+}
