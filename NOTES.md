@@ -7,8 +7,10 @@
    one measurement stands for the whole of a day's file.
 2. **Which criteria are there besides -850 mV instant-off?** SPEC.md speaks of criteria and defines
    one. Here a station that misses -850 mV is judged on 100 mV of polarization, but only if the file
-   gives its depolarized potential. Nothing flags overprotection, or an off reading that is more
-   negative than its on reading.
+   gives its depolarized potential. That has to be negative for a pass, since a lost minus sign or a
+   logger's 0 for "not measured" would otherwise pass almost any station. So a pipe that really is
+   positive when depolarized, as under stray current, goes on the dig list. Nothing flags
+   overprotection, or an off reading that is more negative than its on reading.
 3. **What makes two readings the same station?** Here it's the same chainage, to the centimetre. So
    a repeat survey that lands between the old stations adds to them, and the old ones stay on the
    work list. Replacing the whole stretch could drop a failing station that nobody measured again.

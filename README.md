@@ -38,7 +38,7 @@ A station gets the first row that fits:
 | Timing isn't verified | `unverified` | `instant_off_850_mv` | `repeat` |
 | Off is at or below -850 mV | `passed` | `instant_off_850_mv` | |
 | No depolarized potential | `failed` | `instant_off_850_mv` | `dig` |
-| Off is at least 100 mV below depolarized | `passed` | `polarization_100_mv` | |
+| Depolarized is negative, and off is at least 100 mV below it | `passed` | `polarization_100_mv` | |
 | Otherwise | `failed` | `polarization_100_mv` | `dig` |
 
 ## Routes

@@ -57,7 +57,7 @@ pub fn judge(potentials: Potentials, timing: Timing) -> Verdict {
   claim (result.criterion is :polarization_100_mv)
     == (timing is :verified and potentials.off_mv > -850 and potentials.depolarized_mv is not none)
   claim if result.criterion is :polarization_100_mv and potentials.depolarized_mv is some(base) {
-    (result.outcome is :passed) == (potentials.off_mv <= base - 100)
+    (result.outcome is :passed) == (base < 0 and potentials.off_mv <= base - 100)
   }
 
   if timing is not :verified {
@@ -70,7 +70,7 @@ pub fn judge(potentials: Potentials, timing: Timing) -> Verdict {
 
   depolarized = potentials.depolarized_mv
     else return Verdict { outcome: :failed, criterion: :instant_off_850_mv }
-  is_polarized = depolarized - potentials.off_mv >= least_polarization
+  is_polarized = depolarized < 0 and depolarized - potentials.off_mv >= least_polarization
   Verdict { outcome: if is_polarized { :passed } else { :failed }, criterion: :polarization_100_mv }
 }
 
@@ -79,6 +79,15 @@ pub fn judge(potentials: Potentials, timing: Timing) -> Verdict {
 pub proof fn better_off_reading_passes_too(passing: Potentials, other: Potentials, timing: Timing) {
   require other.off_mv <= passing.off_mv and other.depolarized_mv == passing.depolarized_mv
   claim if judge(passing, timing).outcome is :passed { judge(other, timing).outcome is :passed }
+}
+
+// A potential that isn't negative has most likely lost its sign, or is a logger's 0 for "not
+// measured". It mustn't keep a station off the dig list.
+pub proof fn no_pass_rests_on_a_lost_sign(potentials: Potentials, timing: Timing) {
+  claim if potentials.off_mv >= 0 { judge(potentials, timing).outcome is not :passed }
+  claim if potentials.off_mv > -850 and potentials.depolarized_mv is some(base) and base >= 0 {
+    judge(potentials, timing).outcome is not :passed
+  }
 }
 
 pub type Action = dig | repeat

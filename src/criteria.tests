@@ -35,6 +35,14 @@ test "a station that misses -850 mV is judged on polarization if that was measur
   expect verdict_of(-860, -800, :verified) == (:passed, :instant_off_850_mv)
 }
 
+test "a depolarized potential that isn't negative earns no pass" {
+  expect verdict_of(900, 1000, :verified) == (:failed, :polarization_100_mv)
+  expect verdict_of(-600, 650, :verified) == (:failed, :polarization_100_mv)
+  expect verdict_of(-300, 0, :verified) == (:failed, :polarization_100_mv)
+  expect verdict_of(-300, -0.01, :verified) == (:passed, :polarization_100_mv)
+  expect verdict_of(-900, 0, :verified) == (:passed, :instant_off_850_mv)
+}
+
 test "without verified timing, good and bad readings are both unverified" {
   timing: Timing = each(:not_measured, :out_of_tolerance)
   expect verdict_of(-1000, none, timing) == (:unverified, :instant_off_850_mv)

@@ -16,6 +16,7 @@ pub table Depolarized | mv: Int? {
   left_blank          | none
   far                 | -650
   near                | -651
+  zero                | 0
 }
 
 // The interrupter is set to 800 ms on and 200 ms off.
@@ -83,7 +84,8 @@ fn row_for(taken: Taken, timing: Measured) -> (Str, Str, Str) {
   if timing.shown != "verified" { return ("unverified", "instant_off_850_mv", "repeat") }
   if taken.off.mv <= -850 { return ("passed", "instant_off_850_mv", "null") }
   depolarized = taken.depolarized.mv else return ("failed", "instant_off_850_mv", "dig")
-  if taken.off.mv <= depolarized - 100 { return ("passed", "polarization_100_mv", "null") }
+  is_polarized = depolarized < 0 and taken.off.mv <= depolarized - 100
+  if is_polarized { return ("passed", "polarization_100_mv", "null") }
   ("failed", "polarization_100_mv", "dig")
 }
 
