@@ -36,11 +36,14 @@
 
 - One bad row refuses a whole file, and the error gives its line. That includes a missing off
   reading, a chainage that comes twice, and a number that would have to be rounded.
-- Column names ignore case and surrounding spaces. Blank rows are skipped. Other columns, such as
-  remarks or GPS positions, are ignored and aren't archived. A file may have 200 columns.
+- Column names ignore case and surrounding spaces, and no name may come twice. Empty lines and rows
+  of blank cells are skipped, and any other line needs a cell for each column. Other columns, such
+  as remarks or GPS positions, are ignored and aren't archived. A file may have 200 columns.
+- A quoted cell of several lines refuses the file if it holds three bare numbers between commas or
+  line breaks. That's how two ditto marks (") in the remarks would swallow the readings between them.
 - Potentials keep their sign as sent, so +900 mV fails. They may be up to 100 V either way, chainage
   up to 100,000 km either way, and an on or off time up to an hour.
-- A form is refused if it has an unknown field, or only one of the two measured times.
+- A form is refused if it has an unknown or repeated field, or only one of the two measured times.
 - A survey can't be dated a day that hasn't yet begun in any time zone.
 - Each upload is a new survey, numbered from 1 within its pipeline, even if its file was sent before.
   To supply timing that was left out, upload the file again with the same date.

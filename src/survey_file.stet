@@ -41,6 +41,10 @@ fn read_rows(text: Str, limit: Int) -> List<Reading> {
       fail error.new(413, "a file may have at most {limit} readings")
     }
 
+    if rows.row.any(cell => has_swallowed_row(cell)) {
+      fail error.bad_request("a quoted cell on line {rows.line} runs on over other rows")
+    }
+
     Row { chainage_m, on_mv, off_mv, depolarized_mv } = rows.decode<Row>(row_options)
     if line_of.get(chainage_m) is some(earlier) {
       fail error.bad_request("lines {earlier} and {rows.line} have the same chainage")
@@ -51,4 +55,18 @@ fn read_rows(text: Str, limit: Int) -> List<Reading> {
   }
 
   readings
+}
+
+const cell_ends = ascii_set(",\n")
+
+// To CSV, two ditto marks in the remarks are one quoted cell, which holds the readings between
+// them. A reading is at least three numbers.
+fn has_swallowed_row(cell: Str) -> Bool {
+  if not cell.has('\n') { return false }
+  var numbers = 0
+  for part in cell.split_in(cell_ends) {
+    if part.trim().to_float() is not none { numbers += 1 }
+  }
+
+  numbers >= 3
 }

@@ -36,6 +36,25 @@ test "an off reading is never rounded, guessed or left out" {
   expect refusal.starts_with("400 off_mv") and refusal.contains("line 3")
 }
 
+test "ditto marks in the remarks can't swallow the rows between them" {
+  refusal = "400 a quoted cell on line 2 runs on over other rows"
+  expect refusal_of("chainage_m,on_mv,off_mv,remark\n1,-1100,-900,\"\n2,-900,-700,\"\n") == refusal
+  expect refusal_of("remark,chainage_m,on_mv,off_mv\r\n\",1,-900,-700\r\n\",2,-1100,-900")
+    == refusal
+}
+
+test "a remark may have several lines, or several numbers" {
+  remark = each("road 12\nposts 3, 4, 5 bent", "1,2,3")
+  expect refusal_of("chainage_m,on_mv,off_mv,remark\n1,-1100,-900,\"{remark}\"") == "accepted"
+}
+
+test "a file whose columns could be misread is refused" {
+  expect refusal_of("chainage_m,on_mv,off_mv,OFF_mV\n1,-1100,-900,-700")
+    == "400 two columns have the same name, on line 1"
+  expect refusal_of("{header}1,5,-1100,-700")
+    == "400 a row has a different number of cells than the header, on line 2"
+}
+
 test "a file may have as many readings as the limit, and no more" {
   three = "{header}1,-1,-1\n2,-1,-1\n3,-1,-1\n"
   expect refusal_of(three) == "accepted"
