@@ -2,7 +2,7 @@
 import server/saved_state { Tx }
 import server/store
 import ./criteria { Potentials }
-import ./survey { Chainage, Reading, Survey, SurveyRank, Withdrawal }
+import ./survey { Chainage, Reading, Survey, SurveyRank, Withdrawal, have_distinct_chainages }
 
 // Engineers have the role 0.
 pub const admin_role = 1
@@ -76,7 +76,9 @@ spec fn State.withdraws_only_surveys(self) -> Bool {
 spec fn State.knows_survey_of_each_reading(self) -> Bool {
   every key: (Text, Chainage, SurveyRank) {
     if @archive.row(key) is not none {
-      @surveys.row((key.0, key.2.number))?.surveyed_on == some(key.2.surveyed_on)
+      @surveys.row((key.0, key.2.number)) is some(survey)
+        and survey.surveyed_on == key.2.surveyed_on
+        and survey.extent.covers(key.1)
     }
   }
 }
@@ -90,9 +92,14 @@ pub proof fn new_state_is_valid() { claim State {}.is_valid() }
 // ## Changes
 
 // Archives a survey, and puts its readings in the profile wherever no later survey has one. Returns
-// its number. No two of the readings may have the same chainage.
+// its number.
 pub fn State.add_survey(edit self, pipeline: Str, take survey: Survey, readings: [Reading]) -> Int {
+  proved require have_distinct_chainages(readings)
+  proved require every reading in readings { survey.extent.covers(reading.chainage_m) }
   claim @keeps_archive_of(old self)
+  claim (old @surveys).row((pipeline, result)) is none
+  claim @surveys.differs_only_at(old @surveys, (pipeline, result))
+  claim identical(@withdrawals, old @withdrawals)
   claim @surveys.row((pipeline, result)) == some(old survey)
   claim if (old self).is_valid() { @is_valid() }
   claim every reading in readings {
@@ -103,6 +110,15 @@ pub fn State.add_survey(edit self, pipeline: Str, take survey: Survey, readings:
         SurveyRank { surveyed_on: (old survey).surveyed_on, number: result },
       )
     ) == some(reading.potentials)
+  }
+
+  // Nothing else is archived.
+  claim every key: (Text, Chainage, SurveyRank) {
+    if @archive.row(key) is some(potentials) and (old @archive).row(key) is none {
+      key.0 == pipeline
+        and key.2 == SurveyRank { surveyed_on: (old survey).surveyed_on, number: result }
+        and readings.has(Reading { chainage_m: key.1, potentials })
+    }
   }
 
   number = @surveys.count_under(pipeline) + 1
@@ -209,6 +225,15 @@ pub State is saved_state.Stored {
     kept_readings_stay =
       tx.keeps_rule("an archived reading is never changed or removed", readings_stay)
     proved require kept_readings_stay
+
+    // Otherwise a reading could borrow the verified timing of an earlier survey.
+    readings_come_with_survey = archive.all_changes(before.archive, ((id, _, rank), _, _) => {
+      surveys.has((id, rank.number)) and not before.surveys.has((id, rank.number))
+    })
+
+    kept_readings_come_with_survey =
+      tx.keeps_rule("a reading is archived only along with its survey", readings_come_with_survey)
+    proved require kept_readings_come_with_survey
 
     withdrawals_stay = withdrawals.all_old_rows(before.withdrawals, _ => false)
     kept_withdrawals_stay = tx.keeps_rule("a withdrawal is final", withdrawals_stay)

@@ -115,6 +115,15 @@ test "nothing that was archived can be changed or removed" {
   expect not is_allowed(state => state.archive.put(("north", 0, rank_of(1)), off_at(-1)))
 }
 
+test "a reading is archived only along with its survey" {
+  expect is_allowed(state => {
+    _ = state.add_walk(Walk { is_north: true, day: 3, offs: Map.of_pairs([(1, -900)]) })
+  })
+
+  expect not is_allowed(state => state.archive.put(("north", 1, rank_of(2)), off_at(-900)))
+  expect not is_allowed(state => state.archive.put(("north", 1, rank_of(3)), off_at(-900)))
+}
+
 test "a failing station can't be dropped, improved or put back to an older reading" {
   expect not is_allowed(state => state.profile.remove(("north", 0)))
   expect not is_allowed(state => state.show(2, -900))

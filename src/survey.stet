@@ -11,8 +11,16 @@ pub type Chainage = Metres where -max_chainage <= it <= max_chainage
 
 pub data Reading { chainage_m: Chainage, potentials: Potentials }
 
+pub spec fn have_distinct_chainages(readings: [Reading]) -> Bool {
+  every i in 0..readings.size {
+    every j in 0..i { readings[j].chainage_m != readings[i].chainage_m }
+  }
+}
+
 // The stretch that a survey covered.
 pub data Extent { from_m: Chainage, to_m: Chainage, reading_count: Size }
+
+pub spec fn Extent.covers(self, chainage: Chainage) -> Bool { @from_m <= chainage <= @to_m }
 
 // What's known about a survey apart from its readings.
 pub data Survey {

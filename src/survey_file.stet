@@ -3,7 +3,7 @@
 import csv
 import error
 import ./criteria { Potential, Potentials }
-import ./survey { Chainage, Reading }
+import ./survey { Chainage, Reading, have_distinct_chainages }
 
 // That's 50 km at one reading a metre, which is several days' walking.
 pub const max_readings = 50_000
@@ -17,6 +17,21 @@ const row_options = csv.RecordOptions { allow_missing: ["depolarized_mv"], trim_
 
 // Returns at least one reading, in strictly increasing chainage, whichever way the line was walked.
 pub fn read(file: [u8], limit: Int = max_readings) -> List<Reading> {
+  claim if succeeds {
+    1 <= result.size <= limit and have_distinct_chainages(result)
+  }
+
+  claim if succeeds {
+    every i in 0..result.size {
+      every j in 0..i { result[j].chainage_m < result[i].chainage_m }
+    }
+  }
+
+  // Sorting loses no row, and adds none.
+  claim if succeeds {
+    any read_rows(_, _) returned rows { is_permutation(result, rows) }
+  }
+
   // The columns that count are ASCII, so a logger's remarks may be in any encoding that extends it.
   readings = read_rows(file.utf8_lossy(), limit) catch e {
     match e {
@@ -31,11 +46,18 @@ pub fn read(file: [u8], limit: Int = max_readings) -> List<Reading> {
 }
 
 fn read_rows(text: Str, limit: Int) -> List<Reading> {
+  claim if succeeds {
+    result.size <= max(limit, 0) and have_distinct_chainages(result)
+  }
+
   var rows = csv.named_reader(text, ',', max_columns)
   rows.rename_columns(name => name.trim().lower_ascii())
 
   var readings = List<Reading>(), line_of = Map<Chainage, Int>()
   while rows.next() {
+    invariant have_distinct_chainages(readings)
+    invariant every reading in readings { line_of.has(reading.chainage_m) }
+
     if rows.row.all(cell => cell.is_blank()) { continue }
     if readings.size >= limit {
       fail error.new(413, "a file may have at most {limit} readings")

@@ -5,16 +5,19 @@ import time
 import ./criteria {
   CycleSettings, Interruption, MeasuredCycle, MeasuredTime, Milliseconds, SetTime,
 }
-import ./survey { Extent, Reading }
+import ./survey { Extent, Reading, have_distinct_chainages }
 import ./survey_file
 
-pub data Upload {
-  surveyed_on: time.Date,
-  interruption: Interruption,
-  file_name: Text,
-  extent: Extent,
-  readings: List<Reading>,
+pub type Upload {
+  pub readonly surveyed_on: time.Date,
+  pub readonly interruption: Interruption,
+  pub readonly file_name: Text,
+  pub readonly extent: Extent,
+  pub readonly readings: List<Reading>,
 }
+  claim have_distinct_chainages(@readings)
+  claim @extent.reading_count == @readings.size
+  claim every reading in @readings { @extent.covers(reading.chainage_m) }
 
 const field_names: List<Text> = [
   "surveyed_on", "cycle_on_ms", "cycle_off_ms", "measured_on_ms", "measured_off_ms",

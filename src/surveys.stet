@@ -8,9 +8,9 @@ import server/saved_state { Tx }
 import server/verbs { Verbs }
 import ./criteria { MeasuredTime, SetTime, Timing }
 import ./pipelines { Paging }
-import ./state { database }
-import ./survey { Chainage, Reason, Survey, Withdrawal, could_have_been_walked }
-import ./survey_form
+import ./state { database, State }
+import ./survey { Chainage, Reason, Survey, SurveyRank, Withdrawal, could_have_been_walked }
+import ./survey_form { Upload }
 
 pub fn add_routes(edit router: http.Router<Text>) {
   router.read("GET /pipelines/:pipeline/surveys", list)
@@ -76,23 +76,48 @@ fn upload(
 ) -> Response {
   sent = request.compute(() => Frozen.of(survey_form.read(form)))
   database.write(request, caller, (state, tx) => {
-    pipelines.check_registered(state, pipeline)
-    if not could_have_been_walked(sent.surveyed_on, tx.now) {
-      fail error.with_field(error.bad_request("can't be in the future"), "surveyed_on")
-    }
-
-    survey = Survey {
-      surveyed_on: sent.surveyed_on,
-      interruption: sent.interruption,
-      extent: sent.extent,
-      file_name: sent.file_name,
-      uploaded_by: author_of(tx),
-      uploaded_at: tx.now,
-    }
-
-    number = state.add_survey(pipeline, survey, sent.readings)
+    (number, survey) = save(edit state, pipeline, sent, author_of(tx), tx.now)
     Created(view_of(number, survey, withdrawal: none)).respond()
   })
+}
+
+// Returns the new survey and its number.
+fn save(edit state: State, pipeline: Str, sent: Upload, by: Str, now: Moment) -> (Int, Survey) {
+  claim succeeds
+    == ((old state).pipelines.has(pipeline) and could_have_been_walked(sent.surveyed_on, now))
+  claim if succeeds {
+    state.surveys.row((pipeline, result.0)) == some(result.1)
+      and result.1.surveyed_on == sent.surveyed_on
+      and result.1.interruption == sent.interruption
+  }
+
+  claim if succeeds {
+    every reading in sent.readings {
+      state.archive.row(
+        (
+          pipeline,
+          reading.chainage_m,
+          SurveyRank { surveyed_on: sent.surveyed_on, number: result.0 },
+        )
+      ) == some(reading.potentials)
+    }
+  }
+
+  pipelines.check_registered(state, pipeline)
+  if not could_have_been_walked(sent.surveyed_on, now) {
+    fail error.with_field(error.bad_request("can't be in the future"), "surveyed_on")
+  }
+
+  survey = Survey {
+    surveyed_on: sent.surveyed_on,
+    interruption: sent.interruption,
+    extent: sent.extent,
+    file_name: sent.file_name,
+    uploaded_by: by,
+    uploaded_at: now,
+  }
+
+  (state.add_survey(pipeline, survey, sent.readings), survey)
 }
 
 data Why is Json { reason: Reason }
