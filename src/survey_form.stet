@@ -23,7 +23,43 @@ const field_names: List<Text> = [
   "surveyed_on", "cycle_on_ms", "cycle_off_ms", "measured_on_ms", "measured_off_ms",
 ]
 
+spec fn gives_time(fields: Fields, name: Str, time_ms: Milliseconds) -> Bool {
+  any field in fields.all {
+    field.0 == name and Milliseconds.read(field.1.trim()) == some(time_ms)
+  }
+}
+
+spec fn leaves_blank(fields: Fields, name: Str) -> Bool {
+  every field in fields.all {
+    if field.0 == name { field.1.trim() == "" }
+  }
+}
+
+// Each time comes from its own field, so a setting never stands in for a measurement.
+spec fn gives_interruption(fields: Fields, interruption: Interruption) -> Bool {
+  gives_time(fields, "cycle_on_ms", interruption.settings.on_ms)
+    and gives_time(fields, "cycle_off_ms", interruption.settings.off_ms)
+    and match interruption.measured {
+      some(cycle) => gives_time(fields, "measured_on_ms", cycle.on_ms)
+        and gives_time(fields, "measured_off_ms", cycle.off_ms)
+      none => leaves_blank(fields, "measured_on_ms") and leaves_blank(fields, "measured_off_ms")
+    }
+}
+
 pub fn read(form: multipart.Form) -> Upload {
+  claim if succeeds { gives_interruption(form.fields, result.interruption) }
+  claim if succeeds {
+    any field in form.fields.all {
+      field.0 == "surveyed_on" and time.Date.read(field.1.trim()) == some(result.surveyed_on)
+    }
+  }
+
+  claim if succeeds {
+    any survey_file.read(file, _) returned readings {
+      file == form.files[0].content and readings == result.readings
+    }
+  }
+
   // A misspelled name would otherwise leave a whole day's stations unverified.
   for (name, _) in form.fields.all {
     if not field_names.has(name) {
@@ -51,6 +87,8 @@ pub fn read(form: multipart.Form) -> Upload {
 }
 
 fn interruption_in(fields: Fields) -> Interruption {
+  claim if succeeds { gives_interruption(fields, result) }
+
   settings = CycleSettings {
     on_ms: set_time_in(fields, "cycle_on_ms"),
     off_ms: set_time_in(fields, "cycle_off_ms"),
@@ -72,6 +110,8 @@ fn interruption_in(fields: Fields) -> Interruption {
 fn text_in(fields: Fields, name: Str) -> Text { (fields.get(name) else "").trim() }
 
 fn milliseconds_in(fields: Fields, name: Str) -> Milliseconds {
+  claim if succeeds { gives_time(fields, name, result) }
+
   number = Milliseconds.read(text_in(fields, name))
   error.check_field(name, number, "must be a number with at most 2 decimal places")
 }
