@@ -20,7 +20,18 @@ pub fn add_routes(edit router: http.Router<Text>) {
 
 type Status = current | replaced | withdrawn
 
+// This goes by the archive alone, though `status_of` takes a shortcut through the profile.
+spec fn true_status(state: State, pipeline: Text, chainage: Chainage, rank: SurveyRank) -> Status {
+  if state.withdrawals.row((pipeline, rank.number)) is not none { return :withdrawn }
+  is_outranked = any other: SurveyRank { other > rank and state.stands(pipeline, chainage, other) }
+  if is_outranked { :replaced } else { :current }
+}
+
 fn status_of(state: State, pipeline: Str, chainage: Chainage, rank: SurveyRank) -> Status {
+  claim if state.is_valid() and state.archive.row((pipeline, chainage, rank)) is not none {
+    result == true_status(state, pipeline, chainage, rank)
+  }
+
   if state.is_withdrawn(pipeline, rank.number) { return :withdrawn }
   if state.profile.get((pipeline, chainage))?.survey == some(rank) { :current } else { :replaced }
 }
@@ -39,6 +50,16 @@ data ArchivedReading {
 
 ArchivedReading is Json { writes_null = true }
 
+spec fn ArchivedReading.is_true_of(self, state: State, pipeline: Text) -> Bool {
+  opaque
+  rank = SurveyRank { surveyed_on: @surveyed_on, number: @survey }
+  state.archive.row((pipeline, @chainage_m, rank))
+      == some(Potentials { on_mv: @on_mv, off_mv: @off_mv, depolarized_mv: @depolarized_mv })
+    and state.surveys.row((pipeline, @survey)) is some(survey)
+    and @timing == survey.interruption.timing()
+    and @status == true_status(state, pipeline, @chainage_m, rank)
+}
+
 fn view_of(
   state: State,
   pipeline: Str,
@@ -46,6 +67,11 @@ fn view_of(
   rank: SurveyRank,
   potentials: Potentials,
 ) -> ArchivedReading {
+  claim if state.is_valid()
+      and state.archive.row((pipeline, chainage_m, rank)) == some(potentials) {
+    result.is_true_of(state, pipeline)
+  }
+
   ArchivedReading {
     chainage_m,
     on_mv: potentials.on_mv,
@@ -60,8 +86,58 @@ fn view_of(
 
 data Wanted is http.Query { survey: Int? }
 
+fn Wanted.has(self, rank: SurveyRank) -> Bool { @survey is none or @survey == some(rank.number) }
+
 data ReadingPage { readings: List<ArchivedReading>, next: Text? }
 ReadingPage is Json { writes_null = true }
+
+// If one survey is wanted, only its own extent has to be searched.
+fn narrowed(state: State, pipeline: Str, stretch: Stretch, wanted: Wanted) -> Stretch {
+  claim if succeeds {
+    result.from_m >= stretch.from_m and result.to_m <= stretch.to_m
+  }
+
+  claim if succeeds and state.is_valid() {
+    every key: (Text, Chainage, SurveyRank) {
+      if key.0 == pipeline and wanted.has(key.2) and state.archive.row(key) is not none {
+        result.covers(key.1) == stretch.covers(key.1)
+      }
+    }
+  }
+
+  number = wanted.survey else return stretch
+  extent = error.found(state.surveys.get((pipeline, number))).extent
+  Stretch { from_m: max(stretch.from_m, extent.from_m), to_m: min(stretch.to_m, extent.to_m) }
+}
+
+fn page_of(
+  state: State,
+  pipeline: Str,
+  stretch: Stretch,
+  paging: LongPaging,
+  wanted: Wanted,
+) -> ReadingPage {
+  claim if succeeds and state.is_valid() {
+    every reading in result.readings { reading.is_true_of(state, pipeline) }
+  }
+
+  pipelines.check_registered(state, pipeline)
+  stretch.check_direction()
+  Stretch { from_m, to_m } = narrowed(state, pipeline, stretch, wanted)
+  rows = state.archive.all().under(pipeline).from((pipeline, from_m)).through((pipeline, to_m))
+  prove every key: (Text, Chainage, SurveyRank) {
+    if rows.plan.rows.get(key) is some(potentials) {
+      key.0 == pipeline and state.archive.row(key) == some(potentials)
+    }
+  }
+
+  page = rows.page(paging.cursor, paging.limit, ((_, chainage, rank), potentials) => {
+    if not wanted.has(rank) { return none }
+    view_of(state, pipeline, chainage, rank, potentials)
+  }, max_bytes: system.no_limit)
+
+  ReadingPage { readings: page.items, next: page.next }
+}
 
 fn list(
   _: SignedIn<Text>,
@@ -71,21 +147,8 @@ fn list(
   paging: LongPaging,
   wanted: Wanted,
 ) -> Response {
-  database.read(request, state => {
-    pipelines.check_registered(state, pipeline)
-    stretch.check_direction()
-    var from_m = stretch.from_m, to_m = stretch.to_m
-    if wanted.survey is some(number) {
-      extent = error.found(state.surveys.get((pipeline, number))).extent
-      (from_m, to_m) = (max(from_m, extent.from_m), min(to_m, extent.to_m))
-    }
-
-    rows = state.archive.all().under(pipeline).from((pipeline, from_m)).through((pipeline, to_m))
-    page = rows.page(paging.cursor, paging.limit, ((_, chainage, rank), potentials) => {
-      if wanted.survey is some(number) and number != rank.number { return none }
-      view_of(state, pipeline, chainage, rank, potentials)
-    }, max_bytes: system.no_limit)
-
-    http.json_of(200, ReadingPage { readings: page.items, next: page.next })
-  })
+  database.read(
+    request,
+    state => http.json_of(200, page_of(state, pipeline, stretch, paging, wanted)),
+  )
 }

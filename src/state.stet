@@ -42,7 +42,7 @@ spec fn State.keeps_archive_of(self, earlier: State) -> Bool {
 }
 
 // Whether this survey has a reading at this station, and hasn't been withdrawn.
-spec fn State.stands(self, pipeline: Text, chainage: Chainage, rank: SurveyRank) -> Bool {
+pub spec fn State.stands(self, pipeline: Text, chainage: Chainage, rank: SurveyRank) -> Bool {
   @archive.row((pipeline, chainage, rank)) is not none
     and @withdrawals.row((pipeline, rank.number)) is none
 }
@@ -83,7 +83,7 @@ spec fn State.knows_survey_of_each_reading(self) -> Bool {
   }
 }
 
-spec fn State.is_valid(self) -> Bool {
+pub spec fn State.is_valid(self) -> Bool {
   @shows_latest_readings() and @withdraws_only_surveys() and @knows_survey_of_each_reading()
 }
 
@@ -143,7 +143,9 @@ pub fn State.is_withdrawn(self, pipeline: Str, number: Int) -> Bool {
 // survey must not have been withdrawn already.
 pub fn State.withdraw(edit self, pipeline: Str, number: Int, take withdrawal: Withdrawal) {
   require @surveys.has((pipeline, number))
+  claim @withdrawals.row((pipeline, number)) == some(old withdrawal)
   claim @is_withdrawn(pipeline, number)
+  claim @withdrawals.differs_only_at(old @withdrawals, (pipeline, number))
   claim if (old self).is_valid() { @is_valid() }
 
   @withdrawals.insert((pipeline, number), withdrawal)
