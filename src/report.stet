@@ -2,9 +2,11 @@
 import csv
 import json { Json }
 import time
-import ./criteria { Action, Criterion, Outcome, Potential, Timing, Verdict, action_for, judge }
+import ./criteria {
+  Action, Criterion, Outcome, Potential, Potentials, Timing, Verdict, action_for, judge,
+}
 import ./state { State, Station }
-import ./survey { Chainage }
+import ./survey { Chainage, SurveyRank }
 
 pub data StationReport {
   chainage_m: Chainage,
@@ -25,6 +27,25 @@ pub StationReport is csv.Csv
 pub fn timing_of(state: State, pipeline: Str, number: Int) -> Timing {
   survey = state.surveys.get((pipeline, number)) else panic("a reading's survey is never removed")
   survey.interruption.timing()
+}
+
+// A station's verdict, worked out from the tables. It's none if there's no such station.
+pub spec fn verdict_at(state: State, pipeline: Text, chainage: Chainage) -> Verdict? {
+  station = try state.profile.row((pipeline, chainage))
+  survey = try state.surveys.row((pipeline, station.survey.number))
+  judge(station.potentials, survey.interruption.timing())
+}
+
+// Whether this has the profile's reading at its chainage, and that reading's verdict and action.
+pub spec fn StationReport.is_true_of(self, state: State, pipeline: Text) -> Bool {
+  potentials = Potentials { on_mv: @on_mv, off_mv: @off_mv, depolarized_mv: @depolarized_mv }
+  rank = SurveyRank { surveyed_on: @surveyed_on, number: @survey }
+  state.profile.row((pipeline, @chainage_m)) == some(Station { survey: rank, potentials })
+    and state.surveys.row((pipeline, @survey)) is some(survey)
+    and @timing == survey.interruption.timing()
+    and verdict_at(state, pipeline, @chainage_m)
+      == some(Verdict { outcome: @verdict, criterion: @criterion })
+    and @action == action_for(@verdict)
 }
 
 // Verdicts aren't stored, so a change to the criteria applies to the old surveys too.
@@ -50,6 +71,10 @@ pub fn on_station(
   claim (result.action is some(:dig)) == (result.verdict is :failed)
   claim (result.action is some(:repeat)) == (result.verdict is :unverified)
 
+  claim if state.profile.row((pipeline, chainage_m)) == some(station) {
+    result.is_true_of(state, pipeline)
+  }
+
   // The work list is just the stations that didn't pass.
   claim Selection.needing_work.has(result) == (result.verdict is not :passed)
   claim Selection.needing(:dig).has(result) == (result.verdict is :failed)
@@ -73,6 +98,15 @@ pub fn on_station(
 
 // Which stations go in a list.
 pub type Selection = every_station | needing_work | needing(Action)
+
+pub spec fn Selection.takes(self, outcome: Outcome) -> Bool {
+  match self {
+    :every_station => true
+    :needing_work => outcome is not :passed
+    :needing(:dig) => outcome is :failed
+    :needing(:repeat) => outcome is :unverified
+  }
+}
 
 pub fn Selection.has(self, station: StationReport) -> Bool {
   match self {

@@ -6,7 +6,7 @@ import server/http { Request, Response, SignedIn }
 import server/sheets
 import server/store
 import server/verbs { Verbs }
-import ./criteria { Action }
+import ./criteria { Action, Outcome, action_for }
 import ./pipelines
 import ./report { Selection, StationReport }
 import ./state { database, State, Station }
@@ -24,6 +24,19 @@ pub fn add_routes(edit router: http.Router<Text>) {
     group.read("GET /pipelines/:pipeline/verdicts.csv", verdict_sheet)
     group.read("GET /pipelines/:pipeline/work-list.csv", work_sheet)
   })
+}
+
+// Whether a list of this stretch has to have a station at this chainage.
+spec fn belongs(
+  state: State,
+  pipeline: Text,
+  stretch: Stretch,
+  selection: Selection,
+  chainage: Chainage,
+) -> Bool {
+  stretch.covers(chainage)
+    and report.verdict_at(state, pipeline, chainage) is some(verdict)
+    and selection.takes(verdict.outcome)
 }
 
 fn along(
@@ -75,6 +88,11 @@ fn profile(
 data Wanted is http.Query { action: Action? }
 
 fn Wanted.selection(self) -> Selection {
+  claim every outcome: Outcome {
+    result.takes(outcome)
+      == (outcome is not :passed and (@action is none or @action == action_for(outcome)))
+  }
+
   if @action is some(action) { :needing(action) } else { :needing_work }
 }
 
@@ -90,15 +108,48 @@ fn work_list(
 }
 
 fn sheet_of(state: State, pipeline: Str, stretch: Stretch, selection: Selection) -> csv.Writer {
+  claim succeeds == (state.pipelines.has(pipeline) and stretch.from_m <= stretch.to_m)
+
+  // The rows are just the stations that belong, in strictly increasing chainage.
+  claim before add_row(_, station) {
+    station.is_true_of(state, pipeline)
+      and belongs(state, pipeline, stretch, selection, station.chainage_m)
+      and every add_row(_, earlier) returned _ { earlier.chainage_m < station.chainage_m }
+  }
+
+  claim if succeeds {
+    every chainage: Chainage {
+      if belongs(state, pipeline, stretch, selection, chainage) {
+        any add_row(_, station) returned _ { station.chainage_m == chainage }
+      }
+    }
+  }
+
   var sheet = csv.Writer.for_people(',')
   sheet.write_header<StationReport>()
   for row in along(state, pipeline, stretch) {
+    invariant every chainage: Chainage {
+      if belongs(state, pipeline, stretch, selection, chainage) {
+        _rest.rows_left().has((pipeline, chainage))
+          or any add_row(_, station) returned _ { station.chainage_m == chainage }
+      }
+    }
+
+    invariant every add_row(_, earlier) returned _ {
+      every chainage: Chainage {
+        if _rest.rows_left().has((pipeline, chainage)) { earlier.chainage_m < chainage }
+      }
+    }
+
     found = report.on_station(state, pipeline, row.key().1, row.value())
-    if not selection.has(found) { continue }
-    sheet.write_record(found) catch _ { panic("the header came from the same record") }
+    if selection.has(found) { add_row(edit sheet, found) }
   }
 
   sheet
+}
+
+fn add_row(edit sheet: csv.Writer, station: StationReport) {
+  sheet.write_record(station) catch _ { panic("the header came from the same record") }
 }
 
 fn verdict_sheet(_: SignedIn<Text>, request: Request, pipeline: Str, stretch: Stretch) -> Response {
