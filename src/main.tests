@@ -436,6 +436,8 @@ test "an upload between two pages makes the list skip or repeat no station" with
     // The first page's last station leaves the list, and new ones come on either side of it.
     _ = upload(ann, Sent { rows: "-3,-900,-700 -2.5,-1100,-900 -2.49,-900,-700" })
     expect work_of(ann, "cursor={next}") == ["-2.49 dig", "0.00 dig"]
+    expect work_of(ann, "cursor={next}&from_m=0") == ["0.00 dig"]
+    expect work_of(ann, "cursor={next}&to_m=-3") == []
   })
 }
 

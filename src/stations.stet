@@ -1,16 +1,16 @@
 // Serving the stations along a pipeline, with their verdicts.
 import csv
 import json { Json }
-import system
 import server/http { Request, Response, SignedIn }
 import server/sheets
 import server/store
 import server/verbs { Verbs }
 import ./criteria { Action, Outcome, action_for }
+import ./station_cursor
 import ./pipelines
 import ./report { Selection, StationReport }
 import ./state { database, State, Station }
-import ./stretch { LongPaging, Stretch }
+import ./stretch { LongPageSize, LongPaging, Stretch }
 import ./survey { Chainage }
 
 pub fn add_routes(edit router: http.Router<Text>) {
@@ -43,13 +43,93 @@ fn along(
   state: State,
   pipeline: Str,
   stretch: Stretch,
+  last: Chainage? = none,
 ) -> store.Iter<(Text, Chainage), Station, store.InMemory> {
   pipelines.check_registered(state, pipeline)
   stretch.check_direction()
-  state.profile.all()
+  rows = state.profile.all()
     .under(pipeline)
     .from((pipeline, stretch.from_m))
     .through((pipeline, stretch.to_m))
+  if last is some(chainage) { rows.after((pipeline, chainage)) } else { rows }
+}
+
+spec fn is_past(chainage: Chainage, last: Chainage?) -> Bool {
+  if last is some(it) { chainage > it } else { true }
+}
+
+spec fn is_rising(stations: [StationReport]) -> Bool {
+  every i in 0..stations.size {
+    every j in 0..i { stations[j].chainage_m < stations[i].chainage_m }
+  }
+}
+
+spec fn has_station(stations: [StationReport], chainage: Chainage) -> Bool {
+  any station in stations { station.chainage_m == chainage }
+}
+
+spec fn ends_before(stations: [StationReport], chainage: Chainage) -> Bool {
+  every station in stations { station.chainage_m < chainage }
+}
+
+// Returns a list's first stations after `last`, and whether it has more. This doesn't use the
+// store's `page`, since a proof can't tell which rows that leaves out.
+fn stations_after(
+  state: State,
+  pipeline: Str,
+  stretch: Stretch,
+  selection: Selection,
+  last: Chainage?,
+  limit: LongPageSize,
+) -> (List<StationReport>, Bool) {
+  claim succeeds == (state.pipelines.has(pipeline) and stretch.from_m <= stretch.to_m)
+  claim if succeeds {
+    is_rising(result.0) and result.0.size <= limit and if result.1 { result.0.size == limit }
+  }
+
+  claim if succeeds {
+    every station in result.0 {
+      station.is_true_of(state, pipeline)
+        and belongs(state, pipeline, stretch, selection, station.chainage_m)
+        and is_past(station.chainage_m, last)
+    }
+  }
+
+  claim if succeeds {
+    every chainage: Chainage {
+      if belongs(state, pipeline, stretch, selection, chainage) and is_past(chainage, last) {
+        has_station(result.0, chainage) or result.1 and ends_before(result.0, chainage)
+      }
+    }
+  }
+
+  var stations = List<StationReport>()
+  for row in along(state, pipeline, stretch, last) {
+    invariant stations.size <= limit
+    invariant every chainage: Chainage {
+      if _rest.rows_left().has((pipeline, chainage)) { ends_before(stations, chainage) }
+    }
+
+    invariant is_rising(stations)
+    invariant every station in stations {
+      station.is_true_of(state, pipeline)
+        and belongs(state, pipeline, stretch, selection, station.chainage_m)
+        and is_past(station.chainage_m, last)
+    }
+
+    invariant every chainage: Chainage {
+      if belongs(state, pipeline, stretch, selection, chainage) and is_past(chainage, last) {
+        has_station(stations, chainage) or _rest.rows_left().has((pipeline, chainage))
+      }
+    }
+
+    found = report.on_station(state, pipeline, row.key().1, row.value())
+    if not selection.has(found) { continue }
+    if stations.size == limit { return (stations, true) }
+    stations.push(found)
+  }
+
+  (stations, false)
 }
 
 data StationPage { stations: List<StationReport>, next: Text? }
@@ -61,18 +141,35 @@ fn page_of(
   stretch: Stretch,
   paging: LongPaging,
   selection: Selection,
-) -> Response {
-  page = along(state, pipeline, stretch).page(
-    paging.cursor,
-    paging.limit,
-    ((_, chainage), station) => {
-      found = report.on_station(state, pipeline, chainage, station)
-      if selection.has(found) { found } else { none }
-    },
-    max_bytes: system.no_limit,
-  )
+) -> StationPage {
+  // Each station past the cursor is on this page, or is past the next page's cursor.
+  claim if succeeds {
+    every chainage: Chainage {
+      if belongs(state, pipeline, stretch, selection, chainage)
+          and is_past(chainage, station_cursor.read(pipeline, paging.cursor)) {
+        has_station(result.stations, chainage)
+          or result.next is some(next) and is_past(chainage, station_cursor.read(pipeline, next))
+      }
+    }
+  }
 
-  http.json_of(200, StationPage { stations: page.items, next: page.next })
+  // No station is on both pages.
+  claim if succeeds and result.next is some(next) {
+    station_cursor.read(pipeline, next)
+      == some(result.stations[result.stations.size - 1].chainage_m)
+  }
+
+  claim if succeeds {
+    any stations_after(_, _, _, _, _, _) returned found { result.stations == found.0 }
+  }
+
+  last = station_cursor.read(pipeline, paging.cursor)
+  (stations, has_more) = stations_after(state, pipeline, stretch, selection, last, paging.limit)
+  if not has_more { return StationPage { stations, next: none } }
+
+  next = station_cursor.write(pipeline, stations[paging.limit - 1].chainage_m)
+  proof station_cursor.reads_back(pipeline, stations[paging.limit - 1].chainage_m)
+  StationPage { stations, next }
 }
 
 fn profile(
@@ -82,7 +179,9 @@ fn profile(
   stretch: Stretch,
   paging: LongPaging,
 ) -> Response {
-  database.read(request, state => page_of(state, pipeline, stretch, paging, :every_station))
+  database.read(request, state => {
+    http.json_of(200, page_of(state, pipeline, stretch, paging, :every_station))
+  })
 }
 
 data Wanted is http.Query { action: Action? }
@@ -104,7 +203,9 @@ fn work_list(
   paging: LongPaging,
   wanted: Wanted,
 ) -> Response {
-  database.read(request, state => page_of(state, pipeline, stretch, paging, wanted.selection()))
+  database.read(request, state => {
+    http.json_of(200, page_of(state, pipeline, stretch, paging, wanted.selection()))
+  })
 }
 
 fn sheet_of(state: State, pipeline: Str, stretch: Stretch, selection: Selection) -> csv.Writer {
