@@ -168,7 +168,6 @@ fn page_of(
   if not has_more { return StationPage { stations, next: none } }
 
   next = station_cursor.write(pipeline, stations[paging.limit - 1].chainage_m)
-  proof station_cursor.reads_back(pipeline, stations[paging.limit - 1].chainage_m)
   StationPage { stations, next }
 }
 

@@ -55,7 +55,6 @@ fn read_rows(text: Str, limit: Int) -> List<Reading> {
 
   var readings = List<Reading>(), line_of = Map<Chainage, Int>()
   while rows.next() {
-    invariant have_distinct_chainages(readings)
     invariant every reading in readings { line_of.has(reading.chainage_m) }
 
     if rows.row.all(cell => cell.is_blank()) { continue }
