@@ -38,6 +38,7 @@ test "a pipeline is registered once, is shared, and survives a crash" with scena
     expect register(ann, "north").status() == 201
     expect register(bo, "north").status() == 409
     for id in ["", "North", "a/b"] { expect register(bo, id).status() == 400 }
+    expect register(bo, "a".repeat(65)).status() == 400
 
     kill()
     start([])
@@ -108,6 +109,7 @@ test "an engineer can replace the password that the admin chose" with scenarios 
 // A scene starts on 2027-03-01, at 09:00 UTC.
 data Sent {
   rows: Text,
+  file_fields: List<Text> = ["readings"],
   columns: Text = "chainage_m,on_mv,off_mv",
   pipeline: Text = "north",
   day: Text = "2027-02-10",
@@ -125,7 +127,7 @@ fn upload(engineer: TestClient, sent: Sent) -> Reply {
     parts.push(:field(name, value else ""))
   }
 
-  parts.push(:file("readings", "day.csv", "text/csv", file))
+  for name in sent.file_fields { parts.push(:file(name, "day.csv", "text/csv", file)) }
   form = multipart.encode(parts) catch _ { panic("the names are plain") }
   engineer.with_header("content-type", form.content_type)
     .call_with_bytes("POST", "/pipelines/{sent.pipeline}/surveys", form.body)
@@ -149,6 +151,7 @@ test "a survey is listed with its timing, its extent and who sent it" with scena
         + `"cycle_on_ms":800.00,"cycle_off_ms":200.00,"measured_on_ms":801.00,"measured_off_ms":199.50,`
         + `"from_m":2.50,"to_m":5.00,"reading_count":2,"file_name":"day.csv","uploaded_by":"ann",`
     )
+    expect created.is_time_near("uploaded_at", 0s)
     expect ann.get("/pipelines/north/surveys").json_at("surveys.0") == created.body
   })
 }
@@ -178,11 +181,17 @@ test "a bad upload is refused, and none of it is kept" with scenarios {
       (Sent { ..good, measured: "measured_on_ms=800" }, "measured_off_ms"),
       (Sent { ..good, measured: "measured_on_ms=-1 measured_off_ms=200" }, "measured_on_ms"),
       (Sent { ..good, measured: "timing=verified" }, "timing"),
+      (Sent { ..good, measured: "{good.measured} measured_off_ms=0" }, "measured_off_ms"),
       (Sent { rows: "0,-1100,-900 1,-1100,oops" }, "off_mv"),
     ] {
       refusal = upload(ann, sent)
       expect refusal.status() == 400 and refusal.text_at("field") == field
     }
+
+    // A second file's readings would be dropped.
+    expect upload(ann, Sent { ..good, file_fields: ["readings", "readings"] }).status() == 400
+    expect upload(ann, Sent { ..good, file_fields: ["photo"] }).status() == 400
+    expect upload(ann, Sent { ..good, file_fields: [] }).status() == 400
 
     expect upload(ann, Sent { ..good, pipeline: "south" }).status() == 404
     expect upload(anonymous(), good).status() == 401
@@ -193,7 +202,9 @@ test "a bad upload is refused, and none of it is kept" with scenarios {
 
 test "a survey may be dated tomorrow once that day has begun somewhere" with scenarios {
   with_north(ann => {
-    wait(1h)
+    wait(59m)
+    expect upload(ann, Sent { rows: "0,-1100,-900", day: "2027-03-02" }).status() == 400
+    wait(1m)
     expect upload(ann, Sent { rows: "0,-1100,-900", day: "2027-03-02" }).status() == 201
   })
 }
@@ -316,6 +327,7 @@ test "verdicts and the dig list are exported as CSV" with scenarios {
     expect sheet_lines(ann.get("/pipelines/north/verdicts.csv")) == [header, passed, dig, again]
     expect sheet_lines(ann.get("/pipelines/north/verdicts.csv?to_m=1")) == [header, passed]
     expect sheet_lines(ann.get("/pipelines/north/work-list.csv")) == [header, dig, again]
+    expect sheet_lines(ann.get("/pipelines/north/work-list.csv?from_m=3")) == [header, again]
 
     dig_list = ann.get("/pipelines/north/work-list.csv?action=dig")
     expect sheet_lines(dig_list) == [header, dig]
@@ -352,6 +364,15 @@ test "replaced readings stay in the archive, by chainage and then by date" with 
 
     next = ann.get("/pipelines/north/archive?limit=2").text_at("next")
     expect archive_of(ann, "limit=2&cursor={next}") == at_two[1..]
+  })
+}
+
+test "no list answers a mistaken request with nothing to do" with scenarios {
+  with_north(ann => {
+    for list in ["profile", "work-list", "verdicts.csv", "work-list.csv", "archive"] {
+      expect ann.get("/pipelines/south/{list}").status() == 404
+      expect ann.get("/pipelines/north/{list}?from_m=2&to_m=1.99").status() == 400
+    }
   })
 }
 
@@ -428,6 +449,20 @@ test "a pipeline's surveys are read in pages, by number, with their withdrawals"
   })
 }
 
+test "a list that names no stretch reaches both ends of the pipeline" with scenarios {
+  with_north(ann => {
+    _ = upload(ann, Sent { rows: "100000000,-900,-700 -100000000,-900,-700" })
+    for (route, list) in [
+      ("profile", "stations"),
+      ("work-list", "stations"),
+      ("archive", "readings"),
+    ] {
+      expect pages_of(ann, "/pipelines/north/{route}?limit=1", list, "chainage_m")
+        == [["-100000000.00"], ["100000000.00"]]
+    }
+  })
+}
+
 test "an upload between two pages makes the list skip or repeat no station" with scenarios {
   with_north(ann => {
     _ = upload(ann, Sent { rows: "-4,-900,-700 -2.5,-900,-700 0,-900,-700" })
@@ -474,7 +509,9 @@ test "withdrawing a mistaken survey brings back the readings that it hid" with s
     chief = log_in("chief")
     expect withdraw(ann, 2).status() == 403
     expect withdraw(chief, 3).status() == 404
-    expect withdraw(chief, 2).status() == 200
+    expect chief.post("/pipelines/north/surveys/2/withdraw", `{"reason":""}`).status() == 400
+    withdrawn = withdraw(chief, 2)
+    expect withdrawn.status() == 200 and withdrawn.is_time_near("withdrawal.at", 0s)
     expect withdraw(chief, 2).status() == 409
 
     expect profile_of(ann) == ["0.00 failed 1"]

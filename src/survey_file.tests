@@ -31,7 +31,7 @@ test "a bad file is refused, and the message says where" {
 }
 
 test "an off reading is never rounded, guessed or left out" {
-  off = each("-849.999", "", "NaN", "low", "-100000.01", "-99999999999999999999")
+  off = each("-849.999", "", "NaN", "low", "-100000.01", "100000.01", "-99999999999999999999")
   refusal = refusal_of("{header}0,-1100,-900\n1,-1100,{off}")
   expect refusal.starts_with("400 off_mv") and refusal.contains("line 3")
 }
@@ -59,6 +59,13 @@ test "a file may have as many readings as the limit, and no more" {
   three = "{header}1,-1,-1\n2,-1,-1\n3,-1,-1\n"
   expect refusal_of(three) == "accepted"
   expect refusal_of("{three}4,-1,-1") == "413 a file may have at most 3 readings"
+}
+
+test "a file may have 200 columns, and no more" {
+  for (count, answer) in [(200, "accepted"), (201, "400")] {
+    blanks = ",".repeat(count - 3)
+    expect refusal_of("chainage_m,on_mv,off_mv{blanks}\n1,-1,-1{blanks}").starts_with(answer)
+  }
 }
 
 test "every reading comes back exactly, in chainage order" (walked: Map<Chainage, Potentials>) {
