@@ -159,8 +159,17 @@ fn page_of(
       == some(result.stations[result.stations.size - 1].chainage_m)
   }
 
+  claim succeeds == (state.pipelines.has(pipeline) and stretch.from_m <= stretch.to_m)
   claim if succeeds {
-    any stations_after(_, _, _, _, _, _) returned found { result.stations == found.0 }
+    is_rising(result.stations) and result.stations.size <= paging.limit
+  }
+
+  claim if succeeds {
+    every station in result.stations {
+      station.is_true_of(state, pipeline)
+        and belongs(state, pipeline, stretch, selection, station.chainage_m)
+        and is_past(station.chainage_m, station_cursor.read(pipeline, paging.cursor))
+    }
   }
 
   last = station_cursor.read(pipeline, paging.cursor)
