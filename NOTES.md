@@ -29,6 +29,7 @@
 4. A pipeline's profile has strictly increasing chainage and one reading for each station, which is
    the latest survey's.
 5. No reading that the service accepted is ever lost or changed, even after it has been replaced.
+   The archive has no other readings, and a survey gains none after its upload.
 6. Every station that doesn't pass is on the list for digging or for a repeat survey.
 7. Only the company's engineers can see or add readings.
 
@@ -50,7 +51,9 @@
 - A withdrawal brings back the readings that the survey had replaced. A station that only it
   measured leaves the profile. It can't be undone, but the file can be uploaded again.
 - Verdicts are worked out when they're asked for, and don't expire with a survey's age.
-- Each page of a list shows the data as it is then, so an upload may fall between two pages.
+- Each page of a list shows the data as it is then, so an upload may fall between two pages. A cursor
+  that isn't recognized, such as another pipeline's, gets the first page.
+- Signing out ends just that session. Changing a password ends them all, and replies with a new one.
 - A pipeline's id is 1 to 64 lower-case letters, digits and hyphens. A pipeline can't be renamed or
   removed, and an unknown one gets 404, never an empty list.
 - There's no password reset and no way to enable an account again. An admin adds a new account.

@@ -69,28 +69,73 @@ and a sheet has them all. Long replies are gzipped for clients that accept it.
 
 ## How sure it is
 
-**Proved,** for every input, taking the store library's word for what its tables do:
+### Proved
+
+These hold for every input, of the calls that return. No proof rules out a panic, which fails its
+request and saves nothing. They take the libraries' word for what they do, such as the store's for
+its tables.
+
+**Verdicts**
 
 - Timing is verified exactly when it was measured and both times are within 5% of their settings.
 - A station's report says that it passed -850 mV instant-off exactly when its off reading is at or
   below that and its own survey's timing was verified. Without verified timing it says `unverified`.
   Its verdict, criterion and action are those in the table above.
-- The work list's filter picks exactly the stations that didn't pass.
-- Saving a survey puts each of its readings in the archive. No route changes or removes an archived
-  reading, or a survey's date or timing.
-- After every change, each station in the profile has the latest archived reading at its chainage,
-  leaving out withdrawn surveys, and no chainage that has such a reading is missing.
+- An off reading that isn't negative never passes, and a depolarized one that isn't earns no pass.
+
+**Uploads**
+
+- A survey's date, settings and measured times are each read from their own field of the form.
+- A file that's accepted has at least one reading, and no two at the same chainage. That each row
+  becomes a reading with the right numbers is only tested.
+- Saving a survey keeps its date and timing, puts each of its readings in the archive, and archives
+  nothing else. It's refused only for an unknown pipeline or a future date. Which dates count as
+  future is only tested.
+
+**Stored data,** whichever route changes it
+
+- An archived reading, and a survey's date and timing, are never changed or removed. No reading is
+  added to a survey that was saved earlier.
+- Each station in the profile has the latest archived reading at its chainage, leaving out withdrawn
+  surveys, and no chainage that has such a reading is missing. Each reading lies within its survey's
+  extent. This is proved of an empty store and of every change, and isn't checked of a data folder
+  at startup. The archive's marks rest on it.
 - Only an admin withdraws a survey, and no withdrawal is undone.
 
-The profile is stored by chainage, which is what makes it strictly increasing with one reading for
-each station.
+**Lists**
 
-**Checked on every change,** which isn't saved if it fails: the rules above on what's never changed
-or removed, that a station shows an archived reading, and that only a later survey or a withdrawal
-replaces it.
+- A sheet is given one row for each station that belongs in it, and no other, in strictly increasing
+  chainage. A station belongs if it's in the stretch and, for a work list, didn't pass and has the
+  action that was asked for. Each row has the profile's reading and that reading's verdict.
+- A page of the profile or the work list has only such stations, in that order, from past its cursor.
+  Each one that belongs there is on the page or past its `next`, so following the cursors skips none
+  and repeats none.
+- Each reading on a page of the archive is an archived one, with its own survey's timing. It's marked
+  `withdrawn` if its survey was, `replaced` if a later survey that stands has that station, and
+  otherwise `current`. That the archive's pages have all the readings that were asked for, and just
+  those, is only tested.
 
-**Only tested:** reading the file and the form, cutting lists to a stretch and into pages, writing
-JSON and CSV, compression, sign-in, and that an acknowledged survey is kept whole through crashes,
-disk faults and uploads at the same time. test/largest.py sends the built server its largest files.
+**Access**
+
+- Every route but `POST /login` and `GET /healthz` needs a credential. Which tokens count as one is
+  only tested.
+
+### Checked on every change
+
+A change isn't saved if it breaks one of these: the rules above on what's never changed, removed or
+added and on who withdraws, that a station shows an archived reading, and that only a later survey or
+a withdrawal replaces it.
+
+### Only tested
+
+- What lies between HTTP and the proved functions: that each route passes on the pipeline, stretch,
+  filter and form that it was sent, and writing JSON, CSV and gzip. Generated runs of uploads,
+  withdrawals and power failures compare the profile, the work lists, the sheets and the archive with
+  a plain model (src/model.tests).
+- Reading a file's cells, and the lists of surveys and of pipelines, with their pages.
+- Signing in, and that signing out, a new password or being disabled ends a session. No reply to a
+  stranger, or to someone whose session has ended, depends on whether a survey was uploaded.
+- That an acknowledged survey is kept whole through crashes, disk faults and uploads at the same time.
+- Size. test/largest.py sends the built server its largest files.
 
 NOTES.md has the open questions and the smaller rules.
