@@ -43,6 +43,22 @@ test "ditto marks in the remarks can't swallow the rows between them" {
     == refusal
 }
 
+test "ditto marks can't give a station the next row's readings" {
+  expect refusal_of("chainage_m,remark,on_mv,off_mv\n1,\",,-700\n2,\",-1100,-900\n")
+    == "400 a quoted cell on line 2 runs on over other rows"
+}
+
+test "ditto marks can't hide a bad row, or one after a lone CR" {
+  hidden = each("\n2,,-700,", "\n2,-900,-7OO,", "\n2,-700,", "\r2,-900,-700,")
+  expect refusal_of("chainage_m,on_mv,off_mv,remark\n1,-1100,-900,\"{hidden}\"\n")
+    == "400 a quoted cell on line 2 runs on over other rows"
+}
+
+test "a stray quote in the header can't swallow rows" {
+  expect refusal_of("chainage_m,on_mv,off_mv,\"remark\n1,-900,-700,casing 12\"\n2,-1100,-900,\n")
+    == "400 a quoted cell on line 1 runs on over other rows"
+}
+
 test "a remark may have several lines, or several numbers" {
   remark = each("road 12\nposts 3, 4, 5 bent", "1,2,3")
   expect refusal_of("chainage_m,on_mv,off_mv,remark\n1,-1100,-900,\"{remark}\"") == "accepted"
