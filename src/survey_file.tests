@@ -102,3 +102,73 @@ test "any bytes are either read or refused as the sender's fault" (rest: List<u8
     return
   }
 }
+
+// ## Files as people write them
+
+table Remark   | cell: Str              | is_proper: Bool {
+  blank        | ""                     | true
+  quoted       | `"road, north side"`   | true
+  in_two_lines | "\"road\nposts 3, 4\"" | true
+  ditto        | `"`                    | false
+  never_closed | `"road`                | false
+  in_inches    | `casing 12"`           | false
+}
+
+table OnReading | cell: Str? {
+  good          | "-1100"
+  blank         | ""
+  mistyped      | "-11OO"
+  left_out      | none
+}
+
+table Ending | text: Str {
+  lf         | "\n"
+  cr_lf      | "\r\n"
+  lone_cr    | "\r"
+}
+
+data Line { on: OnReading, remark: Remark, ending: Ending }
+type Column = Int where 0 <= it <= 3
+
+fn line_with(cells: [Str?], remark: Remark, column: Column) -> Text {
+  (cells[..column] + [some(remark.cell)] + cells[column..]).filter_map(cell => cell).join(",")
+}
+
+// No two stations have the same off reading, so one can't stand in for another.
+fn reading_at(chainage: Int) -> Reading {
+  potentials = Potentials { on_mv: -1100, off_mv: Potential(-700 - chainage) }
+  Reading { chainage_m: Chainage(chainage), potentials }
+}
+
+fn expect_exact_or_refused(column: Column, heading: Remark, lines: [Line]) {
+  var text = line_with(["chainage_m", "on_mv", "off_mv"], heading, column) + "\n"
+  for chainage, line in lines {
+    text.add(line_with(["{chainage}", line.on.cell, "{-700 - chainage}"], line.remark, column))
+    text.add(line.ending.text)
+  }
+
+  readings = read(text) catch e {
+    expect e.status == 400
+    expect not heading.is_proper
+      or lines.any(line => line.on != :good or not line.remark.is_proper or line.ending == :lone_cr)
+    return
+  }
+
+  expect readings == List.filled_by(lines.size, chainage => reading_at(chainage))
+  expect lines.all(line => line.on == :good)
+}
+
+// Drawn files seldom have two stray quotes and nothing else wrong, so this tries every pair of
+// lines.
+test "each line gives its own station its own reading, or else the file is refused" {
+  column: Column = each(0..=3)
+  (heading, ending) = (each(Remark.all), each(Ending.all))
+  lines = Remark.all.flat_map(remark => OnReading.all.map(on => Line { on, remark, ending }))
+  plain = Line { on: :good, remark: :blank, ending: :lf }
+  for first in lines {
+    for last in lines {
+      expect_exact_or_refused(column, heading, [first, Line { ..last, ending: :lf }])
+      expect_exact_or_refused(column, heading, [first, plain, last])
+    }
+  }
+}
