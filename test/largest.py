@@ -42,15 +42,15 @@ def post(path, status, value):
     return json.loads(call(path, status, json.dumps(value).encode()))
 
 
-def upload(chainages, off_mv_at, status=201):
+# The usual remark brings the largest file close to the largest body.
+def upload(chainages, off_mv_at, status=201, remark="x" * 300, pipeline="north"):
     fields = {"surveyed_on": "2026-06-01", "cycle_on_ms": 800, "cycle_off_ms": 200,
               "measured_on_ms": 801, "measured_off_ms": 199}
-    remark = "x" * 300  # This brings the file close to the largest body.
     rows = "".join(f"{at},-1200,{off_mv_at(at)},{remark}\n" for at in chainages)
     part = '--cut\r\nContent-Disposition: form-data; name="{}"{}\r\n\r\n{}\r\n'.format
     form = "".join(part(name, "", value) for name, value in fields.items())
     form += part("readings", '; filename="day.csv"', "chainage_m,on_mv,off_mv,remark\n" + rows)
-    call("/pipelines/north/surveys", status, (form + "--cut--\r\n").encode(),
+    call(f"/pipelines/{pipeline}/surveys", status, (form + "--cut--\r\n").encode(),
          "multipart/form-data; boundary=cut")
 
 
@@ -80,6 +80,12 @@ try:
     upload(range(MAX_READINGS + 1), off_mv_at, status=413)
     upload(range(0, STATIONS, SURVEYS), lambda _: -1000)
     post(f"/pipelines/north/surveys/{SURVEYS + 1}/withdraw", 200, {"reason": "The wrong line."})
+
+    # One cell may fill the body, with any of the characters that mean something in CSV.
+    post("/pipelines", 201, {"id": "south", "name": "South"})
+    for filler, status in [("\n", 201), ("\r\n", 201), (",", 201), ('""', 201), (",\n", 400)]:
+        remark = '"' + filler * (16_000_000 // len(filler)) + '"'
+        upload([0], off_mv_at, status, remark, pipeline="south")
 
     server.kill()
     server.wait()
