@@ -40,8 +40,9 @@
 - Column names ignore case and surrounding spaces, and no name may come twice. Empty lines and rows
   of blank cells are skipped, and any other line needs a cell for each column. Other columns, such
   as remarks or GPS positions, are ignored and aren't archived. A file may have 200 columns.
-- A quoted cell of several lines refuses the file if it holds three bare numbers between commas or
-  line breaks. That's how two ditto marks (") in the remarks would swallow the readings between them.
+- A quoted cell of several lines may have two commas, each with a space after it. Any other comma in
+  it refuses the file, since that's how the rows between two ditto marks (") look. The header's
+  cells count too.
 - Potentials keep their sign as sent, so +900 mV fails. They may be up to 100 V either way, chainage
   up to 100,000 km either way, and an on or off time up to an hour.
 - A form is refused if it has an unknown or repeated field, or only one of the two measured times.

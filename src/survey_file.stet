@@ -51,6 +51,7 @@ fn read_rows(text: Str, limit: Int) -> List<Reading> {
   }
 
   var rows = csv.named_reader(text, ',', max_columns)
+  check_quotes(rows.names, rows.line)
   rows.rename_columns(name => name.trim().lower_ascii())
 
   var readings = List<Reading>(), line_of = Map<Chainage, Int>()
@@ -62,10 +63,7 @@ fn read_rows(text: Str, limit: Int) -> List<Reading> {
       fail error.new(413, "a file may have at most {limit} readings")
     }
 
-    if rows.row.any(cell => has_swallowed_row(cell)) {
-      fail error.bad_request("a quoted cell on line {rows.line} runs on over other rows")
-    }
-
+    check_quotes(rows.row, rows.line)
     Row { chainage_m, on_mv, off_mv, depolarized_mv } = rows.decode<Row>(row_options)
     if line_of.get(chainage_m) is some(earlier) {
       fail error.bad_request("lines {earlier} and {rows.line} have the same chainage")
@@ -78,16 +76,19 @@ fn read_rows(text: Str, limit: Int) -> List<Reading> {
   readings
 }
 
-const cell_ends = ascii_set(",\n")
-
-// To CSV, two ditto marks in the remarks are one quoted cell, which holds the readings between
-// them. A reading is at least three numbers.
-fn has_swallowed_row(cell: Str) -> Bool {
-  if not cell.has('\n') { return false }
-  var numbers = 0
-  for part in cell.split_in(cell_ends) {
-    if part.trim().to_float() is not none { numbers += 1 }
+// To CSV, two stray quotes, such as ditto marks in the remarks, are one cell that holds the rows
+// between them.
+fn check_quotes(cells: [Text], line: Int) {
+  if cells.any(cell => could_hold_row(cell)) {
+    fail error.bad_request("a quoted cell on line {line} runs on over other rows")
   }
+}
 
-  numbers >= 3
+// This goes by commas and not by numbers, since a swallowed row may be a bad one. A row with a
+// remark has at least three, and one that's short of cells is still unlike prose, which puts a
+// space after each.
+fn could_hold_row(cell: Str) -> Bool {
+  if not cell.has('\n') and not cell.has('\r') { return false }
+  commas = cell.count(",")
+  commas >= 3 or commas > cell.count(", ")
 }

@@ -54,13 +54,18 @@ test "ditto marks can't hide a bad row, or one after a lone CR" {
     == "400 a quoted cell on line 2 runs on over other rows"
 }
 
+test "ditto marks can't swallow a row that has a space after each comma" {
+  expect refusal_of("remark, chainage_m, on_mv, off_mv\n\", 1, , -700\n\", 2, -1100, -900\n")
+    == "400 a quoted cell on line 2 runs on over other rows"
+}
+
 test "a stray quote in the header can't swallow rows" {
   expect refusal_of("chainage_m,on_mv,off_mv,\"remark\n1,-900,-700,casing 12\"\n2,-1100,-900,\n")
     == "400 a quoted cell on line 1 runs on over other rows"
 }
 
 test "a remark may have several lines, or several numbers" {
-  remark = each("road 12\nposts 3, 4, 5 bent", "1,2,3")
+  remark = each("road 12\nposts 3, 4, 5 bent", "1,2,3", "posts bent:\n3\n4\n5")
   expect refusal_of("chainage_m,on_mv,off_mv,remark\n1,-1100,-900,\"{remark}\"") == "accepted"
 }
 
