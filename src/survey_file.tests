@@ -69,6 +69,19 @@ test "a remark may have several lines, or several numbers" {
   expect refusal_of("chainage_m,on_mv,off_mv,remark\n1,-1100,-900,\"{remark}\"") == "accepted"
 }
 
+test "other columns may have any names, in a logger's own encoding" {
+  // These are latitude and altitude, in Russian and in Windows-1251.
+  names = concat([[0xd8, 0xe8, 0xf0, 0xee, 0xf2, 0xe0], ",", [0xc2, 0xfb, 0xf1, 0xee, 0xf2, 0xe0]])
+  expect read(concat([names, ",{header}55.7,120,1,-1100,-701"])) == [reading_at(1)]
+  expect read("note,note,{header},,1,-1100,-701") == [reading_at(1)]
+}
+
+test "a blank row is skipped, wherever it is and however many cells it has" {
+  blank = each(",,", ",", ",,,,", "  ")
+  expect read("{blank}\n{header}1,-1100,-701\n") == [reading_at(1)]
+  expect read("{header}1,-1100,-701\n{blank}\n") == [reading_at(1)]
+}
+
 test "a file whose columns could be misread is refused" {
   expect refusal_of("chainage_m,on_mv,off_mv,OFF_mV\n1,-1100,-900,-700")
     == "400 two columns have the same name, on line 1"
