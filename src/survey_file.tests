@@ -190,3 +190,30 @@ test "each line gives its own station its own reading, or else the file is refus
     }
   }
 }
+
+// There are few of these, so that two columns often have the same name, or the same once it's
+// decoded.
+type NameByte = u8 where it is 'a' | 'A' | ' ' | 0xd8 | 0xe8
+type OtherName = List<NameByte> where it.size <= 2
+
+type Place = Int where 0 <= it <= 4
+type Width = Int where 1 <= it <= 6
+type Clutter = column(Place, OtherName) | blank_row(Place, Width, has_spaces: Bool)
+type Clutters = List<Clutter> where it.size <= 20
+
+test "other columns and blank rows never change what's read" (clutters: Clutters) {
+  var rows = "{header}1,-1100,-701\n2,-1100,-702".lines()
+    .map(line => line.split(',').map(cell => copy cell.bytes))
+  for clutter in clutters {
+    :column(place, name) = clutter else continue
+    for edit row in rows { row.insert(min(place, row.size), name) }
+  }
+
+  for clutter in clutters {
+    :blank_row(place, width, has_spaces) = clutter else continue
+    cell = if has_spaces { " \t" } else { "" }
+    rows.insert(min(place, rows.size), List.filled(width, copy cell.bytes))
+  }
+
+  expect read(rows.map(row => row.join(",")).join("\n")) == [reading_at(1), reading_at(2)]
+}
