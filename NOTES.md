@@ -36,10 +36,11 @@
 ## Other rules
 
 - One bad row refuses a whole file, and the error gives its line. That includes a missing off
-  reading, a chainage that comes twice, and a number that would have to be rounded.
-- Column names ignore case and surrounding spaces, and no name may come twice. Empty lines and rows
-  of blank cells are skipped, and any other line needs a cell for each column. Other columns, such
-  as remarks or GPS positions, are ignored and aren't archived. A file may have 200 columns.
+  reading, a chainage that comes twice, and a number that has an exponent or would have to be
+  rounded.
+- Column names ignore case and surrounding spaces, and none of the four that count may come twice.
+  Other columns, such as remarks or GPS positions, are ignored and aren't archived. A file may have
+  200 columns. Blank rows are skipped wherever they are, and any other needs a cell for each column.
 - A quoted cell of several lines may have two commas, each with a space after it. Any other comma in
   it refuses the file, since that's how the rows between two ditto marks (") look. The header's
   cells count too.

@@ -30,8 +30,32 @@ test "a bad file is refused, and the message says where" {
   expect refusal_of("{header}1,-900").starts_with("400")
 }
 
+test "a bad number is refused in any column, and a short row is too" {
+  columns = "chainage_m,on_mv,off_mv,depolarized_mv\n"
+  for (row, reason) in [
+    ("100000000.01,-1,-1,", "chainage_m: must be -100000000 to 100000000"),
+    (" ,-1,-1,", "chainage_m: is empty"),
+    ("1,-11OO,-1,", "on_mv: must be a number with at most 2 decimal places"),
+    ("1,-1,-1,n/a", "depolarized_mv: must be a number with at most 2 decimal places"),
+    ("1,-1,-1,-100000.01", "depolarized_mv: must be -100000 to 100000"),
+    ("1,-1,-1", "a row has a different number of cells than the header"),
+  ] {
+    expect refusal_of("{columns}\n{row}") == "400 {reason}, on line 3"
+  }
+}
+
 test "an off reading is never rounded, guessed or left out" {
-  off = each("-849.999", "", "NaN", "low", "-100000.01", "100000.01", "-99999999999999999999")
+  off = each(
+    "-849.999",
+    "-8.5e2",
+    "-8.5E+02",
+    "",
+    "NaN",
+    "low",
+    "-100000.01",
+    "100000.01",
+    "-99999999999999999999",
+  )
   refusal = refusal_of("{header}0,-1100,-900\n1,-1100,{off}")
   expect refusal.starts_with("400 off_mv") and refusal.contains("line 3")
 }
@@ -146,9 +170,8 @@ table Ending | text: Str {
 }
 
 data Line { on: OnReading, remark: Remark, ending: Ending }
-type Column = Int where 0 <= it <= 3
 
-fn line_with(cells: [Str?], remark: Remark, column: Column) -> Text {
+fn line_with(cells: [Str?], remark: Remark, column: Int) -> Text {
   (cells[..column] + [some(remark.cell)] + cells[column..]).filter_map(cell => cell).join(",")
 }
 
@@ -158,7 +181,7 @@ fn reading_at(chainage: Int) -> Reading {
   Reading { chainage_m: Chainage(chainage), potentials }
 }
 
-fn expect_exact_or_refused(column: Column, heading: Remark, lines: [Line]) {
+fn expect_exact_or_refused(column: Int, heading: Remark, lines: [Line]) {
   var text = line_with(["chainage_m", "on_mv", "off_mv"], heading, column) + "\n"
   for chainage, line in lines {
     text.add(line_with(["{chainage}", line.on.cell, "{-700 - chainage}"], line.remark, column))
@@ -179,7 +202,7 @@ fn expect_exact_or_refused(column: Column, heading: Remark, lines: [Line]) {
 // Drawn files seldom have two stray quotes and nothing else wrong, so this tries every pair of
 // lines.
 test "each line gives its own station its own reading, or else the file is refused" {
-  column: Column = each(0..=3)
+  column = each(0..=3)
   (heading, ending) = (each(Remark.all), each(Ending.all))
   lines = Remark.all.flat_map(remark => OnReading.all.map(on => Line { on, remark, ending }))
   plain = Line { on: :good, remark: :blank, ending: :lf }
