@@ -9,7 +9,9 @@ import server/verbs { Verbs }
 import ./criteria { MeasuredTime, SetTime, Timing }
 import ./pipelines { Paging }
 import ./state { database, State }
-import ./survey { Chainage, Reason, Survey, SurveyRank, Withdrawal, could_have_been_walked }
+import ./survey {
+  Chainage, Reading, Reason, Survey, SurveyRank, Withdrawal, could_have_been_walked,
+}
 import ./survey_form { Upload }
 
 pub fn add_routes(edit router: http.Router<Text>) {
@@ -100,6 +102,17 @@ fn save(edit state: State, pipeline: Str, sent: Upload, by: Str, now: Moment) ->
           SurveyRank { surveyed_on: sent.surveyed_on, number: result.0 },
         )
       ) == some(reading.potentials)
+    }
+  }
+
+  // Nothing else is archived.
+  claim if succeeds {
+    every key: (Text, Chainage, SurveyRank) {
+      if state.archive.row(key) is some(potentials) and (old state).archive.row(key) is none {
+        key.0 == pipeline
+          and key.2 == SurveyRank { surveyed_on: sent.surveyed_on, number: result.0 }
+          and sent.readings.has(Reading { chainage_m: key.1, potentials })
+      }
     }
   }
 
