@@ -50,7 +50,7 @@ All but `POST /login` and `GET /healthz` need the bearer token.
 | `POST /login`, `POST /logout` | Begins a session for a `name` and `password`, or ends one |
 | `POST /password` | Changes your password, given `old_password` and `new_password` |
 | `POST /engineers` | Adds an engineer with a `name` and `password` (admin) |
-| `POST /engineers/:name/disable` | Shuts an engineer out (admin) |
+| `POST /engineers/:name/disable` | Shuts out an engineer who isn't an admin (admin) |
 | `POST /pipelines`, `GET /pipelines` | Registers a pipeline with an `id` and `name`, or lists them |
 
 These are under `/pipelines/:id`:
@@ -132,7 +132,10 @@ a withdrawal replaces it.
   filter and form that it was sent, and writing JSON, CSV and gzip. Generated runs of uploads,
   withdrawals and power failures compare the profile, the work lists, the sheets and the archive with
   a plain model (src/model.tests).
-- Reading a file's cells, and the lists of surveys and of pipelines, with their pages.
+- Reading a file: that each line gives its own station its own reading or else refuses the file,
+  even beside stray quotes, and that other columns and blank rows change nothing. A row could
+  still be lost between two stray quotes if it's short of cells and has a space after each comma.
+- The lists of surveys and of pipelines, with their pages.
 - Signing in, and that signing out, a new password or being disabled ends a session. No reply to a
   stranger, or to someone whose session has ended, depends on whether a survey was uploaded.
 - That an acknowledged survey is kept whole through crashes, disk faults and uploads at the same time.
