@@ -17,8 +17,8 @@
 4. **Which of two overlapping surveys wins?** Here it's the one walked later, and on the same day
    the one uploaded later, even if its timing is unverified. So an old pass never hides a newer
    doubt, but an unverified survey moves a station from "dig" to "repeat".
-5. **Who may use the service?** Here it serves one company. An admin adds its engineers, and each
-   of them may read and upload to every pipeline. An admin can't be disabled, even by one who's added
+5. **Who may use the service?** Here it serves one company. An admin adds its engineers, and each of
+   them may read and upload to every pipeline. An admin can't be disabled, even by one who's added
    under a new `ADMIN_NAME`, so an admin who leaves keeps their access. The alternative is to let
    only the admin who's named in the settings sign in as one.
 6. **Should a reading that can't be right still pass?** Here any number in range is believed. So a
@@ -64,14 +64,14 @@
   up to 100,000 km either way, and an on or off time up to an hour.
 - A form is refused if it has an unknown or repeated field, or only one of the two measured times.
 - A survey can't be dated a day that hasn't yet begun in any time zone.
-- Each upload is a new survey, numbered from 1 within its pipeline, even if its file was sent before.
-  To supply timing that was left out, upload the file again with the same date. A retry under the
-  same `Idempotency-Key` header gets 409, and saves nothing more.
+- Each upload is a new survey, numbered from 1 within its pipeline, even if its file was sent
+  before. To supply timing that was left out, upload the file again with the same date. A retry
+  under the same `Idempotency-Key` header gets 409, and saves nothing more.
 - A withdrawal brings back the readings that the survey had replaced. A station that only it
   measured leaves the profile. It can't be undone, but the file can be uploaded again.
 - Verdicts are worked out when they're asked for, and don't expire with a survey's age.
-- Each page of a list shows the data as it is then, so an upload may fall between two pages. A cursor
-  that isn't recognized, such as another pipeline's, gets the first page.
+- Each page of a list shows the data as it is then, so an upload may fall between two pages. A
+  cursor that isn't recognized, such as another pipeline's, gets the first page.
 - Signing out ends just that session. Changing a password ends them all, and replies with a new one.
   A session lasts 30 days, and an engineer's 21st ends the one that was least recently used.
 - A pipeline's id is 1 to 64 lower-case letters, digits and hyphens. A pipeline can't be renamed or
