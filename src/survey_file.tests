@@ -88,6 +88,12 @@ test "a stray quote in the header can't swallow rows" {
     == "400 a quoted cell on line 1 runs on over other rows"
 }
 
+test "a remark can't swallow a short row that has a space after each comma" {
+  rows = "1,-1100,-900,\"valve\n2, -900, -700\nfence\"\n3,-1100,-900,\n"
+  refusal = refusal_of("chainage_m,on_mv,off_mv,remark\n{rows}")
+  expect refusal.starts_with("400") and refusal.contains("line 2")
+}
+
 test "a remark may have several lines, or several numbers" {
   remark = each("road 12\nposts 3, 4, 5 bent", "1,2,3", "posts bent:\n3\n4\n5")
   expect refusal_of("chainage_m,on_mv,off_mv,remark\n1,-1100,-900,\"{remark}\"") == "accepted"
