@@ -220,6 +220,52 @@ test "each line gives its own station its own reading, or else the file is refus
   }
 }
 
+// Whatever could make two lines run together, or one come apart.
+table Scrap  | text: Str {
+  quote      | `"`
+  comma      | ","
+  space      | " "
+  word       | "pit"
+  lf         | "\n"
+  cr         | "\r"
+  spaced_row | "2, -1100, -702"
+}
+
+const blank_row_bytes = ascii_set(`", `)
+
+// This asks nothing about what a remark may be. It only counts lines, and reads each one alone.
+fn expect_a_reading_for_each_line(text: Str) {
+  readings = read(text) catch e {
+    expect e.status == 400
+    return
+  }
+
+  lines = text.replace("\r", "\n").lines().filter(line => line.trim_chars(blank_row_bytes) != "")
+  expect readings.size == lines.size - 1
+  alone = lines[1..].flat_map(line => read("{lines[0]}\n{line}"))
+  expect readings == alone.sorted_by(reading => reading.chainage_m)
+}
+
+fn expect_no_line_lost_around(remark: Str) {
+  expect_a_reading_for_each_line("chainage_m,on_mv,off_mv,{remark}\n1,-1100,-701,\n")
+  expect_a_reading_for_each_line("chainage_m,on_mv,off_mv,remark\n1,-1100,-701,{remark}")
+  expect_a_reading_for_each_line("remark,chainage_m,on_mv,off_mv\n{remark},1,-1100,-701\n")
+}
+
+test "every line of an accepted file is one reading, whatever its remarks are made of" {
+  var remarks: List<Text> = [""]
+  for _ in 0..5 {
+    remarks = remarks.flat_map(remark => Scrap.all.map(scrap => remark + scrap.text))
+    for remark in remarks { expect_no_line_lost_around(remark) }
+  }
+}
+
+test "every line of an accepted file is one reading, in longer remarks too" (scraps: List<Scrap>) {
+  remark = scraps.map(scrap => scrap.text).join("")
+  expect_no_line_lost_around(remark)
+  expect_no_line_lost_around("\"{remark}\"")
+}
+
 // There are few of these, so that two columns often have the same name, or the same once it's
 // decoded.
 type NameByte = u8 where it is 'a' | 'A' | ' ' | 0xd8 | 0xe8
