@@ -32,9 +32,7 @@
    loses stations to one that's already there.
 8. **How strict should a file be?** Here a misspelled optional column, such as `depolarised_mv`, is
    ignored without warning, so its readings aren't archived and its stations may go on the dig list.
-   The alternative is to name the ignored columns in the reply. And a remark refuses its file if it
-   has an unquoted inch mark (12" casing), or is of several lines with commas that could be a row's
-   (below). The alternative is to make each line a row, and have no remarks of several lines.
+   The alternative is to name the ignored columns in the reply.
 
 ## Rules that must always hold
 
@@ -48,6 +46,8 @@
    The archive has no other readings, and a survey gains none after its upload.
 6. Every station that doesn't pass is on the list for digging or for a repeat survey.
 7. Only the company's engineers can see or add readings.
+8. Every line of an accepted file, but for its header and blank rows, is archived as its own
+   station's reading.
 
 ## Other rules
 
@@ -57,9 +57,8 @@
 - Column names ignore case and surrounding spaces, and none of the four that count may come twice.
   Other columns, such as remarks or GPS positions, are ignored and aren't archived. A file may have
   200 columns. Blank rows are skipped wherever they are, and any other needs a cell for each column.
-- A quoted cell of several lines may have two commas, each with a space after it. Any other comma in
-  it refuses the file, since that's how the rows between two ditto marks (") look. The header's
-  cells count too.
+- A cell that begins with a quote is a quoted one, and has to end with its closing quote. So a lone
+  ditto mark (") refuses its file. So does a quoted cell with a space before it.
 - Potentials keep their sign as sent, so +900 mV fails. They may be up to 100 V either way, chainage
   up to 100,000 km either way, and an on or off time up to an hour.
 - A form is refused if it has an unknown or repeated field, or only one of the two measured times.

@@ -28,8 +28,14 @@ The data is also held in memory, where a million readings take about 100 MB. In 
 
 A file is CSV with the columns `chainage_m`, `on_mv` and `off_mv`, and optionally `depolarized_mv`.
 Numbers have at most two decimal places. Its rows may be in any order, and there may be 50,000 of
-them, in 16 MiB. Leave out the form's two `measured_` fields if the timing wasn't measured. Timing is
-verified when each of them is within 5% of its `cycle_` setting.
+them, in 16 MiB.
+
+Each line is one row, so a remark can't have several lines. A quoted cell with a line break in it,
+even in the header, refuses the file with 400 and the line where it opens. A quote within an unquoted
+remark, as in `12" casing`, is ordinary text.
+
+Leave out the form's two `measured_` fields if the timing wasn't measured. Timing is verified when
+each of them is within 5% of its `cycle_` setting.
 
 A station gets the first row that fits:
 
@@ -133,8 +139,7 @@ a withdrawal replaces it.
   withdrawals and power failures compare the profile, the work lists, the sheets and the archive with
   a plain model (src/model.tests).
 - Reading a file: that each line gives its own station its own reading or else refuses the file,
-  even beside stray quotes, and that other columns and blank rows change nothing. A row could
-  still be lost between two stray quotes if it's short of cells and has a space after each comma.
+  even beside stray quotes, and that other columns and blank rows change nothing.
 - The lists of surveys and of pipelines, with their pages.
 - Signing in, and that signing out, a new password or being disabled ends a session. No reply to a
   stranger, or to someone whose session has ended, depends on whether a survey was uploaded.

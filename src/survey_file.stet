@@ -2,6 +2,7 @@
 // skipping it would leave a station without a verdict and nobody would know.
 import csv
 import error
+import system
 import ./criteria { Millivolts, Potential, Potentials }
 import ./survey { Chainage, Metres, Reading, have_distinct_chainages }
 
@@ -44,15 +45,13 @@ fn read_rows(text: Str, limit: Int) -> List<Reading> {
     result.size <= max(limit, 0) and have_distinct_chainages(result)
   }
 
-  // `csv.named_reader` would refuse a file for its blank rows, or for the names of its other
-  // columns.
-  var rows = csv.reader(text, ',')
-  rows.max_cells = max_columns
-  if not next_filled_row(edit rows) { return [] }
+  // A named reader would refuse a file for its blank rows, or for the names of its other columns.
+  var unread: Str = text, rows = csv.line_reader_with(format)
+  if not next_filled_row(edit rows, edit unread) { return [] }
   header = header_in(rows)
 
   var readings = List<Reading>(), line_of = Map<Chainage, Int>()
-  while next_filled_row(edit rows) {
+  while next_filled_row(edit rows, edit unread) {
     invariant every reading in readings { line_of.has(reading.chainage_m) }
 
     if readings.size >= limit {
@@ -73,27 +72,29 @@ fn read_rows(text: Str, limit: Int) -> List<Reading> {
 
 // ## Rows
 
-// Moves to the next row that isn't blank, and returns false if there's none.
-fn next_filled_row(edit rows: csv.Reader) -> Bool {
-  while rows.next() {
-    // To CSV, two stray quotes, such as ditto marks, are one cell that holds the rows between them.
-    if rows.row.any(cell => could_hold_row(cell)) {
-      fail error.bad_request("a quoted cell on line {rows.line} runs on over other rows")
+const format = csv.Options {
+  leniency: csv.Leniency { quotes: :allow_bare },
+  max_row_bytes: system.no_limit,
+  max_cells: max_columns,
+}
+
+// Moves to the next row that isn't blank, and returns false if there's none. Each line is one row.
+// CSV would let a quoted cell run on, but two stray quotes would then swallow the rows in between.
+fn next_filled_row(edit rows: csv.LineReader, edit unread: Str) -> Bool {
+  while not unread.is_empty() {
+    line_end = unread.find('\n').map(at => at + 1) else unread.size
+    outcome = rows.add_line(unread[..line_end])
+    unread = unread[line_end..]
+
+    if outcome is :invalid(kind) { fail csv.ParseError { line: rows.line, kind } }
+    if rows.is_mid_row() or outcome is :row and rows.row.any(cell => cell.has('\r')) {
+      fail error.bad_request("a quoted cell that opens on line {rows.line} must close on that line")
     }
 
-    if not rows.row.all(cell => cell.is_blank()) { return true }
+    if outcome is :row and not rows.row.all(cell => cell.is_blank()) { return true }
   }
 
   false
-}
-
-// This goes by commas and not by numbers, since a swallowed row may be a bad one. A row with a
-// remark has at least three, and one that's short of cells is still unlike prose, which puts a
-// space after each.
-fn could_hold_row(cell: Str) -> Bool {
-  if not cell.has('\n') and not cell.has('\r') { return false }
-  commas = cell.count(",")
-  commas >= 3 or commas > cell.count(", ")
 }
 
 // ## Columns
@@ -102,7 +103,7 @@ fn could_hold_row(cell: Str) -> Bool {
 data Column { name: Text, at: Int }
 data Header { width: Int, chainage: Column, on: Column, off: Column, depolarized: Column? }
 
-fn header_in(rows: csv.Reader) -> Header {
+fn header_in(rows: csv.LineReader) -> Header {
   Header {
     width: rows.row.size,
     chainage: needed_column(rows, "chainage_m"),
@@ -112,7 +113,7 @@ fn header_in(rows: csv.Reader) -> Header {
   }
 }
 
-fn find_column(rows: csv.Reader, name: Str) -> Column? {
+fn find_column(rows: csv.LineReader, name: Str) -> Column? {
   names = rows.row.map(cell => cell.trim().lower_ascii())
   if names.count(it => it == name) > 1 {
     fail csv.ParseError { line: rows.line, kind: :duplicate_column }
@@ -121,17 +122,17 @@ fn find_column(rows: csv.Reader, name: Str) -> Column? {
   Column { name, at: try names.find(name) }
 }
 
-fn needed_column(rows: csv.Reader, name: Str) -> Column {
+fn needed_column(rows: csv.LineReader, name: Str) -> Column {
   find_column(rows, name) else fail refusal(rows, name, "there's no column with this name")
 }
 
-fn refusal(rows: csv.Reader, column: Str, problem: error.Sentence) -> error.Error {
+fn refusal(rows: csv.LineReader, column: Str, problem: error.Sentence) -> error.Error {
   error.with_field(error.bad_request("{problem}, on line {rows.line}"), column)
 }
 
 // ## Cells
 
-fn Header.reading_in(self, rows: csv.Reader) -> Reading {
+fn Header.reading_in(self, rows: csv.LineReader) -> Reading {
   if rows.row.size != @width {
     fail csv.ParseError { line: rows.line, kind: :wrong_cell_count }
   }
@@ -146,12 +147,12 @@ fn Header.reading_in(self, rows: csv.Reader) -> Reading {
   Reading { chainage_m, potentials }
 }
 
-fn Column.potential_in(self, rows: csv.Reader) -> Potential {
+fn Column.potential_in(self, rows: csv.LineReader) -> Potential {
   Potential.of(@number_in<Millivolts>(rows))
     else fail refusal(rows, @name, "must be -100000 to 100000")
 }
 
-fn Column.number_in<D: Decimal>(self, rows: csv.Reader) -> D {
+fn Column.number_in<D: Decimal>(self, rows: csv.LineReader) -> D {
   cell = @cell_in(rows)
   if cell == "" { fail refusal(rows, @name, "is empty") }
 
@@ -162,4 +163,4 @@ fn Column.number_in<D: Decimal>(self, rows: csv.Reader) -> D {
 
 const padding = ascii_set(" \t")
 
-fn Column.cell_in(self, rows: csv.Reader) -> Str { rows.row[@at].trim_chars(padding) }
+fn Column.cell_in(self, rows: csv.LineReader) -> Str { rows.row[@at].trim_chars(padding) }

@@ -60,8 +60,12 @@ test "an off reading is never rounded, guessed or left out" {
   expect refusal.starts_with("400 off_mv") and refusal.contains("line 3")
 }
 
+fn left_open_on(line: Int) -> Text {
+  "400 a quoted cell that opens on line {line} must close on that line"
+}
+
 test "ditto marks in the remarks can't swallow the rows between them" {
-  refusal = "400 a quoted cell on line 2 runs on over other rows"
+  refusal = left_open_on(2)
   expect refusal_of("chainage_m,on_mv,off_mv,remark\n1,-1100,-900,\"\n2,-900,-700,\"\n") == refusal
   expect refusal_of("remark,chainage_m,on_mv,off_mv\r\n\",1,-900,-700\r\n\",2,-1100,-900")
     == refusal
@@ -69,34 +73,57 @@ test "ditto marks in the remarks can't swallow the rows between them" {
 
 test "ditto marks can't give a station the next row's readings" {
   expect refusal_of("chainage_m,remark,on_mv,off_mv\n1,\",,-700\n2,\",-1100,-900\n")
-    == "400 a quoted cell on line 2 runs on over other rows"
+    == left_open_on(2)
 }
 
 test "ditto marks can't hide a bad row, or one after a lone CR" {
   hidden = each("\n2,,-700,", "\n2,-900,-7OO,", "\n2,-700,", "\r2,-900,-700,")
   expect refusal_of("chainage_m,on_mv,off_mv,remark\n1,-1100,-900,\"{hidden}\"\n")
-    == "400 a quoted cell on line 2 runs on over other rows"
+    == left_open_on(2)
 }
 
 test "ditto marks can't swallow a row that has a space after each comma" {
   expect refusal_of("remark, chainage_m, on_mv, off_mv\n\", 1, , -700\n\", 2, -1100, -900\n")
-    == "400 a quoted cell on line 2 runs on over other rows"
+    == left_open_on(2)
 }
 
 test "a stray quote in the header can't swallow rows" {
   expect refusal_of("chainage_m,on_mv,off_mv,\"remark\n1,-900,-700,casing 12\"\n2,-1100,-900,\n")
-    == "400 a quoted cell on line 1 runs on over other rows"
+    == left_open_on(1)
 }
 
 test "a remark can't swallow a short row that has a space after each comma" {
   rows = "1,-1100,-900,\"valve\n2, -900, -700\nfence\"\n3,-1100,-900,\n"
-  refusal = refusal_of("chainage_m,on_mv,off_mv,remark\n{rows}")
-  expect refusal.starts_with("400") and refusal.contains("line 2")
+  expect refusal_of("chainage_m,on_mv,off_mv,remark\n{rows}") == left_open_on(2)
 }
 
-test "a remark may have several lines, or several numbers" {
-  remark = each("road 12\nposts 3, 4, 5 bent", "1,2,3", "posts bent:\n3\n4\n5")
-  expect refusal_of("chainage_m,on_mv,off_mv,remark\n1,-1100,-900,\"{remark}\"") == "accepted"
+test "a quoted cell with any line break is refused, with the line where it opens" {
+  gap = each("\n", "\r\n", "\r", "\n\n")
+  remark = each(
+    "\"valve{gap}pit\"",
+    "\"{gap}\"",
+    "\"road 12{gap}posts 3, 4, 5 bent\"",
+    "\"posts bent:{gap}3{gap}4{gap}5\"",
+    "\"valve\n{gap}pit\" north",
+    "\"never closed{gap}",
+  )
+  columns = "chainage_m,on_mv,off_mv"
+  expect refusal_of("{columns},{remark}\n1,-1100,-900,") == left_open_on(1)
+  expect refusal_of("{columns},remark\n1,-1100,-900,{remark}") == left_open_on(2)
+  expect refusal_of("\n{columns},remark\r\n1,-1100,-900,12\"\n\n{remark}") == left_open_on(5)
+}
+
+test "a remark may have several numbers, or quotes that don't begin it" {
+  remark = each(`"1,2,3"`, `12" casing`, `casing 12"`, `see "A" here`, `"12"" casing"`)
+  ending = each("\n", "\r\n")
+  lines = ["chainage_m,{remark},on_mv,off_mv,{remark}", "1,{remark},-1100,-701,{remark}"]
+  last = "2,{remark},-1100,-702,{remark}"
+  expect read(lines.join(ending) + ending + last) == [reading_at(1), reading_at(2)]
+}
+
+test "a quote doesn't become part of a number" {
+  expect refusal_of("{header}1,-1100,-900\"")
+    == "400 off_mv: must be a number with at most 2 decimal places, on line 2"
 }
 
 test "other columns may have any names, in a logger's own encoding" {
@@ -156,10 +183,10 @@ test "any bytes are either read or refused as the sender's fault" (rest: List<u8
 table Remark   | cell: Str              | is_proper: Bool {
   blank        | ""                     | true
   quoted       | `"road, north side"`   | true
-  in_two_lines | "\"road\nposts 3, 4\"" | true
+  in_two_lines | "\"road\nposts 3, 4\"" | false
   ditto        | `"`                    | false
   never_closed | `"road`                | false
-  in_inches    | `casing 12"`           | false
+  in_inches    | `casing 12"`           | true
 }
 
 table OnReading | cell: Str? {

@@ -16,7 +16,9 @@ import ./survey_form { Upload }
 
 pub fn add_routes(edit router: http.Router<Text>) {
   router.read("GET /pipelines/:pipeline/surveys", list)
-  router.with(http.Options { max_body: 16 << 20, cpu: 10s }, group => {
+
+  // A line that isn't UTF-8 may triple in size, and the CSV reader holds several copies of it.
+  router.with(http.Options { max_body: 16 << 20, cpu: 10s, memory: 512 << 20 }, group => {
     group.write("POST /pipelines/:pipeline/surveys", upload)
     group.write("POST /pipelines/:pipeline/surveys/:number/withdraw", withdraw)
   })

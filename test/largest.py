@@ -50,8 +50,8 @@ def upload(chainages, off_mv_at, status=201, remark="x" * 300, pipeline="north")
     part = '--cut\r\nContent-Disposition: form-data; name="{}"{}\r\n\r\n{}\r\n'.format
     form = "".join(part(name, "", value) for name, value in fields.items())
     form += part("readings", '; filename="day.csv"', "chainage_m,on_mv,off_mv,remark\n" + rows)
-    call(f"/pipelines/{pipeline}/surveys", status, (form + "--cut--\r\n").encode(),
-         "multipart/form-data; boundary=cut")
+    body = (form + "--cut--\r\n").encode(errors="surrogateescape")
+    call(f"/pipelines/{pipeline}/surveys", status, body, "multipart/form-data; boundary=cut")
 
 
 def all_pages(route, name):
@@ -83,9 +83,13 @@ try:
 
     # One cell may fill the body, with any of the characters that mean something in CSV.
     post("/pipelines", 201, {"id": "south", "name": "South"})
-    for filler, status in [("\n", 201), ("\r\n", 201), (",", 201), ('""', 201), (",\n", 400)]:
+    for filler, status in [("\n", 400), ("\r\n", 400), (",", 201), ('""', 201), (",\n", 400)]:
         remark = '"' + filler * (16_000_000 // len(filler)) + '"'
         upload([0], off_mv_at, status, remark, pipeline="south")
+
+    # So may an unquoted one, with quotes or with bytes that aren't UTF-8, and so may blank lines.
+    for filler in ['"', "\udcff", '\udcff"', "\n"]:
+        upload([0], off_mv_at, 201, '12"' + filler * (16_000_000 // len(filler)), pipeline="south")
 
     server.kill()
     server.wait()
