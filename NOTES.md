@@ -2,37 +2,12 @@
 
 ## Open questions for the owner
 
-1. **When is timing "verified"?** SPEC.md gives no tolerance. Here the measured on and off times
-   must each be within 5% of the interrupter's setting. An uploader can't change that figure, and
-   one measurement stands for the whole of a day's file.
-2. **Which criteria are there besides -850 mV instant-off?** SPEC.md speaks of criteria and defines
-   one. Here a station that misses -850 mV is judged on 100 mV of polarization, but only if the file
-   gives its depolarized potential. That has to be negative for a pass, since a lost minus sign or a
-   logger's 0 for "not measured" would otherwise pass almost any station. So a pipe that really is
-   positive when depolarized, as under stray current, goes on the dig list. Nothing flags
-   overprotection.
-3. **What makes two readings the same station?** Here it's the same chainage, to the centimetre. So
-   a repeat survey that lands between the old stations adds to them, and the old ones stay on the
-   work list. Replacing the whole stretch could drop a failing station that nobody measured again.
-4. **Which of two overlapping surveys wins?** Here it's the one walked later, and on the same day
-   the one uploaded later, even if its timing is unverified. So an old pass never hides a newer
-   doubt, but an unverified survey moves a station from "dig" to "repeat".
-5. **Who may use the service?** Here it serves one company. An admin adds its engineers, and each of
-   them may read and upload to every pipeline. An admin can't be disabled, even by one who's added
-   under a new `ADMIN_NAME`, so an admin who leaves keeps their access. The alternative is to let
-   only the admin who's named in the settings sign in as one.
-6. **Should a reading that can't be right still pass?** Here any number in range is believed. So a
-   logger's -9999 for "no reading" passes, and so does on -700 with off -1100, as from swapped
-   columns. Off -700 passes on polarization beside a depolarized -0.65 that was written in volts, or
-   a -650 that a file cut short left as -65. The alternative is to list such stations for a repeat,
-   which needs the owner's limits on what's plausible.
-7. **Should a survey's date have a lower limit?** Here it has none, and the reply doesn't say that a
-   survey was outranked. So one dated 2026-01-05 by a slip for 2027 loses to last June's, and its
-   failing stations are on no list. The alternative is to have the uploader confirm any survey that
-   loses stations to one that's already there.
-8. **How strict should a file be?** Here a misspelled optional column, such as `depolarised_mv`, is
-   ignored without warning, so its readings aren't archived and its stations may go on the dig list.
-   The alternative is to name the ignored columns in the reply.
+1. **Should a logger's -9999 in the on column make a station suspect?** The limits are on the off
+   reading, and on an on reading that's above it. So on -9999 with off -900 passes, on its off
+   reading.
+2. **What of the engineers whom a disabled admin added?** They keep their access. The admin chose
+   their first passwords, and so can sign in as any who hasn't changed theirs. No route lists the
+   accounts, so the next admin has to know which to disable.
 
 ## Rules that must always hold
 
@@ -48,8 +23,32 @@
 7. Only the company's engineers can see or add readings.
 8. Every line of an accepted file, but for its header and blank rows, is archived as its own
    station's reading.
+9. A station never passes with an off reading below -3000 mV, or with an on reading more than 20 mV
+   above its off reading. It's always on the dig list or the repeat list.
+10. A disabled admin can see and change nothing, also after a restart.
 
 ## Other rules
+
+The owner has decided these:
+
+- Timing is verified within 5% of each setting. An uploader can't change that figure, and one
+  measurement stands for the whole of a day's file.
+- The only other criterion is 100 mV of polarization, from a depolarized potential at or below
+  -200 mV. Overprotection gets no flag of its own.
+- Readings that can't be right are accepted and archived. They make a station `suspect` only if it
+  would have passed. The criteria also judge readings that were stored before they changed.
+- A station is an exact chainage, to the centimetre. So a repeat survey that lands between the old
+  stations adds to them, and the old ones stay on the work list.
+- Where surveys overlap, the one walked later wins, and on the same day the one uploaded later, even
+  if its timing is unverified.
+- Any past date is accepted. The upload's reply counts the readings that lost to a later walk.
+- `depolarised_mv` is another spelling of `depolarized_mv`. The upload's reply names the columns
+  that were ignored.
+- The service is for one company, and each of its engineers may read and upload to every pipeline.
+- An admin can disable any admin who was added before them, but not themselves or a later one. Until
+  they're disabled, an earlier admin keeps their powers.
+
+The rest are the program's own:
 
 - One bad row refuses a whole file, and the error gives its line. That includes a missing off
   reading, a chainage that comes twice, and a number that has an exponent or would have to be
