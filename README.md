@@ -44,8 +44,12 @@ A station gets the first row that fits:
 | Timing isn't verified | `unverified` | `instant_off_850_mv` | `repeat` |
 | Off is at or below -850 mV | `passed` | `instant_off_850_mv` | |
 | No depolarized potential | `failed` | `instant_off_850_mv` | `dig` |
-| Depolarized is negative, and off is at least 100 mV below it | `passed` | `polarization_100_mv` | |
+| Depolarized is at or below -200 mV, and off is at least 100 mV below it | `passed` | `polarization_100_mv` | |
 | Otherwise | `failed` | `polarization_100_mv` | `dig` |
+
+A station that would pass is `suspect` instead if its off reading is below -3000 mV, or its on
+reading is more than 20 mV above its off reading. It names the criterion that it would have passed
+on, and its action is `repeat`.
 
 ## Routes
 
@@ -84,10 +88,12 @@ its tables.
 **Verdicts**
 
 - Timing is verified exactly when it was measured and both times are within 5% of their settings.
-- A station's report says that it passed -850 mV instant-off exactly when its off reading is at or
-  below that and its own survey's timing was verified. Without verified timing it says `unverified`.
-  Its verdict, criterion and action are those in the table above.
-- An off reading that isn't negative never passes, and a depolarized one that isn't earns no pass.
+- A station's report says that it passed -850 mV instant-off, or is suspect on it, exactly when its
+  off reading is at or below that and its own survey's timing was verified. Without verified timing
+  it says `unverified`. Its verdict, criterion and action are those given above.
+- A station never passes with an off reading below -3000 mV, or an on reading more than 20 mV above
+  its off reading. It belongs on the dig list or the repeat list.
+- An off reading that isn't negative never passes, and a depolarized one above -200 mV earns no pass.
 
 **Uploads**
 

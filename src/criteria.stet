@@ -43,50 +43,70 @@ pub type Potential = Millivolts where -100_000 <= it <= 100_000
 pub data Potentials { on_mv: Potential, off_mv: Potential, depolarized_mv: Potential? = none }
 
 pub type Criterion = instant_off_850_mv | polarization_100_mv
-pub type Outcome = passed | failed | unverified
+pub type Outcome = passed | suspect | failed | unverified
 pub data Verdict { outcome: Outcome, criterion: Criterion }
 
 const instant_off_limit: Millivolts = -850
 const least_polarization: Millivolts = 100
+const highest_depolarized: Millivolts = -200
 
-// The on reading plays no part, since it includes the voltage drop through the soil.
+const lowest_off: Millivolts = -3_000
+const most_on_above_off: Millivolts = 20
+
+// A logger's -9999 for "no reading" isn't plausible, and nor are on and off readings that were
+// swapped, since switching the current on makes a pipe more negative.
+fn Potentials.is_plausible(self) -> Bool {
+  @off_mv >= lowest_off and @on_mv - @off_mv <= most_on_above_off
+}
+
+// The on reading never earns a pass, since it includes the voltage drop through the soil.
 pub fn judge(potentials: Potentials, timing: Timing) -> Verdict {
   claim (result.outcome is :unverified) == (timing is not :verified)
-  claim (result == Verdict { outcome: :passed, criterion: :instant_off_850_mv })
+  claim (result.outcome is :passed | :suspect and result.criterion is :instant_off_850_mv)
     == (timing is :verified and potentials.off_mv <= -850)
   claim (result.criterion is :polarization_100_mv)
     == (timing is :verified and potentials.off_mv > -850 and potentials.depolarized_mv is not none)
   claim if result.criterion is :polarization_100_mv and potentials.depolarized_mv is some(base) {
-    (result.outcome is :passed) == (base < 0 and potentials.off_mv <= base - 100)
+    (result.outcome is :passed | :suspect) == (base <= -200 and potentials.off_mv <= base - 100)
+  }
+
+  claim if result.outcome is :passed | :suspect {
+    (result.outcome is :suspect)
+      == (potentials.off_mv < -3_000 or potentials.on_mv > potentials.off_mv + 20)
   }
 
   if timing is not :verified {
     return Verdict { outcome: :unverified, criterion: :instant_off_850_mv }
   }
 
+  if_met: Outcome = if potentials.is_plausible() { :passed } else { :suspect }
   if potentials.off_mv <= instant_off_limit {
-    return Verdict { outcome: :passed, criterion: :instant_off_850_mv }
+    return Verdict { outcome: if_met, criterion: :instant_off_850_mv }
   }
 
   depolarized = potentials.depolarized_mv
     else return Verdict { outcome: :failed, criterion: :instant_off_850_mv }
-  is_polarized = depolarized < 0 and depolarized - potentials.off_mv >= least_polarization
-  Verdict { outcome: if is_polarized { :passed } else { :failed }, criterion: :polarization_100_mv }
+  is_polarized =
+    depolarized <= highest_depolarized and depolarized - potentials.off_mv >= least_polarization
+  Verdict { outcome: if is_polarized { if_met } else { :failed }, criterion: :polarization_100_mv }
 }
 
 // Nobody is sent to dig at a station that's better protected than one that passes, and a good on
-// reading never excuses a bad off reading.
+// reading never excuses a bad off reading. Only figures that can't be right hold back its pass.
 pub proof fn better_off_reading_passes_too(passing: Potentials, other: Potentials, timing: Timing) {
   require other.off_mv <= passing.off_mv and other.depolarized_mv == passing.depolarized_mv
-  claim if judge(passing, timing).outcome is :passed { judge(other, timing).outcome is :passed }
+  claim if judge(passing, timing).outcome is :passed {
+    judge(other, timing).outcome == if other.is_plausible() { :passed } else { :suspect }
+  }
 }
 
 // A potential that isn't negative has most likely lost its sign, or is a logger's 0 for "not
-// measured". It mustn't keep a station off the dig list.
+// measured". A depolarized one that's near 0 was written in volts, or cut short. Neither may keep a
+// station off the dig list.
 pub proof fn no_pass_rests_on_a_lost_sign(potentials: Potentials, timing: Timing) {
-  claim if potentials.off_mv >= 0 { judge(potentials, timing).outcome is not :passed }
-  claim if potentials.off_mv > -850 and potentials.depolarized_mv is some(base) and base >= 0 {
-    judge(potentials, timing).outcome is not :passed
+  claim if potentials.off_mv >= 0 { judge(potentials, timing).outcome is :failed | :unverified }
+  claim if potentials.off_mv > -850 and potentials.depolarized_mv is some(base) and base > -200 {
+    judge(potentials, timing).outcome is :failed | :unverified
   }
 }
 
@@ -94,6 +114,7 @@ pub type Action = dig | repeat
 
 pub table action_for(outcome: Outcome) -> Action? {
   :passed     => none
+  :suspect    => :repeat
   :failed     => :dig
   :unverified => :repeat
 }
@@ -103,5 +124,15 @@ pub proof fn doubt_leads_to_work(potentials: Potentials, timing: Timing) {
   claim (action_for(judge(potentials, timing).outcome) is none)
     == (judge(potentials, timing).outcome is :passed)
   claim (action_for(judge(potentials, timing).outcome) is some(:repeat))
-    == (timing is not :verified)
+    == (timing is not :verified or judge(potentials, timing).outcome is :suspect)
+}
+
+// Somebody goes back to a station whose off reading is a logger's -9999. They also do if its on and
+// off columns were swapped, and the current made a difference of more than 20 mV.
+pub proof fn bad_logging_leads_to_work(real: Potentials, timing: Timing) {
+  claim action_for(judge(Potentials { ..real, off_mv: -9_999 }, timing).outcome) is not none
+  claim if real.on_mv < real.off_mv - 20 {
+    swapped = Potentials { ..real, on_mv: real.off_mv, off_mv: real.on_mv }
+    action_for(judge(swapped, timing).outcome) is not none
+  }
 }

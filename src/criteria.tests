@@ -17,8 +17,9 @@ fn verdict_of(
   off_mv: Potential,
   depolarized_mv: Potential?,
   timing: Timing,
+  on_mv: Potential = -1200,
 ) -> (Outcome, Criterion) {
-  verdict = judge(Potentials { on_mv: -1200, off_mv, depolarized_mv }, timing)
+  verdict = judge(Potentials { on_mv, off_mv, depolarized_mv }, timing)
   (verdict.outcome, verdict.criterion)
 }
 
@@ -35,11 +36,15 @@ test "a station that misses -850 mV is judged on polarization if that was measur
   expect verdict_of(-860, -800, :verified) == (:passed, :instant_off_850_mv)
 }
 
-test "a depolarized potential that isn't negative earns no pass" {
+test "a depolarized potential above -200 mV earns no pass" {
   expect verdict_of(900, 1000, :verified) == (:failed, :polarization_100_mv)
   expect verdict_of(-600, 650, :verified) == (:failed, :polarization_100_mv)
   expect verdict_of(-300, 0, :verified) == (:failed, :polarization_100_mv)
-  expect verdict_of(-300, -0.01, :verified) == (:passed, :polarization_100_mv)
+  expect verdict_of(-300, -0.01, :verified) == (:failed, :polarization_100_mv)
+  expect verdict_of(-700, -0.65, :verified) == (:failed, :polarization_100_mv)
+  expect verdict_of(-700, -65, :verified) == (:failed, :polarization_100_mv)
+  expect verdict_of(-300, -199.99, :verified) == (:failed, :polarization_100_mv)
+  expect verdict_of(-300, -200, :verified) == (:passed, :polarization_100_mv)
   expect verdict_of(-900, 0, :verified) == (:passed, :instant_off_850_mv)
 }
 
@@ -48,4 +53,13 @@ test "without verified timing, good and bad readings are both unverified" {
   expect verdict_of(-1000, none, timing) == (:unverified, :instant_off_850_mv)
   expect verdict_of(-600, none, timing) == (:unverified, :instant_off_850_mv)
   expect verdict_of(-800, -500, timing) == (:unverified, :instant_off_850_mv)
+}
+
+test "figures that can't be right make a pass suspect, and change no other verdict" {
+  expect verdict_of(-1100, none, :verified, on_mv: -700) == (:suspect, :instant_off_850_mv)
+  expect verdict_of(-9999, -650, :verified) == (:suspect, :instant_off_850_mv)
+  expect verdict_of(-750, -650, :verified, on_mv: 0) == (:suspect, :polarization_100_mv)
+  expect verdict_of(-750, -700, :verified, on_mv: 0) == (:failed, :polarization_100_mv)
+  expect verdict_of(-750, -65, :verified, on_mv: 0) == (:failed, :polarization_100_mv)
+  expect verdict_of(-9999, none, :out_of_tolerance) == (:unverified, :instant_off_850_mv)
 }

@@ -409,6 +409,45 @@ test "a depolarized reading and its verdict reach every reply" with scenarios {
   })
 }
 
+// ## Readings that can't be right
+
+const odd_rows =
+  "10,-9999,-9999, 11,-3200,-3000, 12,-3200,-3000.01, 13,-880,-900, 14,-879.99,-900, "
+    + "15,-600,-700, 16,-600,-700,-550 17,-900,-700,-200 18,-900,-700,-199.99"
+
+// The chainages on the list for this action, which have to be the same in JSON and in CSV.
+fn listed_for(engineer: TestClient, action: Str) -> Text {
+  list = engineer.get("/pipelines/north/work-list?action={action}")
+  sheet = engineer.get("/pipelines/north/work-list.csv?action={action}")
+  chainages = lines_of(list, "stations", "chainage_m")
+  expect sheet_lines(sheet)[1..].map(line => copy line.cut(',').0) == chainages
+  chainages.join(" ")
+}
+
+test "a station that would pass on impossible figures is listed for a repeat" with scenarios {
+  with_north(ann => {
+    expect upload(ann, Sent { rows: odd_rows, columns: with_depolarized }).status() == 201
+    expect listed_for(ann, "repeat") == "10.00 12.00 14.00 16.00"
+    expect listed_for(ann, "dig") == "15.00 18.00"
+
+    expect upload(ann, Sent { rows: "20,-9999,-9999", measured: "" }).status() == 201
+    fields = "chainage_m verdict criterion action"
+    expect lines_of(ann.get("/pipelines/north/profile"), "stations", fields) == [
+      "10.00 suspect instant_off_850_mv repeat",
+      "11.00 passed instant_off_850_mv null",
+      "12.00 suspect instant_off_850_mv repeat",
+      "13.00 passed instant_off_850_mv null",
+      "14.00 suspect instant_off_850_mv repeat",
+      "15.00 failed instant_off_850_mv dig",
+      "16.00 suspect polarization_100_mv repeat",
+      "17.00 passed polarization_100_mv null",
+      "18.00 failed polarization_100_mv dig",
+      "20.00 unverified instant_off_850_mv repeat",
+    ]
+    expect archive_of(ann, "to_m=10") == ["10.00 -9999.00 1 current"]
+  })
+}
+
 // ## Pages
 
 // Follows a list's cursors to its end, and returns each page's lines. `path` has a query.
@@ -547,10 +586,10 @@ fn expect_same_lists(ann: TestClient, model: Model, pipeline: Str, asked: Asked)
   (from, to) = (min(asked.ends.0, asked.ends.1), max(asked.ends.0, asked.ends.1))
   (at, stretch) = ("/pipelines/{pipeline}", "from_m={from}&to_m={to}")
   for (list, sheet, verdicts) in [
-    ("profile?", "verdicts.csv?", "passed failed unverified"),
-    ("work-list?", "work-list.csv?", "failed unverified"),
+    ("profile?", "verdicts.csv?", "passed suspect failed unverified"),
+    ("work-list?", "work-list.csv?", "suspect failed unverified"),
     ("work-list?action=dig&", "work-list.csv?action=dig&", "failed"),
-    ("work-list?action=repeat&", "work-list.csv?action=repeat&", "unverified"),
+    ("work-list?action=repeat&", "work-list.csv?action=repeat&", "suspect unverified"),
   ] {
     lines = model.stations(pipeline, from, to, verdicts)
     pages = pages_of(ann, "{at}/{list}{stretch}&limit={asked.limit}", "stations", station_fields)

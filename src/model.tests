@@ -5,7 +5,16 @@
 pub type Peg = Int where -2 <= it <= 2
 pub type Day = Int where 1 <= it <= 3
 
+// How far the on reading is above the off reading.
+pub table On | above_off_mv: Int {
+  usual      | -300
+  at_limit   | 20
+  too_high   | 21
+}
+
 pub table Off | mv: Int {
+  too_low     | -3_001
+  lowest      | -3_000
   good        | -900
   at_limit    | -850
   just_short  | -849
@@ -16,6 +25,8 @@ pub table Depolarized | mv: Int? {
   left_blank          | none
   far                 | -650
   near                | -651
+  highest             | -200
+  too_high            | -199
   zero                | 0
 }
 
@@ -27,7 +38,7 @@ pub table Measured | fields: Str                              | shown: Str {
   skipped          | ""                                       | "not_measured"
 }
 
-pub data Taken { off: Off, depolarized: Depolarized }
+pub data Taken { on: On, off: Off, depolarized: Depolarized }
 pub type Pegs = Map<Peg, Taken> where not it.is_empty()
 pub data Walk { is_north_2: Bool, day: Day, timing: Measured, pegs: Pegs }
 
@@ -37,11 +48,11 @@ pub fn Walk.pipeline(self) -> Str {
 
 pub fn Walk.date(self) -> Text { "2027-02-0{@day}" }
 
-fn on_mv_at(peg: Peg) -> Int { -1_200 + peg }
+fn Taken.on_mv(self) -> Int { @off.mv + @on.above_off_mv }
 
 pub fn Walk.rows(self) -> List<Text> {
   @pegs.map((peg, taken) => {
-    "{peg},{on_mv_at(peg)},{taken.off.mv},{taken.depolarized.mv.map(mv => "{mv}") else ""}"
+    "{peg},{taken.on_mv()},{taken.off.mv},{taken.depolarized.mv.map(mv => "{mv}") else ""}"
   })
 }
 
@@ -82,16 +93,21 @@ fn Model.standing(self, pipeline: Str, peg: Peg) -> Filed? {
 // README.md's table: the verdict, the criterion and the action.
 fn row_for(taken: Taken, timing: Measured) -> (Str, Str, Str) {
   if timing.shown != "verified" { return ("unverified", "instant_off_850_mv", "repeat") }
-  if taken.off.mv <= -850 { return ("passed", "instant_off_850_mv", "null") }
+  if taken.off.mv <= -850 { return pass_for(taken, "instant_off_850_mv") }
   depolarized = taken.depolarized.mv else return ("failed", "instant_off_850_mv", "dig")
-  is_polarized = depolarized < 0 and taken.off.mv <= depolarized - 100
-  if is_polarized { return ("passed", "polarization_100_mv", "null") }
+  is_polarized = depolarized <= -200 and taken.off.mv <= depolarized - 100
+  if is_polarized { return pass_for(taken, "polarization_100_mv") }
   ("failed", "polarization_100_mv", "dig")
+}
+
+fn pass_for(taken: Taken, criterion: Str) -> (Str, Str, Str) {
+  is_suspect = taken.off.mv < -3_000 or taken.on.above_off_mv > 20
+  if is_suspect { ("suspect", criterion, "repeat") } else { ("passed", criterion, "null") }
 }
 
 fn figures(peg: Peg, taken: Taken) -> Text {
   depolarized = taken.depolarized.mv.map(mv => "{mv}.00") else "null"
-  "{peg}.00 {on_mv_at(peg)}.00 {taken.off.mv}.00 {depolarized}"
+  "{peg}.00 {taken.on_mv()}.00 {taken.off.mv}.00 {depolarized}"
 }
 
 pub const station_fields =

@@ -64,12 +64,18 @@ pub fn on_station(
   claim state.surveys.row((pipeline, result.survey)) is some(survey)
     and result.timing == survey.interruption.timing()
   claim (result.verdict is :unverified) == (result.timing is not :verified)
-  claim (result.verdict is :passed and result.criterion is :instant_off_850_mv)
+  claim (result.verdict is :passed | :suspect and result.criterion is :instant_off_850_mv)
     == (result.timing is :verified and result.off_mv <= -850)
   claim Verdict { outcome: result.verdict, criterion: result.criterion }
     == judge(station.potentials, result.timing)
   claim (result.action is some(:dig)) == (result.verdict is :failed)
-  claim (result.action is some(:repeat)) == (result.verdict is :unverified)
+  claim (result.action is some(:repeat)) == (result.verdict is :unverified | :suspect)
+
+  // Figures that can't be right never pass, and are always on the dig list or the repeat list.
+  claim if result.off_mv < -3_000 or result.on_mv > result.off_mv + 20 {
+    result.verdict is not :passed
+      and (Selection.needing(:dig).has(result) or Selection.needing(:repeat).has(result))
+  }
 
   claim if state.profile.row((pipeline, chainage_m)) == some(station) {
     result.is_true_of(state, pipeline)
@@ -78,7 +84,7 @@ pub fn on_station(
   // The work list is just the stations that didn't pass.
   claim Selection.needing_work.has(result) == (result.verdict is not :passed)
   claim Selection.needing(:dig).has(result) == (result.verdict is :failed)
-  claim Selection.needing(:repeat).has(result) == (result.verdict is :unverified)
+  claim Selection.needing(:repeat).has(result) == (result.verdict is :unverified | :suspect)
 
   timing = timing_of(state, pipeline, station.survey.number)
   verdict = judge(station.potentials, timing)
@@ -104,7 +110,7 @@ pub spec fn Selection.takes(self, outcome: Outcome) -> Bool {
     :every_station => true
     :needing_work => outcome is not :passed
     :needing(:dig) => outcome is :failed
-    :needing(:repeat) => outcome is :unverified
+    :needing(:repeat) => outcome is :unverified | :suspect
   }
 }
 
