@@ -26,9 +26,10 @@ The data is also held in memory, where a million readings take about 100 MB. In 
 
 ## Survey files and verdicts
 
-A file is CSV with the columns `chainage_m`, `on_mv` and `off_mv`, and optionally `depolarized_mv`.
-Numbers have at most two decimal places. Its rows may be in any order, and there may be 50,000 of
-them, in 16 MiB.
+A file is CSV with the columns `chainage_m`, `on_mv` and `off_mv`, and optionally `depolarized_mv`,
+which may be spelled `depolarised_mv`. Numbers have at most two decimal places. Its rows may be in
+any order, and there may be 50,000 of them, in 16 MiB. The upload's reply names any other columns in
+`ignored_columns`, each cut to 100 characters.
 
 Each line is one row, so a remark can't have several lines. A quoted cell with a line break in it,
 even in the header, refuses the file with 400 and the line where it opens. A quote within an unquoted

@@ -117,10 +117,10 @@ data Sent {
   measured: Text = "measured_on_ms=801 measured_off_ms=199.5",
 }
 
-// `rows` has a space between the rows of the file.
+// `rows` has a space between the rows of the file, and a ~ for a space within one.
 fn upload(engineer: TestClient, sent: Sent) -> Reply {
   fields = "surveyed_on={sent.day} {sent.cycle} {sent.measured}"
-  file = "{sent.columns}\n{sent.rows.replace(" ", "\n")}"
+  file = "{sent.columns}\n{sent.rows.replace(" ", "\n").replace("~", " ")}"
   var parts = List<multipart.Part>()
   for field in fields.words() {
     (name, value) = field.cut('=')
@@ -152,7 +152,8 @@ test "a survey is listed with its timing, its extent and who sent it" with scena
         + `"from_m":2.50,"to_m":5.00,"reading_count":2,"file_name":"day.csv","uploaded_by":"ann",`
     )
     expect created.is_time_near("uploaded_at", 0s)
-    expect ann.get("/pipelines/north/surveys").json_at("surveys.0") == created.body
+    listed = ann.get("/pipelines/north/surveys").json_at("surveys.0")
+    expect created.body == listed.trim_suffix("}") + `,"ignored_columns":[]}`
   })
 }
 
@@ -197,6 +198,37 @@ test "a bad upload is refused, and none of it is kept" with scenarios {
     expect upload(anonymous(), good).status() == 401
     expect ann.post("/pipelines/north/surveys", `{}`).status() == 415
     expect ann.get("/pipelines/north/surveys").int_at("surveys.size") == 0
+  })
+}
+
+test "a file whose remark runs over several lines is refused, and isn't kept" with scenarios {
+  with_north(ann => {
+    for rows in [
+      `1,-1100,-900,"valve 2,~-900,~-700 fence" 3,-1100,-900,`,
+      `1,-1100,-900,"valve pit"`,
+    ] {
+      refusal = upload(ann, Sent { rows, columns: "chainage_m,on_mv,off_mv,remark" })
+      expect refusal.status() == 400 and refusal.contains("line 2")
+    }
+
+    expect ann.get("/pipelines/north/surveys").int_at("surveys.size") == 0
+  })
+}
+
+test "an upload reads depolarised_mv, and names the columns that it ignored" with scenarios {
+  with_north(ann => {
+    created = upload(ann, Sent {
+      columns: "chainage_m,on_mv,off_mv,Depolarised_mV, Remark ,gps,",
+      rows: `1,-900,-700,-550,12"~casing,x, 2,-1100,-900,,"valve,~north",y,`,
+    })
+
+    expect created.status() == 201 and created.int_at("reading_count") == 2
+    expect created.json_at("ignored_columns") == `["Remark","gps"]`
+    expect lines_of(ann.get("/pipelines/north/profile"), "stations", "verdict criterion")
+      == ["passed polarization_100_mv", "passed instant_off_850_mv"]
+
+    both = Sent { columns: "{with_depolarized},depolarised_mv", rows: "5,-900,-700,-550,-550" }
+    expect upload(ann, both).status() == 400
   })
 }
 

@@ -11,25 +11,29 @@ pub const max_readings = 50_000
 
 const max_columns = 200
 
+pub data Contents { readings: List<Reading>, ignored_columns: List<Text> }
+
 // Returns at least one reading, in strictly increasing chainage, whichever way the line was walked.
-pub fn read(file: [u8], limit: Int = max_readings) -> List<Reading> {
+pub fn read(file: [u8], limit: Int = max_readings) -> Contents {
   claim if succeeds {
-    1 <= result.size <= limit and have_distinct_chainages(result)
+    1 <= result.readings.size <= limit and have_distinct_chainages(result.readings)
   }
 
   claim if succeeds {
-    every i in 0..result.size {
-      every j in 0..i { result[j].chainage_m < result[i].chainage_m }
+    every i in 0..result.readings.size {
+      every j in 0..i {
+        result.readings[j].chainage_m < result.readings[i].chainage_m
+      }
     }
   }
 
   // Sorting loses no row, and adds none.
   claim if succeeds {
-    any read_rows(_, _) returned rows { is_permutation(result, rows) }
+    any read_rows(_, _) returned unsorted { is_permutation(result.readings, unsorted.readings) }
   }
 
   // The columns that count are ASCII, so a logger's remarks may be in any encoding that extends it.
-  readings = read_rows(file.utf8_lossy(), limit) catch e {
+  Contents { readings, ignored_columns } = read_rows(file.utf8_lossy(), limit) catch e {
     match e {
       csv.ParseError(problem) => fail problem.error()
       error.Error(problem) => fail problem
@@ -37,18 +41,22 @@ pub fn read(file: [u8], limit: Int = max_readings) -> List<Reading> {
   }
 
   error.check(not readings.is_empty(), "the file has no readings")
-  readings.sorted_by(reading => reading.chainage_m)
+  Contents { readings: readings.sorted_by(reading => reading.chainage_m), ignored_columns }
 }
 
-fn read_rows(text: Str, limit: Int) -> List<Reading> {
+fn read_rows(text: Str, limit: Int) -> Contents {
   claim if succeeds {
-    result.size <= max(limit, 0) and have_distinct_chainages(result)
+    result.readings.size <= max(limit, 0) and have_distinct_chainages(result.readings)
   }
 
   // A named reader would refuse a file for its blank rows, or for the names of its other columns.
   var unread: Str = text, rows = csv.line_reader_with(format)
-  if not next_filled_row(edit rows, edit unread) { return [] }
+  if not next_filled_row(edit rows, edit unread) {
+    return Contents { readings: [], ignored_columns: [] }
+  }
+
   header = header_in(rows)
+  ignored_columns = header.ignored_among(rows.row)
 
   var readings = List<Reading>(), line_of = Map<Chainage, Int>()
   while next_filled_row(edit rows, edit unread) {
@@ -67,7 +75,7 @@ fn read_rows(text: Str, limit: Int) -> List<Reading> {
     readings.push(found)
   }
 
-  readings
+  Contents { readings, ignored_columns }
 }
 
 // ## Rows
@@ -109,21 +117,45 @@ fn header_in(rows: csv.LineReader) -> Header {
     chainage: needed_column(rows, "chainage_m"),
     on: needed_column(rows, "on_mv"),
     off: needed_column(rows, "off_mv"),
-    depolarized: find_column(rows, "depolarized_mv"),
+    depolarized: find_column(rows, ["depolarized_mv", "depolarised_mv"]),
   }
 }
 
-fn find_column(rows: csv.LineReader, name: Str) -> Column? {
+fn find_column(rows: csv.LineReader, spellings: [Str]) -> Column? {
   names = rows.row.map(cell => cell.trim().lower_ascii())
-  if names.count(it => it == name) > 1 {
+  if names.count(name => spellings.has(name)) > 1 {
     fail csv.ParseError { line: rows.line, kind: :duplicate_column }
   }
 
-  Column { name, at: try names.find(name) }
+  at = try names.find_where(name => spellings.has(name))
+  Column { name: names[at], at }
 }
 
 fn needed_column(rows: csv.LineReader, name: Str) -> Column {
-  find_column(rows, name) else fail refusal(rows, name, "there's no column with this name")
+  find_column(rows, [name]) else fail refusal(rows, name, "there's no column with this name")
+}
+
+const max_name_chars = 100
+
+// The uploader is told these names, since one may be a misspelling of a column that counts.
+fn Header.ignored_among(self, names: [Text]) -> List<Text> {
+  var ignored = List<Text>()
+  for at, name in names {
+    counts = [@chainage.at, @on.at, @off.at].has(at) or @depolarized?.at == some(at)
+    if not counts and not name.is_blank() { ignored.push(first_chars(name.trim(), max_name_chars)) }
+  }
+
+  ignored
+}
+
+fn first_chars(text: Str, count: Int) -> Text {
+  var start = ""
+  for char in text.chars {
+    if start.char_count() == count { break }
+    start.push_char(char)
+  }
+
+  start
 }
 
 fn refusal(rows: csv.LineReader, column: Str, problem: error.Sentence) -> error.Error {

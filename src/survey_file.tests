@@ -1,5 +1,7 @@
 const header = "chainage_m,on_mv,off_mv\n"
 
+fn readings_in(file: [u8]) -> List<Reading> { read(file).readings }
+
 fn refusal_of(text: Str) -> Text {
   _ = read(text, limit: 3) catch e { return "{e.status} {e.public_message()}" }
   "accepted"
@@ -12,7 +14,7 @@ test "a logger's file is read by its column names, whichever way it was walked" 
     [0xb0],
     "C, -780 ,-1000.5,0,-650\r\n",
   ])
-  expect read(file) == [
+  expect readings_in(file) == [
     Reading {
       chainage_m: 0,
       potentials: Potentials { on_mv: -1000.5, off_mv: -780, depolarized_mv: -650 },
@@ -118,7 +120,7 @@ test "a remark may have several numbers, or quotes that don't begin it" {
   ending = each("\n", "\r\n")
   lines = ["chainage_m,{remark},on_mv,off_mv,{remark}", "1,{remark},-1100,-701,{remark}"]
   last = "2,{remark},-1100,-702,{remark}"
-  expect read(lines.join(ending) + ending + last) == [reading_at(1), reading_at(2)]
+  expect readings_in(lines.join(ending) + ending + last) == [reading_at(1), reading_at(2)]
 }
 
 test "a quote doesn't become part of a number" {
@@ -129,14 +131,14 @@ test "a quote doesn't become part of a number" {
 test "other columns may have any names, in a logger's own encoding" {
   // These are latitude and altitude, in Russian and in Windows-1251.
   names = concat([[0xd8, 0xe8, 0xf0, 0xee, 0xf2, 0xe0], ",", [0xc2, 0xfb, 0xf1, 0xee, 0xf2, 0xe0]])
-  expect read(concat([names, ",{header}55.7,120,1,-1100,-701"])) == [reading_at(1)]
-  expect read("note,note,{header},,1,-1100,-701") == [reading_at(1)]
+  expect readings_in(concat([names, ",{header}55.7,120,1,-1100,-701"])) == [reading_at(1)]
+  expect readings_in("note,note,{header},,1,-1100,-701") == [reading_at(1)]
 }
 
 test "a blank row is skipped, wherever it is and however many cells it has" {
   blank = each(",,", ",", ",,,,", "  ")
-  expect read("{blank}\n{header}1,-1100,-701\n") == [reading_at(1)]
-  expect read("{header}1,-1100,-701\n{blank}\n") == [reading_at(1)]
+  expect readings_in("{blank}\n{header}1,-1100,-701\n") == [reading_at(1)]
+  expect readings_in("{header}1,-1100,-701\n{blank}\n") == [reading_at(1)]
 }
 
 test "a file whose columns could be misread is refused" {
@@ -144,6 +146,29 @@ test "a file whose columns could be misread is refused" {
     == "400 two columns have the same name, on line 1"
   expect refusal_of("{header}1,5,-1100,-700")
     == "400 a row has a different number of cells than the header, on line 2"
+}
+
+test "the depolarized column has two spellings, and a file may use just one" {
+  (name, other) =
+    (each("depolarized_mv", " Depolarised_mV"), each("depolarized_mv", "depolarised_mv"))
+  contents = read("{name},{header}-550,1,-900,-700")
+  expect contents.readings[0].potentials.depolarized_mv == some(-550)
+  expect contents.ignored_columns == []
+  expect refusal_of("{name},{header}n/a,1,-900,-700").starts_with("400 {name.trim().lower_ascii()}")
+  expect refusal_of("chainage_m,on_mv,off_mv,{name},{other}\n5,-900,-700,-550,-550")
+    == "400 two columns have the same name, on line 1"
+}
+
+test "ignored columns are named in order and as written, but for blank ones" {
+  names = `gps,chainage_m, Remark ,,on_mv,"Soil, type", ,depolarized,off_mv,gps,12" Pipe`
+  expect read("\u{feff}{names}\n,1,,,-1100,,,,-701,,").ignored_columns
+    == ["gps", "Remark", "Soil, type", "depolarized", "gps", `12" Pipe`]
+}
+
+test "an ignored column's name is cut to 100 characters" {
+  (char, count) = (each("x", "é", "🛠"), each(99, 100, 101))
+  expect read("  {char.repeat(count)} ,{header},1,-1100,-701").ignored_columns
+    == [char.repeat(min(count, 100))]
 }
 
 test "a file may have as many readings as the limit, and no more" {
@@ -166,7 +191,7 @@ test "every reading comes back exactly, in chainage order" (walked: Map<Chainage
     text.add("{chainage},{it.on_mv},{it.off_mv},{it.depolarized_mv.map(mv => mv.text()) else ""}\n")
   }
 
-  expect read(text) == walked.keys()
+  expect readings_in(text) == walked.keys()
     .sorted()
     .map(chainage_m => Reading { chainage_m, potentials: walked[chainage_m] })
 }
@@ -221,7 +246,7 @@ fn expect_exact_or_refused(column: Int, heading: Remark, lines: [Line]) {
     text.add(line.ending.text)
   }
 
-  readings = read(text) catch e {
+  readings = readings_in(text) catch e {
     expect e.status == 400
     expect not heading.is_proper
       or lines.any(line => line.on != :good or not line.remark.is_proper or line.ending == :lone_cr)
@@ -262,14 +287,14 @@ const blank_row_bytes = ascii_set(`", `)
 
 // This asks nothing about what a remark may be. It only counts lines, and reads each one alone.
 fn expect_a_reading_for_each_line(text: Str) {
-  readings = read(text) catch e {
+  readings = readings_in(text) catch e {
     expect e.status == 400
     return
   }
 
   lines = text.replace("\r", "\n").lines().filter(line => line.trim_chars(blank_row_bytes) != "")
   expect readings.size == lines.size - 1
-  alone = lines[1..].flat_map(line => read("{lines[0]}\n{line}"))
+  alone = lines[1..].flat_map(line => readings_in("{lines[0]}\n{line}"))
   expect readings == alone.sorted_by(reading => reading.chainage_m)
 }
 
@@ -317,5 +342,5 @@ test "other columns and blank rows never change what's read" (clutters: Clutters
     rows.insert(min(place, rows.size), List.filled(width, copy cell.bytes))
   }
 
-  expect read(rows.map(row => row.join(",")).join("\n")) == [reading_at(1), reading_at(2)]
+  expect readings_in(rows.map(row => row.join(",")).join("\n")) == [reading_at(1), reading_at(2)]
 }

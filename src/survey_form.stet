@@ -6,7 +6,7 @@ import ./criteria {
   CycleSettings, Interruption, MeasuredCycle, MeasuredTime, Milliseconds, SetTime,
 }
 import ./survey { Extent, Reading, have_distinct_chainages }
-import ./survey_file
+import ./survey_file { Contents }
 
 pub type Upload {
   pub readonly surveyed_on: time.Date,
@@ -14,6 +14,7 @@ pub type Upload {
   pub readonly file_name: Text,
   pub readonly extent: Extent,
   pub readonly readings: List<Reading>,
+  pub readonly ignored_columns: List<Text>,
 }
   claim have_distinct_chainages(@readings)
   claim @extent.reading_count == @readings.size
@@ -55,8 +56,8 @@ pub fn read(form: multipart.Form) -> Upload {
   }
 
   claim if succeeds {
-    any survey_file.read(file, _) returned readings {
-      file == form.files[0].content and readings == result.readings
+    any survey_file.read(file, _) returned contents {
+      file == form.files[0].content and contents.readings == result.readings
     }
   }
 
@@ -76,14 +77,21 @@ pub fn read(form: multipart.Form) -> Upload {
     "the form needs one file, in the field `readings`",
   )
   file = form.files[0]
-  readings = survey_file.read(file.content)
+  Contents { readings, ignored_columns } = survey_file.read(file.content)
   extent = Extent {
     from_m: readings[0].chainage_m,
     to_m: readings[readings.size - 1].chainage_m,
     reading_count: readings.size,
   }
 
-  Upload { surveyed_on, interruption, file_name: file.header.client_file_name, extent, readings }
+  Upload {
+    surveyed_on,
+    interruption,
+    file_name: file.header.client_file_name,
+    extent,
+    readings,
+    ignored_columns,
+  }
 }
 
 fn interruption_in(fields: Fields) -> Interruption {

@@ -1,5 +1,6 @@
 // Uploading and listing a pipeline's surveys.
 import error
+import format { Flat }
 import json { Json }
 import multipart
 import time
@@ -70,6 +71,10 @@ fn author_of(tx: Tx) -> Text {
   author.name
 }
 
+// The reply to an upload, which also says what of the file came to nothing.
+data Receipt { survey: Flat<SurveyView>, ignored_columns: List<Text> }
+Receipt is Json { writes_null = true }
+
 // The file is read before the change, which other writers wait for. It's then saved in that one
 // change, so no profile ever shows half of a survey.
 fn upload(
@@ -81,7 +86,8 @@ fn upload(
   sent = request.compute(() => Frozen.of(survey_form.read(form)))
   database.write(request, caller, (state, tx) => {
     (number, survey) = save(edit state, pipeline, sent, author_of(tx), tx.now)
-    Created(view_of(number, survey, withdrawal: none)).respond()
+    view = view_of(number, survey, withdrawal: none)
+    Created(Receipt { survey: Flat(view), ignored_columns: sent.ignored_columns }).respond()
   })
 }
 

@@ -43,15 +43,17 @@ def post(path, status, value):
 
 
 # The usual remark brings the largest file close to the largest body.
-def upload(chainages, off_mv_at, status=201, remark="x" * 300, pipeline="north"):
+def upload(chainages, off_mv_at, status=201, remark="x" * 300, pipeline="north",
+           heading="remark"):
     fields = {"surveyed_on": "2026-06-01", "cycle_on_ms": 800, "cycle_off_ms": 200,
               "measured_on_ms": 801, "measured_off_ms": 199}
     rows = "".join(f"{at},-1200,{off_mv_at(at)},{remark}\n" for at in chainages)
     part = '--cut\r\nContent-Disposition: form-data; name="{}"{}\r\n\r\n{}\r\n'.format
     form = "".join(part(name, "", value) for name, value in fields.items())
-    form += part("readings", '; filename="day.csv"', "chainage_m,on_mv,off_mv,remark\n" + rows)
+    form += part("readings", '; filename="day.csv"', f"chainage_m,on_mv,off_mv,{heading}\n{rows}")
     body = (form + "--cut--\r\n").encode(errors="surrogateescape")
-    call(f"/pipelines/{pipeline}/surveys", status, body, "multipart/form-data; boundary=cut")
+    return json.loads(
+        call(f"/pipelines/{pipeline}/surveys", status, body, "multipart/form-data; boundary=cut"))
 
 
 def all_pages(route, name):
@@ -90,6 +92,12 @@ try:
     # So may an unquoted one, with quotes or with bytes that aren't UTF-8, and so may blank lines.
     for filler in ['"', "\udcff", '\udcff"', "\n"]:
         upload([0], off_mv_at, 201, '12"' + filler * (16_000_000 // len(filler)), pipeline="south")
+
+    # So may the names of the ignored columns, whether there's one or as many as can be.
+    for count, filler, shown in [(1, '\udcff"', '\ufffd"'), (197, "\x01\x02", "\x01\x02")]:
+        heading = ",".join([filler * (8_000_000 // count)] * count)
+        reply = upload([0], off_mv_at, 201, "," * (count - 1), "south", heading)
+        assert reply["ignored_columns"] == [shown * 50] * count
 
     server.kill()
     server.wait()
