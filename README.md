@@ -38,6 +38,9 @@ remark, as in `12" casing`, is ordinary text.
 Leave out the form's two `measured_` fields if the timing wasn't measured. Timing is verified when
 each of them is within 5% of its `cycle_` setting.
 
+Where surveys overlap, the one walked later wins. The reply's `outranked_count` says how many of the
+upload's readings didn't enter the profile for that reason. If that's a surprise, check its date.
+
 A station gets the first row that fits:
 
 | Station | Verdict | Criterion | Action |
@@ -104,6 +107,8 @@ its tables.
 - Saving a survey keeps its date and timing, puts each of its readings in the archive, and archives
   nothing else. It's refused only for an unknown pipeline or a future date. Which dates count as
   future is only tested.
+- `outranked_count` is the number of readings whose station has a survey that was walked later, and
+  isn't withdrawn. That the route asks about the upload's own date and readings is only tested.
 
 **Stored data,** whichever route changes it
 

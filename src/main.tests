@@ -153,7 +153,7 @@ test "a survey is listed with its timing, its extent and who sent it" with scena
     )
     expect created.is_time_near("uploaded_at", 0s)
     listed = ann.get("/pipelines/north/surveys").json_at("surveys.0")
-    expect created.body == listed.trim_suffix("}") + `,"ignored_columns":[]}`
+    expect created.body == listed.trim_suffix("}") + `,"outranked_count":0,"ignored_columns":[]}`
   })
 }
 
@@ -223,6 +223,7 @@ test "an upload reads depolarised_mv, and names the columns that it ignored" wit
     })
 
     expect created.status() == 201 and created.int_at("reading_count") == 2
+    expect created.int_at("outranked_count") == 0
     expect created.json_at("ignored_columns") == `["Remark","gps"]`
     expect lines_of(ann.get("/pipelines/north/profile"), "stations", "verdict criterion")
       == ["passed polarization_100_mv", "passed instant_off_850_mv"]
@@ -480,6 +481,33 @@ test "a station that would pass on impossible figures is listed for a repeat" wi
   })
 }
 
+// ## Late uploads
+
+test "an upload's reply counts the readings that lost to a later walk" with scenarios {
+  with_north(ann => {
+    _ = upload(ann, Sent { rows: "1,-1100,-900 2,-1100,-900", day: "2026-06-01" })
+    _ = upload(ann, Sent { rows: odd_rows, columns: with_depolarized, day: "2026-06-02" })
+
+    rows = "1,-900,-700 2,-900,-700 30,-900,-700"
+    early = upload(ann, Sent { rows, day: "2026-01-05" })
+    expect early.status() == 201 and early.int_at("outranked_count") == 2
+    expect early.json_at("ignored_columns") == "[]"
+    expect listed_for(ann, "dig") == "15.00 18.00 30.00"
+
+    expect upload(ann, Sent { rows, day: "2026-06-01" }).int_at("outranked_count") == 0
+    expect listed_for(ann, "dig") == "1.00 2.00 15.00 18.00 30.00"
+  })
+}
+
+test "an unverified survey outranks an earlier walk, until it's withdrawn" with scenarios {
+  with_north(ann => {
+    _ = upload(ann, Sent { rows: "0,-1100,-900", day: "2027-02-11", measured: "" })
+    expect upload(ann, Sent { rows: "0,-900,-700" }).int_at("outranked_count") == 1
+    expect withdraw(log_in("chief"), 1).status() == 200
+    expect upload(ann, Sent { rows: "0,-900,-700" }).int_at("outranked_count") == 0
+  })
+}
+
 // ## Pages
 
 // Follows a list's cursors to its end, and returns each page's lines. `path` has a query.
@@ -646,7 +674,11 @@ test "every list and sheet agrees with a plain model" (steps: Steps, asked: Aske
     var model = Model {}
     for step in steps {
       match step {
-        :add(walk) => expect upload(ann, sent_for(walk)).int_at("number") == model.add(walk)
+        :add(walk) => {
+          created = upload(ann, sent_for(walk))
+          expect created.int_at("number") == model.add(walk)
+          expect created.int_at("outranked_count") == model.outranked_count()
+        }
         :add_bad_file(walk) => {
           twice = (walk.rows() + walk.rows()).join(" ")
           expect upload(ann, Sent { ..sent_for(walk), rows: twice }).status() == 400

@@ -90,6 +90,12 @@ fn Model.standing(self, pipeline: Str, peg: Peg) -> Filed? {
   @history(pipeline, peg).filter(survey => not survey.is_withdrawn).last()
 }
 
+// How many of the readings of the survey that was added last aren't in the profile.
+pub fn Model.outranked_count(self) -> Int {
+  Filed { walk, number, .. } = @surveys[@surveys.size - 1]
+  walk.pegs.count((peg, _) => @standing(walk.pipeline(), peg)?.number != some(number))
+}
+
 // README.md's table: the verdict, the criterion and the action.
 fn row_for(taken: Taken, timing: Measured) -> (Str, Str, Str) {
   if timing.shown != "verified" { return ("unverified", "instant_off_850_mv", "repeat") }

@@ -1,4 +1,3 @@
-import time
 import ./criteria { CycleSettings, Interruption, Potential }
 import ./survey { Extent }
 

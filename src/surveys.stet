@@ -72,7 +72,7 @@ fn author_of(tx: Tx) -> Text {
 }
 
 // The reply to an upload, which also says what of the file came to nothing.
-data Receipt { survey: Flat<SurveyView>, ignored_columns: List<Text> }
+data Receipt { survey: Flat<SurveyView>, outranked_count: Int, ignored_columns: List<Text> }
 Receipt is Json { writes_null = true }
 
 // The file is read before the change, which other writers wait for. It's then saved in that one
@@ -86,8 +86,13 @@ fn upload(
   sent = request.compute(() => Frozen.of(survey_form.read(form)))
   database.write(request, caller, (state, tx) => {
     (number, survey) = save(edit state, pipeline, sent, author_of(tx), tx.now)
-    view = view_of(number, survey, withdrawal: none)
-    Created(Receipt { survey: Flat(view), ignored_columns: sent.ignored_columns }).respond()
+    receipt = Receipt {
+      survey: Flat(view_of(number, survey, withdrawal: none)),
+      outranked_count: state.count_outranked(pipeline, sent.surveyed_on, sent.readings),
+      ignored_columns: sent.ignored_columns,
+    }
+
+    Created(receipt).respond()
   })
 }
 
