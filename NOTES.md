@@ -56,6 +56,8 @@ The rest are the program's own:
 - Column names ignore case and surrounding spaces, and none of the four that count may come twice.
   Other columns, such as remarks or GPS positions, are ignored and aren't archived. A file may have
   200 columns. Blank rows are skipped wherever they are, and any other needs a cell for each column.
+- `ignored_columns` counts characters as Unicode code points, and repeats a name that comes twice.
+  Bytes that aren't UTF-8 are shown as U+FFFD.
 - A cell that begins with a quote is a quoted one, and has to end with its closing quote. So a lone
   ditto mark (") refuses its file. So does a quoted cell with a space before it.
 - Potentials keep their sign as sent, so +900 mV fails. They may be up to 100 V either way, chainage
@@ -74,4 +76,6 @@ The rest are the program's own:
   A session lasts 30 days, and an engineer's 21st ends the one that was least recently used.
 - A pipeline's id is 1 to 64 lower-case letters, digits and hyphens. A pipeline can't be renamed or
   removed, and an unknown one gets 404, never an empty list.
+- An engineer's `role` is 0, and each new admin's is one more than the highest so far. Admins in
+  older data all have 1, and among them the clock's time when each was added says who is earlier.
 - There's no password reset and no way to enable an account again. An admin adds a new account.

@@ -24,6 +24,17 @@ The data is also held in memory, where a million readings take about 100 MB. In 
     api $url/pipelines/north/profile
     api "$url/pipelines/north/work-list.csv?action=dig"
 
+### Replacing an admin
+
+1. Restart on the same data with the new admin's `ADMIN_NAME` and `ADMIN_PASSWORD`. The name has to
+   be one that no account has had, since the settings never promote, reset or enable an account.
+2. Sign in as the new admin, and send `POST /engineers/OLD_NAME/disable`. Until then the old admin
+   keeps their powers. Afterwards their sessions are dead, and they can't sign in, even if their
+   name is put back in the settings. Their surveys still name them.
+3. Disable any engineer's account whose password the old admin may know.
+
+An admin who tries to disable themselves, or an admin who was added after them, gets 403.
+
 ## Survey files and verdicts
 
 A file is CSV with the columns `chainage_m`, `on_mv` and `off_mv`, and optionally `depolarized_mv`,
@@ -64,7 +75,7 @@ All but `POST /login` and `GET /healthz` need the bearer token.
 | `POST /login`, `POST /logout` | Begins a session for a `name` and `password`, or ends one |
 | `POST /password` | Changes your password, given `old_password` and `new_password` |
 | `POST /engineers` | Adds an engineer with a `name` and `password` (admin) |
-| `POST /engineers/:name/disable` | Shuts out an engineer who isn't an admin (admin) |
+| `POST /engineers/:name/disable` | Shuts out an engineer, or an admin who was added before you (admin) |
 | `POST /pipelines`, `GET /pipelines` | Registers a pipeline with an `id` and `name`, or lists them |
 
 These are under `/pipelines/:id`:
@@ -155,6 +166,7 @@ a withdrawal replaces it.
 - The lists of surveys and of pipelines, with their pages.
 - Signing in, and that signing out, a new password or being disabled ends a session. No reply to a
   stranger, or to someone whose session has ended, depends on whether a survey was uploaded.
+- Which admins an admin can disable, and that a disabled one stays shut out after a restart.
 - That an acknowledged survey is kept whole through crashes, disk faults and uploads at the same time.
 - Size. test/largest.py sends the built server its largest files.
 

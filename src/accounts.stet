@@ -1,12 +1,12 @@
-// Accounts. Nobody signs up alone, since an upload decides which stations get dug. The first admin
-// comes from the settings, and admins add and disable the engineers.
+// Accounts. Nobody signs up alone, since an upload decides which stations get dug. Admins come from
+// the settings. They add and disable the engineers, and a later one can disable an earlier one.
 import error
 import json { Json }
 import server/account { Password }
 import server/http { Anyone, NoLimit, Request, Response, SignedIn, Staff }
-import server/members
+import server/members { Members }
 import server/verbs { Verbs }
-import ./state { database }
+import ./state { admin_role, database }
 
 pub fn add_routes(edit router: http.Router<Text>) {
   router.write("POST /logout", log_out)
@@ -51,12 +51,33 @@ fn add_engineer(admin: Staff<Text>, request: Request, new: NewEngineer) -> Respo
   })
 }
 
+// Each new admin gets a role above all the others, which is what lets them disable those. The order
+// of joining wouldn't do, since it goes by the clock, and that may have been set back.
+pub fn next_admin_role(everyone: Members) -> Int {
+  highest = everyone.list().items.map(member => member.role).max() else return admin_role
+  highest + 1
+}
+
+// Older data may have several admins with one role. Only the order of joining tells those apart.
+fn earlier_peers(everyone: Members, admin: Staff<Text>) -> List<Text> {
+  peers = everyone.list().items.filter(member => member.role == admin.role).map(peer => peer.id)
+  copy peers[..peers.find(admin.id) else panic("a caller is a member, and no role changes")]
+}
+
 // The account is kept, because its surveys say who uploaded them.
 fn disable_engineer(admin: Staff<Text>, request: Request, name: Str) -> Response {
   database.write(request, admin, (_, tx) => {
     // `by_name` would miss an engineer who's named by an email address, which nobody confirms here.
     engineer = error.found(tx.members.any_by_name(name))
-    members.disable(edit tx, engineer.id, members.as_staff(admin), database)
+
+    // `as_staff` covers only lower roles, and refuses anyone else with 403.
+    permission = if earlier_peers(tx.members, admin).has(engineer.id) {
+      members.allowed_by_app()
+    } else {
+      members.as_staff(admin)
+    }
+
+    members.disable(edit tx, engineer.id, permission, database)
     http.empty(204)
   })
 }

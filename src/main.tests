@@ -5,7 +5,9 @@ import multipart
 import tasks
 import server/access_test { Customer }
 import server/request_search
-import server/scenarios { Reply, TestClient, anonymous, as_user, kill, power_loss, start, wait }
+import server/scenarios {
+  Reply, TestClient, anonymous, as_user, kill, move_clock, power_loss, start, wait,
+}
 import server/two_worlds
 import ./model { Model, Peg, Walk, archive_fields, station_fields }
 
@@ -64,6 +66,90 @@ test "an engineer who's named by an email address can be disabled too" with scen
     ann = new_engineer("ann@example.com")
     expect log_in("chief").post("/engineers/ann@example.com/disable", "").status() == 204
     expect ann.get("/pipelines").status() == 401
+  })
+}
+
+// Restarts the server with this name in its settings.
+fn restart_for(admin: Str) {
+  start(["ADMIN_NAME={admin}", "ADMIN_PASSWORD={admin} password"])
+}
+
+fn disable(admin: TestClient, name: Str) -> Reply { admin.post("/engineers/{name}/disable", "") }
+
+test "a new admin can shut out an earlier one for good" with scenarios {
+  with_server(() => {
+    chief = log_in("chief")
+    _ = register(chief, "north")
+    _ = upload(chief, Sent { rows: "0,-900,-700" })
+
+    restart_for("deputy")
+    deputy = log_in("deputy")
+    expect disable(chief, "deputy").status() == 403
+    ann = new_engineer("ann")
+    expect disable(deputy, "deputy").status() == 403
+    expect disable(deputy, "chief").status() == 204
+
+    for _ in 0..2 {
+      expect chief.get("/pipelines").status() == 401
+      expect withdraw(chief, 1).status() == 401
+      expect anonymous().post("/login", login_of("chief")).status() == 403
+      power_loss()
+      restart_for("chief")
+    }
+
+    expect withdraw(deputy, 1).status() == 200
+    expect ann.get("/pipelines/north/surveys").text_at("surveys.0.uploaded_by") == "chief"
+  })
+}
+
+// Earlier versions gave every admin the same role.
+fn add_old_admins() {
+  with saved_state.Store = database.open() {
+    members.add_admin_from_env("FIRST_NAME", "FIRST_PASSWORD", database, role: 1)
+    members.add_admin_from_env("SECOND_NAME", "SECOND_PASSWORD", database, role: 1)
+    database.close()
+  }
+}
+
+fn main_on_old_data() -> u8 {
+  add_old_admins() catch _ { return 1 }
+  main()
+}
+
+test "an admin can disable just the admins who were added before them" with scenarios {
+  // Neither their names nor the clock, which is set back, give the order they were added in.
+  admins = ["chief", "bea", "zoe", "abe@example.com"]
+  (caller, target) = (each(0..4), each(0..4))
+  old_admins = [
+    "FIRST_NAME=chief",
+    "FIRST_PASSWORD=chief password",
+    "SECOND_NAME=bea",
+    "SECOND_PASSWORD=bea password",
+  ]
+  scenarios.run(main_on_old_data, settings: old_admins, () => {
+    ann = new_engineer("ann")
+    for name in admins[2..] {
+      move_clock(-24h)
+      restart_for(name)
+    }
+
+    restart_for("chief")
+    (by, other) = (log_in(admins[caller]), log_in(admins[target]))
+
+    expect disable(ann, admins[target]).status() == 403
+    expect disable(by, admins[target]).status() == if target < caller { 204 } else { 403 }
+    expect other.get("/pipelines").status() == if target < caller { 401 } else { 200 }
+    expect disable(by, "ann").status() == 204
+  })
+}
+
+test "admins who all disable each other at once leave just the last one" with scenarios {
+  admins = ["chief", "deputy", "third"]
+  with_server(() => {
+    for name in admins[1..] { restart_for(name) }
+    clients = admins.map(name => log_in(name))
+    _ = simulate(only: [], () => tasks.map_index(9, i => disable(clients[i / 3], admins[i % 3])))
+    expect clients.map(client => client.get("/pipelines").status()) == [401, 401, 200]
   })
 }
 
@@ -746,10 +832,13 @@ test "nobody outside the company can tell what a survey found" with scenarios {
     (ann, signed_out, disabled) = (new_engineer("ann"), new_engineer("cy"), new_engineer("bo"))
     expect signed_out.post("/logout", "").status() == 204
     expect log_in("chief").post("/engineers/bo/disable", "").status() == 204
+    former_admin = log_in("chief")
+    restart_for("deputy")
+    expect disable(log_in("deputy"), "chief").status() == 204
     expect register(ann, "north").status() == 201
     _ = worlds.secretly(
       owner: ann,
-      outsiders: [anonymous(), signed_out, disabled],
+      outsiders: [anonymous(), signed_out, disabled, former_admin],
       () => upload(ann, Sent { rows: "0,-1100,-900 2,-900,-700" }),
     )
   })

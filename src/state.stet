@@ -5,7 +5,7 @@ import server/store
 import ./criteria { Potentials }
 import ./survey { Chainage, Reading, Survey, SurveyRank, Withdrawal, have_distinct_chainages }
 
-// Engineers have the role 0.
+// Engineers have the role 0, and admins have this or more.
 pub const admin_role = 1
 
 // Ids appear in paths and in the names of downloads, so each has only one spelling.
