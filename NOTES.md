@@ -41,12 +41,8 @@ The owner has decided these:
   stations adds to them, and the old ones stay on the work list.
 - Where surveys overlap, the one walked later wins, and on the same day the one uploaded later, even
   if its timing is unverified.
-- Any past date is accepted. The upload's reply counts the readings that lost to a later walk.
-- `depolarised_mv` is another spelling of `depolarized_mv`. The upload's reply names the columns
-  that were ignored.
+- Any past date is accepted, since late uploads are ordinary.
 - The service is for one company, and each of its engineers may read and upload to every pipeline.
-- An admin can disable any admin who was added before them, but not themselves or a later one. Until
-  they're disabled, an earlier admin keeps their powers.
 
 The rest are the program's own:
 
@@ -56,8 +52,9 @@ The rest are the program's own:
 - Column names ignore case and surrounding spaces, and none of the four that count may come twice.
   Other columns, such as remarks or GPS positions, are ignored and aren't archived. A file may have
   200 columns. Blank rows are skipped wherever they are, and any other needs a cell for each column.
-- `ignored_columns` counts characters as Unicode code points, and repeats a name that comes twice.
-  Bytes that aren't UTF-8 are shown as U+FFFD.
+- `ignored_columns` has the names in the file's order, as written but for surrounding spaces. It
+  leaves out blank ones, and repeats one that comes twice. A character is a Unicode code point, and
+  bytes that aren't UTF-8 are shown as U+FFFD. Neither it nor `outranked_count` is stored.
 - A cell that begins with a quote is a quoted one, and has to end with its closing quote. So a lone
   ditto mark (") refuses its file. So does a quoted cell with a space before it.
 - Potentials keep their sign as sent, so +900 mV fails. They may be up to 100 V either way, chainage

@@ -43,8 +43,8 @@ any order, and there may be 50,000 of them, in 16 MiB. The upload's reply names 
 `ignored_columns`, each cut to 100 characters.
 
 Each line is one row, so a remark can't have several lines. A quoted cell with a line break in it,
-even in the header, refuses the file with 400 and the line where it opens. A quote within an unquoted
-remark, as in `12" casing`, is ordinary text.
+even in the header, refuses the file with 400 and the line where it opens. A quote within an
+unquoted remark, as in `12" casing`, is ordinary text.
 
 Leave out the form's two `measured_` fields if the timing wasn't measured. Timing is verified when
 each of them is within 5% of its `cycle_` setting.
@@ -108,7 +108,8 @@ its tables.
   it says `unverified`. Its verdict, criterion and action are those given above.
 - A station never passes with an off reading below -3000 mV, or an on reading more than 20 mV above
   its off reading. It belongs on the dig list or the repeat list.
-- An off reading that isn't negative never passes, and a depolarized one above -200 mV earns no pass.
+- An off reading that isn't negative never passes, and a depolarized one above -200 mV earns no
+  pass.
 
 **Uploads**
 
@@ -162,7 +163,8 @@ a withdrawal replaces it.
   withdrawals and power failures compare the profile, the work lists, the sheets and the archive with
   a plain model (src/model.tests).
 - Reading a file: that each line gives its own station its own reading or else refuses the file,
-  even beside stray quotes, and that other columns and blank rows change nothing.
+  even beside stray quotes, and that other columns and blank rows change no reading. Also which
+  columns the reply names as ignored.
 - The lists of surveys and of pipelines, with their pages.
 - Signing in, and that signing out, a new password or being disabled ends a session. No reply to a
   stranger, or to someone whose session has ended, depends on whether a survey was uploaded.

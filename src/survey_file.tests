@@ -123,6 +123,12 @@ test "a remark may have several numbers, or quotes that don't begin it" {
   expect readings_in(lines.join(ending) + ending + last) == [reading_at(1), reading_at(2)]
 }
 
+test "a remark that only looks like a quoted cell is refused" {
+  remark = each(`"`, ` "`, `"A" side`, ` "valve, north"`)
+  refusal = refusal_of("chainage_m,on_mv,off_mv,remark\n1,-1100,-900,{remark}\n")
+  expect refusal.starts_with("400") and refusal.contains("line 2")
+}
+
 test "a quote doesn't become part of a number" {
   expect refusal_of("{header}1,-1100,-900\"")
     == "400 off_mv: must be a number with at most 2 decimal places, on line 2"
