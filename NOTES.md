@@ -2,12 +2,7 @@
 
 ## Open questions for the owner
 
-1. **Should a logger's -9999 in the on column make a station suspect?** The limits are on the off
-   reading, and on an on reading that's above it. So on -9999 with off -900 passes, on its off
-   reading.
-2. **What of the engineers whom a disabled admin added?** They keep their access. The admin chose
-   their first passwords, and so can sign in as any who hasn't changed theirs. No route lists the
-   accounts, so the next admin has to know which to disable.
+None.
 
 ## Rules that must always hold
 
@@ -15,17 +10,23 @@
    -850 mV and its timing was verified.
 2. A station without verified timing is reported as unverified, never as passing.
 3. Each verdict names the criterion that it was judged on.
-4. A pipeline's profile has strictly increasing chainage and one reading for each station, which is
-   the latest survey's.
+4. A pipeline's profile has strictly increasing chainage and one reading for each station. It has just
+   the readings that are neither withdrawn nor replaced. A reading is replaced if a later survey that
+   isn't withdrawn has a reading at its chainage, or covers that chainage.
 5. No reading that the service accepted is ever lost or changed, even after it has been replaced.
    The archive has no other readings, and a survey gains none after its upload.
-6. Every station that doesn't pass is on the list for digging or for a repeat survey.
+6. Every station in the profile that doesn't pass is on the list for digging or for a repeat survey.
 7. Only the company's engineers can see or add readings.
 8. Every line of an accepted file, but for its header and blank rows, is archived as its own
    station's reading.
 9. A station never passes with an off reading below -3000 mV, or with an on reading more than 20 mV
-   above its off reading. It's always on the dig list or the repeat list.
+   above its off reading. While it's in the profile, it's on the dig list or the repeat list.
 10. A disabled admin can see and change nothing, also after a restart.
+11. A station never leaves the dig list or the repeat list unmeasured. Unless its survey is
+    withdrawn, a later survey has a reading at its chainage, or has passed or failed readings on both
+    sides of it, at most that survey's `max_step_m` apart.
+12. The profile depends only on the surveys that stand, and on which is later. Withdrawing one leaves
+    it as if that survey had never been uploaded.
 
 ## Other rules
 
@@ -37,10 +38,15 @@ The owner has decided these:
   -200 mV. Overprotection gets no flag of its own.
 - Readings that can't be right are accepted and archived. They make a station `suspect` only if it
   would have passed. The criteria also judge readings that were stored before they changed.
-- A station is an exact chainage, to the centimetre. So a repeat survey that lands between the old
-  stations adds to them, and the old ones stay on the work list.
-- Where surveys overlap, the one walked later wins, and on the same day the one uploaded later, even
-  if its timing is unverified.
+- A logger's -9999 in the on column alone doesn't stop a station from passing.
+- A station is an exact chainage, to the centimetre. No reading is moved or interpolated.
+- A survey covers the chainages between two of its passed or failed readings that are at most its
+  `max_step_m` apart, even once those have been replaced. That's 0 to 10 m, and 5 if it's left out.
+  Surveys that were stored before the option have 0.
+- The later of two surveys is the one walked later, and on the same day the one uploaded later. Its
+  reading wins a chainage that they share, even if its timing is unverified.
+- A replaced reading's `replaced_by` is the earliest of the surveys that replace it, in that order.
+- Engineers whom a disabled admin added keep their access. Only an admin can list the accounts.
 - Any past date is accepted, since late uploads are ordinary.
 - The service is for one company, and each of its engineers may read and upload to every pipeline.
 
@@ -54,7 +60,8 @@ The rest are the program's own:
   200 columns. Blank rows are skipped wherever they are, and any other needs a cell for each column.
 - `ignored_columns` has the names in the file's order, as written but for surrounding spaces. It
   leaves out blank ones, and repeats one that comes twice. A character is a Unicode code point, and
-  bytes that aren't UTF-8 are shown as U+FFFD. Neither it nor `outranked_count` is stored.
+  bytes that aren't UTF-8 are shown as U+FFFD. It isn't stored, and nor are `outranked_count` and
+  `replaced_count`.
 - A cell that begins with a quote is a quoted one, and has to end with its closing quote. So a lone
   ditto mark (") refuses its file. So does a quoted cell with a space before it.
 - Potentials keep their sign as sent, so +900 mV fails. They may be up to 100 V either way, chainage
@@ -64,8 +71,8 @@ The rest are the program's own:
 - Each upload is a new survey, numbered from 1 within its pipeline, even if its file was sent
   before. To supply timing that was left out, upload the file again with the same date. A retry
   under the same `Idempotency-Key` header gets 409, and saves nothing more.
-- A withdrawal brings back the readings that the survey had replaced. A station that only it
-  measured leaves the profile. It can't be undone, but the file can be uploaded again.
+- A withdrawal brings back the readings that the survey had replaced, except those that another
+  still replaces. It can't be undone, but the file can be uploaded again.
 - Verdicts are worked out when they're asked for, and don't expire with a survey's age.
 - Each page of a list shows the data as it is then, so an upload may fall between two pages. A
   cursor that isn't recognized, such as another pipeline's, gets the first page.
