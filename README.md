@@ -31,7 +31,8 @@ The data is also held in memory, where a million readings take about 100 MB. In 
 2. Sign in as the new admin, and send `POST /engineers/OLD_NAME/disable`. Until then the old admin
    keeps their powers. Afterwards their sessions are dead, and they can't sign in, even if their
    name is put back in the settings. Their surveys still name them.
-3. Disable any engineer's account whose password the old admin may know.
+3. Disable any engineer's account whose password the old admin may know. `GET /engineers` lists
+   them all.
 
 An admin who tries to disable themselves, or an admin who was added after them, gets 403.
 
@@ -75,6 +76,7 @@ All but `POST /login` and `GET /healthz` need the bearer token.
 | `POST /login`, `POST /logout` | Begins a session for a `name` and `password`, or ends one |
 | `POST /password` | Changes your password, given `old_password` and `new_password` |
 | `POST /engineers` | Adds an engineer with a `name` and `password` (admin) |
+| `GET /engineers` | Lists every account's `name`, `role` and `disabled` (admin) |
 | `POST /engineers/:name/disable` | Shuts out an engineer, or an admin who was added before you (admin) |
 | `POST /pipelines`, `GET /pipelines` | Registers a pipeline with an `id` and `name`, or lists them |
 
@@ -165,7 +167,7 @@ a withdrawal replaces it.
 - Reading a file: that each line gives its own station its own reading or else refuses the file,
   even beside stray quotes, and that other columns and blank rows change no reading. Also which
   columns the reply names as ignored.
-- The lists of surveys and of pipelines, with their pages.
+- The lists of surveys, of pipelines and of accounts, with their pages.
 - Signing in, and that signing out, a new password or being disabled ends a session. No reply to a
   stranger, or to someone whose session has ended, depends on whether a survey was uploaded.
 - Which admins an admin can disable, and that a disabled one stays shut out after a restart.

@@ -6,9 +6,11 @@ import server/account { Password }
 import server/http { Anyone, NoLimit, Request, Response, SignedIn, Staff }
 import server/members { Members }
 import server/verbs { Verbs }
+import ./pipelines { Paging }
 import ./state { admin_role, database }
 
 pub fn add_routes(edit router: http.Router<Text>) {
+  router.read("GET /engineers", list)
   router.write("POST /logout", log_out)
   router.write("POST /engineers/:name/disable", disable_engineer)
 
@@ -49,6 +51,18 @@ fn add_engineer(admin: Staff<Text>, request: Request, new: NewEngineer) -> Respo
   database.write(request, admin, (_, tx) => {
     members.add_account(edit tx, new.name, password, database).to_member().to_response(201)
   })
+}
+
+data AccountView is Json { name: Text, role: Int, disabled: Bool }
+data AccountPage { engineers: List<AccountView>, next: Text? }
+AccountPage is Json { writes_null = true }
+
+// This has every account, so that a new admin can find those that an earlier one added.
+fn list(_: Staff<Text>, paging: Paging) -> AccountPage {
+  page = database.members().list(paging.cursor, paging.limit)
+  engineers =
+    page.items.map(it => AccountView { name: it.name, role: it.role, disabled: it.disabled })
+  AccountPage { engineers, next: page.next }
 }
 
 // Each new admin gets a role above all the others, which is what lets them disable those. The order

@@ -619,6 +619,48 @@ test "the pipelines are read in pages, by id" with scenarios {
   })
 }
 
+test "an admin is given every account once, whole or in pages" with scenarios {
+  with_server(() => {
+    (ann, _) = (new_engineer("ann"), new_engineer("bob"))
+    chief = log_in("chief")
+    expect disable(chief, "bob").status() == 204
+
+    fields = "name role disabled"
+    accounts: List<Text> = ["chief 1 false", "ann 0 false", "bob 0 true"]
+    expect lines_of(chief.get("/engineers"), "engineers", fields) == accounts
+    expect pages_of(chief, "/engineers?limit=1", "engineers", fields)
+      == accounts.chunks(1).map(page => copy page)
+    expect chief.get("/engineers").json_at("engineers.1")
+      == `{"name":"ann","role":0,"disabled":false}`
+    for limit in [0, 1_001] { expect chief.get("/engineers?limit={limit}").status() == 400 }
+
+    expect ann.get("/engineers").status() == 403
+    expect anonymous().get("/engineers").status() == 401
+  })
+}
+
+test "a new admin finds all the accounts, whatever the clock or the cursor says" with scenarios {
+  with_north(ann => {
+    move_clock(-24h)
+    _ = new_engineer("bo@example.com")
+    restart_for("deputy")
+    deputy = log_in("deputy")
+    expect disable(deputy, "chief").status() == 204
+
+    accounts = lines_of(deputy.get("/engineers"), "engineers", "name role disabled")
+    expect accounts.sorted()
+      == ["ann 0 false", "bo@example.com 0 false", "chief 1 true", "deputy 2 false"]
+
+    power_loss()
+    start([])
+    _ = register(ann, "south")
+    for cursor in ["", "nonsense", "zzzz", ann.get("/pipelines?limit=1").text_at("next")] {
+      page = deputy.get("/engineers?cursor={cursor}")
+      expect lines_of(page, "engineers", "name role disabled") == accounts
+    }
+  })
+}
+
 test "a pipeline's surveys are read in pages, by number, with their withdrawals" with scenarios {
   with_north(ann => {
     _ = register(ann, "north-2")
