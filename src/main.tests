@@ -201,6 +201,7 @@ data Sent {
   day: Text = "2027-02-10",
   cycle: Text = "cycle_on_ms=800 cycle_off_ms=200",
   measured: Text = "measured_on_ms=801 measured_off_ms=199.5",
+  max_step_m: Text? = none,
 }
 
 // `rows` has a space between the rows of the file, and a ~ for a space within one.
@@ -213,6 +214,7 @@ fn upload(engineer: TestClient, sent: Sent) -> Reply {
     parts.push(:field(name, value else ""))
   }
 
+  if sent.max_step_m is some(step) { parts.push(:field("max_step_m", step)) }
   for name in sent.file_fields { parts.push(:file(name, "day.csv", "text/csv", file)) }
   form = multipart.encode(parts) catch _ { panic("the names are plain") }
   engineer.with_header("content-type", form.content_type)
@@ -235,7 +237,8 @@ test "a survey is listed with its timing, its extent and who sent it" with scena
     expect created.body.starts_with(
       `{"number":1,"surveyed_on":"2027-02-10","timing":"verified",`
         + `"cycle_on_ms":800.00,"cycle_off_ms":200.00,"measured_on_ms":801.00,"measured_off_ms":199.50,`
-        + `"from_m":2.50,"to_m":5.00,"reading_count":2,"file_name":"day.csv","uploaded_by":"ann",`
+        + `"max_step_m":5.00,"from_m":2.50,"to_m":5.00,"reading_count":2,`
+        + `"file_name":"day.csv","uploaded_by":"ann",`
     )
     expect created.is_time_near("uploaded_at", 0s)
     listed = ann.get("/pipelines/north/surveys").json_at("surveys.0")
@@ -256,6 +259,19 @@ test "a survey whose timing is missing or wrong is kept, and says so" with scena
   })
 }
 
+test "a survey shows its max_step_m, which is 5 if it's blank" with scenarios {
+  (sent, shown) =
+    each(("", "5.00"), (" ", "5.00"), ("0", "0.00"), (" 0.01", "0.01"), ("10", "10.00"))
+  with_north(ann => {
+    expect upload(ann, Sent { rows: "0,-1100,-900", max_step_m: sent }).json_at("max_step_m")
+      == shown
+    power_loss()
+    start([])
+    expect ann.get("/pipelines/north/surveys").json_at("surveys.0.max_step_m") == shown
+    expect withdraw(log_in("chief"), 1).json_at("max_step_m") == shown
+  })
+}
+
 test "a bad upload is refused, and none of it is kept" with scenarios {
   with_north(ann => {
     good = Sent { rows: "0,-1100,-900" }
@@ -269,6 +285,11 @@ test "a bad upload is refused, and none of it is kept" with scenarios {
       (Sent { ..good, measured: "measured_on_ms=-1 measured_off_ms=200" }, "measured_on_ms"),
       (Sent { ..good, measured: "timing=verified" }, "timing"),
       (Sent { ..good, measured: "{good.measured} measured_off_ms=0" }, "measured_off_ms"),
+      (Sent { ..good, max_step_m: "10.01" }, "max_step_m"),
+      (Sent { ..good, max_step_m: "-1" }, "max_step_m"),
+      (Sent { ..good, max_step_m: "1.234" }, "max_step_m"),
+      (Sent { ..good, max_step_m: "wide" }, "max_step_m"),
+      (Sent { ..good, measured: "max_step_m=0", max_step_m: "5" }, "max_step_m"),
       (Sent { rows: "0,-1100,-900 1,-1100,oops" }, "off_mv"),
     ] {
       refusal = upload(ann, sent)

@@ -17,7 +17,10 @@ pub spec fn have_distinct_chainages(readings: [Reading]) -> Bool {
   }
 }
 
-// The stretch that a survey covered.
+// How far apart two of a survey's readings may be, and still speak for the pipe between them.
+pub type MaxStep = Metres where 0 <= it <= 10
+
+// The stretch from a survey's first reading to its last.
 pub data Extent { from_m: Chainage, to_m: Chainage, reading_count: Size }
 
 pub spec fn Extent.covers(self, chainage: Chainage) -> Bool { @from_m <= chainage <= @to_m }
@@ -30,6 +33,7 @@ pub data Survey {
   file_name: Text,
   uploaded_by: Text,
   uploaded_at: Moment,
+  max_step_m: MaxStep = 0,  // The default is for surveys that were stored before it could be sent.
 }
 
 pub type Reason = Text where 1 <= it.size <= 1_000

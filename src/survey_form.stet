@@ -1,16 +1,17 @@
-// Reads the form that a survey is uploaded in: its file, its date and the interrupter's timing.
+// Reads the form that a survey is uploaded in: its file, its date and its settings.
 import error
 import multipart { Fields }
 import time
 import ./criteria {
   CycleSettings, Interruption, MeasuredCycle, MeasuredTime, Milliseconds, SetTime,
 }
-import ./survey { Extent, Reading, have_distinct_chainages }
+import ./survey { Extent, MaxStep, Metres, Reading, have_distinct_chainages }
 import ./survey_file { Contents }
 
 pub type Upload {
   pub readonly surveyed_on: time.Date,
   pub readonly interruption: Interruption,
+  pub readonly max_step_m: MaxStep,
   pub readonly file_name: Text,
   pub readonly extent: Extent,
   pub readonly readings: List<Reading>,
@@ -21,8 +22,10 @@ pub type Upload {
   claim every reading in @readings { @extent.covers(reading.chainage_m) }
 
 const field_names: List<Text> = [
-  "surveyed_on", "cycle_on_ms", "cycle_off_ms", "measured_on_ms", "measured_off_ms",
+  "surveyed_on", "cycle_on_ms", "cycle_off_ms", "measured_on_ms", "measured_off_ms", "max_step_m",
 ]
+
+const usual_max_step: MaxStep = 5
 
 spec fn gives_time(fields: Fields, name: Str, time_ms: Milliseconds) -> Bool {
   any field in fields.all {
@@ -47,8 +50,15 @@ spec fn gives_interruption(fields: Fields, interruption: Interruption) -> Bool {
     }
 }
 
+spec fn gives_max_step(fields: Fields, max_step_m: MaxStep) -> Bool {
+  leaves_blank(fields, "max_step_m") and max_step_m == 5 or any field in fields.all {
+    field.0 == "max_step_m" and Metres.read(field.1.trim()) == some(max_step_m)
+  }
+}
+
 pub fn read(form: multipart.Form) -> Upload {
   claim if succeeds { gives_interruption(form.fields, result.interruption) }
+  claim if succeeds { gives_max_step(form.fields, result.max_step_m) }
   claim if succeeds {
     any field in form.fields.all {
       field.0 == "surveyed_on" and time.Date.read(field.1.trim()) == some(result.surveyed_on)
@@ -71,6 +81,7 @@ pub fn read(form: multipart.Form) -> Upload {
   date = time.Date.read(text_in(form.fields, "surveyed_on"))
   surveyed_on = error.check_field("surveyed_on", date, "must be a date, such as 2027-01-31")
   interruption = interruption_in(form.fields)
+  max_step_m = max_step_in(form.fields)
 
   error.check(
     form.files.size == 1 and form.files[0].header.field_name == "readings",
@@ -87,6 +98,7 @@ pub fn read(form: multipart.Form) -> Upload {
   Upload {
     surveyed_on,
     interruption,
+    max_step_m,
     file_name: file.header.client_file_name,
     extent,
     readings,
@@ -112,6 +124,15 @@ fn interruption_in(fields: Fields) -> Interruption {
   }
 
   Interruption { settings, measured }
+}
+
+fn max_step_in(fields: Fields) -> MaxStep {
+  claim if succeeds { gives_max_step(fields, result) }
+
+  text = text_in(fields, "max_step_m")
+  if text == "" { return usual_max_step }
+  step = if Metres.read(text) is some(number) { MaxStep.of(number) } else { none }
+  error.check_field("max_step_m", step, "must be 0 to 10, with at most 2 decimal places")
 }
 
 // A field that's left out is the same as a blank one.

@@ -11,7 +11,7 @@ import ./criteria { MeasuredTime, SetTime, Timing }
 import ./pipelines { Paging }
 import ./state { database, State }
 import ./survey {
-  Chainage, Reading, Reason, Survey, SurveyRank, Withdrawal, could_have_been_walked,
+  Chainage, MaxStep, Reading, Reason, Survey, SurveyRank, Withdrawal, could_have_been_walked,
 }
 import ./survey_form { Upload }
 
@@ -35,6 +35,7 @@ data SurveyView {
   cycle_off_ms: SetTime,
   measured_on_ms: MeasuredTime?,
   measured_off_ms: MeasuredTime?,
+  max_step_m: MaxStep,
   from_m: Chainage,
   to_m: Chainage,
   reading_count: Int,
@@ -47,7 +48,8 @@ data SurveyView {
 SurveyView is Json { writes_null = true }
 
 fn view_of(number: Int, survey: Survey, withdrawal: Withdrawal?) -> SurveyView {
-  Survey { surveyed_on, interruption, extent, file_name, uploaded_by, uploaded_at } = survey
+  Survey { surveyed_on, interruption, extent, file_name, uploaded_by, uploaded_at, max_step_m } =
+    survey
   SurveyView {
     number,
     surveyed_on,
@@ -56,6 +58,7 @@ fn view_of(number: Int, survey: Survey, withdrawal: Withdrawal?) -> SurveyView {
     cycle_off_ms: interruption.settings.off_ms,
     measured_on_ms: interruption.measured?.on_ms,
     measured_off_ms: interruption.measured?.off_ms,
+    max_step_m,
     from_m: extent.from_m,
     to_m: extent.to_m,
     reading_count: extent.reading_count,
@@ -104,6 +107,7 @@ fn save(edit state: State, pipeline: Str, sent: Upload, by: Str, now: Moment) ->
     state.surveys.row((pipeline, result.0)) == some(result.1)
       and result.1.surveyed_on == sent.surveyed_on
       and result.1.interruption == sent.interruption
+      and result.1.max_step_m == sent.max_step_m
   }
 
   claim if succeeds {
@@ -141,6 +145,7 @@ fn save(edit state: State, pipeline: Str, sent: Upload, by: Str, now: Moment) ->
     file_name: sent.file_name,
     uploaded_by: by,
     uploaded_at: now,
+    max_step_m: sent.max_step_m,
   }
 
   (state.add_survey(pipeline, survey, sent.readings), survey)
