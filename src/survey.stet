@@ -1,5 +1,6 @@
 // A day's survey, and the readings that it's made of.
 import time
+import ./coverage { Coverage }
 import ./criteria { Interruption, Potentials }
 
 pub type Metres = Decimal(2)
@@ -33,7 +34,11 @@ pub data Survey {
   file_name: Text,
   uploaded_by: Text,
   uploaded_at: Moment,
-  max_step_m: MaxStep = 0,  // The default is for surveys that were stored before it could be sent.
+
+  // The defaults are for the surveys that were stored before there was a step to send. Coverage is
+  // worked out once, at the upload, and is frozen so that looking up a survey doesn't copy it.
+  max_step_m: MaxStep = 0,
+  coverage: Frozen<Coverage> = Frozen.of(Coverage {}),
 }
 
 pub type Reason = Text where 1 <= it.size <= 1_000

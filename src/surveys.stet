@@ -7,6 +7,7 @@ import time
 import server/http { Created, Reply, Request, Response, SignedIn, Staff }
 import server/saved_state { Tx }
 import server/verbs { Verbs }
+import ./coverage { Coverage }
 import ./criteria { MeasuredTime, SetTime, Timing }
 import ./pipelines { Paging }
 import ./state { database, State }
@@ -48,8 +49,17 @@ data SurveyView {
 SurveyView is Json { writes_null = true }
 
 fn view_of(number: Int, survey: Survey, withdrawal: Withdrawal?) -> SurveyView {
-  Survey { surveyed_on, interruption, extent, file_name, uploaded_by, uploaded_at, max_step_m } =
-    survey
+  Survey {
+    surveyed_on,
+    interruption,
+    extent,
+    file_name,
+    uploaded_by,
+    uploaded_at,
+    max_step_m,
+    ..,
+  } = survey
+
   SurveyView {
     number,
     surveyed_on,
@@ -146,6 +156,7 @@ fn save(edit state: State, pipeline: Str, sent: Upload, by: Str, now: Moment) ->
     uploaded_by: by,
     uploaded_at: now,
     max_step_m: sent.max_step_m,
+    coverage: Frozen.of(Coverage.of(sent.readings, sent.interruption.timing(), sent.max_step_m)),
   }
 
   (state.add_survey(pipeline, survey, sent.readings), survey)
