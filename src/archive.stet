@@ -33,7 +33,7 @@ fn status_of(state: State, pipeline: Str, chainage: Chainage, rank: SurveyRank) 
   }
 
   if state.is_withdrawn(pipeline, rank.number) { return :withdrawn }
-  if state.profile.get((pipeline, chainage))?.survey == some(rank) { :current } else { :replaced }
+  if state.latest.get((pipeline, chainage))?.survey == some(rank) { :current } else { :replaced }
 }
 
 // It has no verdict, so that a pass which has been replaced can't be mistaken for today's.

@@ -31,7 +31,7 @@ pub fn timing_of(state: State, pipeline: Str, number: Int) -> Timing {
 
 // A station's verdict, worked out from the tables. It's none if there's no such station.
 pub spec fn verdict_at(state: State, pipeline: Text, chainage: Chainage) -> Verdict? {
-  station = try state.profile.row((pipeline, chainage))
+  station = try state.latest.row((pipeline, chainage))
   survey = try state.surveys.row((pipeline, station.survey.number))
   judge(station.potentials, survey.interruption.timing())
 }
@@ -40,7 +40,7 @@ pub spec fn verdict_at(state: State, pipeline: Text, chainage: Chainage) -> Verd
 pub spec fn StationReport.is_true_of(self, state: State, pipeline: Text) -> Bool {
   potentials = Potentials { on_mv: @on_mv, off_mv: @off_mv, depolarized_mv: @depolarized_mv }
   rank = SurveyRank { surveyed_on: @surveyed_on, number: @survey }
-  state.profile.row((pipeline, @chainage_m)) == some(Station { survey: rank, potentials })
+  state.latest.row((pipeline, @chainage_m)) == some(Station { survey: rank, potentials })
     and state.surveys.row((pipeline, @survey)) is some(survey)
     and @timing == survey.interruption.timing()
     and verdict_at(state, pipeline, @chainage_m)
@@ -77,7 +77,7 @@ pub fn on_station(
       and (Selection.needing(:dig).has(result) or Selection.needing(:repeat).has(result))
   }
 
-  claim if state.profile.row((pipeline, chainage_m)) == some(station) {
+  claim if state.latest.row((pipeline, chainage_m)) == some(station) {
     result.is_true_of(state, pipeline)
   }
 

@@ -16,21 +16,21 @@ pub type PipelineId = Text
 pub type PipelineName = Text where 1 <= it.size <= 200
 pub data Pipeline { name: PipelineName }
 
-// The reading that stands for a station. It's a copy of one in the archive, so that a long profile
-// is read in one pass.
+// The latest reading at a chainage, of those that aren't withdrawn. It's a copy of one in the
+// archive, so that a long profile is read in one pass.
 pub data Station { survey: SurveyRank, potentials: Potentials }
 
-// Every key begins with the pipeline's id. The profile's key is what keeps it in strictly
-// increasing chainage, with one reading for each station.
+// Every key begins with the pipeline's id. The profile is read from `latest`, whose key is what
+// keeps it in strictly increasing chainage, with one reading for each station.
 pub type State {
   pub pipelines: store.Table<Text, Pipeline> = store.Table(),
   pub readonly surveys: store.Table<(Text, Int), Survey> = store.Table(),
   pub readonly withdrawals: store.Table<(Text, Int), Withdrawal> = store.Table(),
   pub readonly archive: store.Table<(Text, Chainage, SurveyRank), Potentials> = store.Table(),
-  pub readonly profile: store.Table<(Text, Chainage), Station> = store.Table(),
+  pub readonly latest: store.Table<(Text, Chainage), Station> = store.Table(),
 }
 
-pub State is store.Tables
+pub State is store.Tables { latest as "profile" }
 
 pub const database = saved_state.Database<State>.new()
 
@@ -68,7 +68,7 @@ spec fn State.is_latest(self, pipeline: Text, chainage: Chainage, station: Stati
 spec fn State.shows_latest_readings(self) -> Bool {
   every pipeline: Text {
     every chainage: Chainage {
-      @is_latest(pipeline, chainage, @profile.row((pipeline, chainage)))
+      @is_latest(pipeline, chainage, @latest.row((pipeline, chainage)))
     }
   }
 }
@@ -97,7 +97,7 @@ pub proof fn new_state_is_valid() { claim State {}.is_valid() }
 
 // ## Changes
 
-// Archives a survey, and puts its readings in the profile wherever no later survey has one. Returns
+// Archives a survey, and puts its readings in `latest` wherever no later survey has one. Returns
 // its number.
 pub fn State.add_survey(edit self, pipeline: Str, take survey: Survey, readings: [Reading]) -> Int {
   proved require have_distinct_chainages(readings)
@@ -134,8 +134,8 @@ pub fn State.add_survey(edit self, pipeline: Str, take survey: Survey, readings:
   for reading in readings {
     Reading { chainage_m, potentials } = reading
     @archive.insert((pipeline, chainage_m, rank), potentials)
-    if @profile.get((pipeline, chainage_m)) is some(current) and current.survey >= rank { continue }
-    @profile.put((pipeline, chainage_m), Station { survey: rank, potentials })
+    if @latest.get((pipeline, chainage_m)) is some(current) and current.survey >= rank { continue }
+    @latest.put((pipeline, chainage_m), Station { survey: rank, potentials })
   }
 
   number
@@ -148,7 +148,7 @@ pub fn State.count_outranked(self, pipeline: Str, day: time.Date, readings: [Rea
   }
 
   readings.count(reading => {
-    @profile.get((pipeline, reading.chainage_m)) is some(held) and held.survey.surveyed_on > day
+    @latest.get((pipeline, reading.chainage_m)) is some(held) and held.survey.surveyed_on > day
   })
 }
 
@@ -156,7 +156,7 @@ pub fn State.is_withdrawn(self, pipeline: Str, number: Int) -> Bool {
   @withdrawals.has((pipeline, number))
 }
 
-// Takes a survey's readings out of the profile, and brings back those that it had replaced. The
+// Takes a survey's readings out of `latest`, and brings back those that it had replaced. The
 // survey must not have been withdrawn already.
 pub fn State.withdraw(edit self, pipeline: Str, number: Int, take withdrawal: Withdrawal) {
   require @surveys.has((pipeline, number))
@@ -172,29 +172,29 @@ pub fn State.withdraw(edit self, pipeline: Str, number: Int, take withdrawal: Wi
     invariant if (old self).is_valid() {
       every id: Text {
         every at: Chainage {
-          @is_latest(id, at, @profile.row((id, at))) or id == pipeline and chainages[done..].has(at)
+          @is_latest(id, at, @latest.row((id, at))) or id == pipeline and chainages[done..].has(at)
         }
       }
     }
 
     if @latest_reading(pipeline, chainage) is some(station) {
-      @profile.put((pipeline, chainage), station)
+      @latest.put((pipeline, chainage), station)
     } else {
-      @profile.remove((pipeline, chainage))
+      @latest.remove((pipeline, chainage))
     }
   }
 }
 
 fn State.chainages_showing(self, pipeline: Str, number: Int) -> List<Chainage> {
   claim every chainage: Chainage {
-    result.has(chainage) == (@profile.row((pipeline, chainage))?.survey.number == some(number))
+    result.has(chainage) == (@latest.row((pipeline, chainage))?.survey.number == some(number))
   }
 
   var found = List<Chainage>()
-  for row in @profile.all().under(pipeline) {
+  for row in @latest.all().under(pipeline) {
     invariant every chainage: Chainage {
       found.has(chainage)
-        == (@profile.row((pipeline, chainage))?.survey.number == some(number)
+        == (@latest.row((pipeline, chainage))?.survey.number == some(number)
           and _rest.rows_left().get((pipeline, chainage)) is none)
     }
 
@@ -230,7 +230,7 @@ pub State is saved_state.Stored {
 
   fn rules(before: State, after: State, edit tx: Tx) {
     // A new table won't compile until it's listed here.
-    State { pipelines, surveys, withdrawals, archive, profile } = after
+    State { pipelines, surveys, withdrawals, archive, latest } = after
 
     pipelines_stay = pipelines.all_changes(before.pipelines, (id, _, _) => pipelines.has(id))
     kept_pipelines_stay = tx.keeps_rule("a pipeline is never removed", pipelines_stay)
@@ -264,14 +264,14 @@ pub State is saved_state.Stored {
       tx.keeps_rule("only an admin withdraws a survey", only_admin_withdraws)
     proved require kept_only_admin_withdraws
 
-    stations_are_archived = profile.all_changes(before.profile, ((id, chainage), _, station) => {
+    stations_are_archived = latest.all_changes(before.latest, ((id, chainage), _, station) => {
       shown = station else return true
       archive.get((id, chainage, shown.survey)) == some(shown.potentials)
     })
 
     tx.guard_rule("a station shows a reading that's in the archive", stations_are_archived)
 
-    only_later_replaces = profile.all_changes(before.profile, ((id, _), earlier, later) => {
+    only_later_replaces = latest.all_changes(before.latest, ((id, _), earlier, later) => {
       replaced = earlier else return true
       after.is_withdrawn(id, replaced.survey.number)
         or later is some(it) and it.survey > replaced.survey

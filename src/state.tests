@@ -33,7 +33,7 @@ fn State.add_walk(edit self, walk: Walk) -> Int {
 }
 
 // The plain version: go through the days in order, and let each walk overwrite those before it.
-fn expected_profile(walks: [Walk], pipeline: Str) -> List<(Chainage, Potential)> {
+fn expected_latest(walks: [Walk], pipeline: Str) -> List<(Chainage, Potential)> {
   var latest = Map<Peg, Potential>()
   for day in 1..=3 {
     for walk in walks.filter(walk => walk.day == day and walk.pipeline() == pipeline) {
@@ -45,7 +45,7 @@ fn expected_profile(walks: [Walk], pipeline: Str) -> List<(Chainage, Potential)>
 }
 
 fn State.offs_along(self, pipeline: Str) -> List<(Chainage, Potential)> {
-  @profile.all()
+  @latest.all()
     .under(pipeline)
     .to_list()
     .map(((key, station)) => (key.1, station.potentials.off_mv))
@@ -63,7 +63,7 @@ fn in_error() -> Withdrawal {
 
 type Step = add(Walk) | withdraw(pick: u8)
 
-test "the profile has each station's latest reading, and the archive has all" (steps: List<Step>) {
+test "each chainage has its latest reading, and the archive has all" (steps: List<Step>) {
   var state = State {}, standing = List<(Int, Walk)>(), reading_count = 0
   for step in steps {
     before = copy state
@@ -81,7 +81,7 @@ test "the profile has each station's latest reading, and the archive has all" (s
     expect passes_rules(before, state)
     expect state.archive.size() == reading_count
     walks = standing.map(((_, walk)) => walk)
-    for id in ["north", "north-2"] { expect state.offs_along(id) == expected_profile(walks, id) }
+    for id in ["north", "north-2"] { expect state.offs_along(id) == expected_latest(walks, id) }
   }
 }
 
@@ -102,7 +102,7 @@ fn rank_of(number: Int) -> SurveyRank {
 }
 
 fn State.show(edit self, number: Int, off_mv: Potential) {
-  @profile.put(("north", 0), Station { survey: rank_of(number), potentials: off_at(off_mv) })
+  @latest.put(("north", 0), Station { survey: rank_of(number), potentials: off_at(off_mv) })
 }
 
 test "nothing that was archived can be changed or removed" {
@@ -124,7 +124,7 @@ test "a reading is archived only along with its survey" {
 }
 
 test "a failing station can't be dropped, improved or put back to an older reading" {
-  expect not is_allowed(state => state.profile.remove(("north", 0)))
+  expect not is_allowed(state => state.latest.remove(("north", 0)))
   expect not is_allowed(state => state.show(2, -900))
   expect not is_allowed(state => state.show(3, -900))
   expect not is_allowed(state => state.show(1, -900))

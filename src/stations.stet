@@ -47,7 +47,7 @@ fn along(
 ) -> store.Iter<(Text, Chainage), Station, store.InMemory> {
   pipelines.check_registered(state, pipeline)
   stretch.check_direction()
-  rows = state.profile.all()
+  rows = state.latest.all()
     .under(pipeline)
     .from((pipeline, stretch.from_m))
     .through((pipeline, stretch.to_m))
