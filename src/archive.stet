@@ -7,6 +7,7 @@ import server/http { Request, Response, SignedIn }
 import server/verbs { Verbs }
 import ./criteria { Potential, Potentials, Timing }
 import ./pipelines
+import ./profile { Covers }
 import ./report
 import ./state { database, State }
 import ./stretch { LongPaging, Stretch }
@@ -27,13 +28,19 @@ spec fn true_status(state: State, pipeline: Text, chainage: Chainage, rank: Surv
   if is_outranked { :replaced } else { :current }
 }
 
-fn status_of(state: State, pipeline: Str, chainage: Chainage, rank: SurveyRank) -> Status {
+fn status_of(
+  state: State,
+  covers: Covers,
+  pipeline: Str,
+  chainage: Chainage,
+  rank: SurveyRank,
+) -> Status {
   claim if state.is_valid() and state.archive.row((pipeline, chainage, rank)) is not none {
     result == true_status(state, pipeline, chainage, rank)
   }
 
   if state.is_withdrawn(pipeline, rank.number) { return :withdrawn }
-  if state.latest.get((pipeline, chainage))?.survey == some(rank) { :current } else { :replaced }
+  if profile.shows(state, covers, pipeline, chainage, rank) { :current } else { :replaced }
 }
 
 // It has no verdict, so that a pass which has been replaced can't be mistaken for today's.
@@ -62,6 +69,7 @@ spec fn ArchivedReading.is_true_of(self, state: State, pipeline: Text) -> Bool {
 
 fn view_of(
   state: State,
+  covers: Covers,
   pipeline: Str,
   chainage_m: Chainage,
   rank: SurveyRank,
@@ -80,7 +88,7 @@ fn view_of(
     timing: report.timing_of(state, pipeline, rank.number),
     survey: rank.number,
     surveyed_on: rank.surveyed_on,
-    status: status_of(state, pipeline, chainage_m, rank),
+    status: status_of(state, covers, pipeline, chainage_m, rank),
   }
 }
 
@@ -131,9 +139,10 @@ fn page_of(
     }
   }
 
+  covers = Covers.of(state, pipeline)
   page = rows.page(paging.cursor, paging.limit, ((_, chainage, rank), potentials) => {
     if not wanted.has(rank) { return none }
-    view_of(state, pipeline, chainage, rank, potentials)
+    view_of(state, covers, pipeline, chainage, rank, potentials)
   }, max_bytes: system.no_limit)
 
   ReadingPage { readings: page.items, next: page.next }

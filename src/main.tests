@@ -439,10 +439,10 @@ test "failed stations are listed for digging, and unverified ones for a repeat" 
   })
 }
 
-test "a repeat survey settles just the stations that it measured again" with scenarios {
+test "a spot check settles just the stations that it measured again" with scenarios {
   with_north(ann => {
     _ = upload(ann, Sent { rows: "0,-1100,-900 2,-1100,-900 4,-1100,-900", measured: "" })
-    _ = upload(ann, Sent { rows: "0,-1100,-900 4,-900,-700", day: "2027-02-11" })
+    _ = upload(ann, Sent { rows: "0,-1100,-900 4,-900,-700", day: "2027-02-11", max_step_m: "0" })
     expect work_of(ann) == ["2.00 repeat", "4.00 dig"]
   })
 }
@@ -769,6 +769,82 @@ test "withdrawing a mistaken survey brings back the readings that it hid" with s
   })
 }
 
+// ## Re-surveys
+
+// A survey with a reading for each word, such as F2.5. P passes, F fails and X is suspect.
+fn walked(day: Str, readings: Str) -> Sent {
+  rows = readings.words().map(word => match word[0] {
+    'P' => "{word[1..]},-1100,-900"
+    'F' => "{word[1..]},-900,-700"
+    else => "{word[1..]},-9999,-9999"
+  })
+
+  Sent { rows: rows.join(" "), day, measured: "measured_on_ms=800 measured_off_ms=200" }
+}
+
+// The profile's chainages, which have to be the same in JSON and in CSV.
+fn chainages_of(engineer: TestClient) -> Text {
+  chainages = lines_of(engineer.get("/pipelines/north/profile"), "stations", "chainage_m")
+  sheet = engineer.get("/pipelines/north/verdicts.csv")
+  expect sheet_lines(sheet)[1..].map(line => copy line.cut(',').0) == chainages
+  chainages.join(" ")
+}
+
+fn marks_of(engineer: TestClient, survey: Int) -> List<Text> {
+  reply = engineer.get("/pipelines/north/archive?survey={survey}")
+  lines_of(reply, "readings", "chainage_m status")
+}
+
+test "a re-survey replaces the stretch that it walked, until it's withdrawn" with scenarios {
+  with_north(ann => {
+    first = upload(ann, walked("2026-03-01", "F0 F2 F4 F6 F10 F14 F20 F30"))
+    expect first.json_at("max_step_m") == "5.00"
+    _ = upload(ann, walked("2026-06-01", "P1 P4 P9 P14.01 P19"))
+    expect chainages_of(ann) == "0.00 1.00 4.00 9.00 10.00 14.00 14.01 19.00 20.00 30.00"
+    expect listed_for(ann, "dig") == "0.00 10.00 14.00 20.00 30.00"
+    expect marks_of(ann, 1) == [
+      "0.00 current", "2.00 replaced", "4.00 replaced", "6.00 replaced",
+      "10.00 current", "14.00 current", "20.00 current", "30.00 current",
+    ]
+
+    // Neither unverified timing nor a spot check covers anything.
+    _ = upload(ann, Sent { ..walked("2026-06-02", "P19 P21"), measured: "" })
+    _ = upload(ann, Sent { ..walked("2026-06-02", "P29 P31"), max_step_m: "0" })
+    expect listed_for(ann, "dig") == "0.00 10.00 14.00 20.00 30.00"
+    expect listed_for(ann, "repeat") == "19.00 21.00"
+
+    // A suspect reading neither breaks a step nor bridges one.
+    _ = upload(ann, walked("2026-06-03", "P9.5 X11 P13 X15 P18.5"))
+    expect listed_for(ann, "dig") == "0.00 14.00 20.00 30.00"
+    expect listed_for(ann, "repeat") == "11.00 15.00 19.00 21.00"
+
+    // A late upload covers what was walked before it, even with readings that are replaced.
+    late = upload(ann, Sent { ..walked("2026-04-01", "F3 F12 F22"), max_step_m: "10" })
+    expect late.int_at("outranked_count") == 2
+    expect listed_for(ann, "dig") == "0.00 22.00 30.00"
+    expect marks_of(ann, 6) == ["3.00 replaced", "12.00 replaced", "22.00 current"]
+    expect marks_of(ann, 1) == [
+      "0.00 current", "2.00 replaced", "4.00 replaced", "6.00 replaced",
+      "10.00 replaced", "14.00 replaced", "20.00 replaced", "30.00 current",
+    ]
+
+    chief = log_in("chief")
+    expect withdraw(chief, 2).status() == 200
+    expect listed_for(ann, "dig") == "0.00 2.00 3.00 22.00 30.00"
+    expect withdraw(chief, 6).status() == 200
+
+    for _ in 0..2 {
+      expect listed_for(ann, "dig") == "0.00 2.00 4.00 6.00 14.00 20.00 30.00"
+      expect marks_of(ann, 1).filter(mark => not mark.ends_with("current")) == ["10.00 replaced"]
+      expect (marks_of(ann, 2) + marks_of(ann, 6)).count(mark => mark.ends_with("withdrawn")) == 8
+      expect lines_of(ann.get("/pipelines/north/surveys"), "surveys", "max_step_m")
+        == ["5.00", "5.00", "5.00", "0.00", "5.00", "10.00"]
+      power_loss()
+      start([])
+    }
+  })
+}
+
 // ## Against a plain model
 
 type Step = add(Walk) | add_bad_file(Walk) | withdraw(pick: u8) | lose_power
@@ -784,6 +860,7 @@ fn sent_for(walk: Walk) -> Sent {
     pipeline: walk.pipeline(),
     day: walk.date(),
     measured: walk.timing.fields,
+    max_step_m: walk.max_step.sent,
   }
 }
 
@@ -853,14 +930,16 @@ test "every list and sheet agrees with a plain model" (steps: Steps, asked: Aske
 
 // ## Races, faults and strangers
 
-// The three surveys share the station at 0 m, and each has one more of its own.
+// The three surveys share the station at 0 m. Each has one more that the later ones cover, and one
+// that they don't.
 fn upload_day(engineer: TestClient, i: Int) -> Reply {
-  upload(engineer, Sent { rows: "0,-1100,-90{i} {i + 1},-1100,-90{i}", day: "2027-02-1{i}" })
+  rows = [0, i + 1, 10 * (i + 1)].map(at => "{at},-1100,-90{i}").join(" ")
+  upload(engineer, Sent { rows, day: "2027-02-1{i}" })
 }
 
 test "overlapping uploads and a withdrawal give one profile, in any order" with scenarios {
   with_north(ann => {
-    _ = upload(ann, Sent { rows: "0,-900,-700 9,-900,-700", day: "2027-02-20" })
+    _ = upload(ann, Sent { rows: "0,-900,-700 4,-900,-700", day: "2027-02-20" })
     chief = log_in("chief")
     statuses = simulate(only: [], () => tasks.map_index(5, i => {
       (if i < 3 { upload_day(ann, i) } else { withdraw(chief, 1) }).status()
@@ -868,8 +947,8 @@ test "overlapping uploads and a withdrawal give one profile, in any order" with 
 
     expect statuses.sorted() == [200, 201, 201, 201, 409]
     expect lines_of(ann.get("/pipelines/north/profile"), "stations", "chainage_m off_mv")
-      == ["0.00 -902.00", "1.00 -900.00", "2.00 -901.00", "3.00 -902.00"]
-    expect archive_of(ann).size == 8
+      == ["0.00 -902.00", "3.00 -902.00", "10.00 -900.00", "20.00 -901.00", "30.00 -902.00"]
+    expect archive_of(ann).size == 11
   })
 }
 
@@ -880,12 +959,12 @@ test "whatever fails, an acknowledged survey is kept, and none is half saved" wi
     for i, reply in replies {
       if reply.end is not :status(201) { continue }
       kept = ann.get("/pipelines/north/archive?survey={reply.int_at("number")}")
-      expect lines_of(kept, "readings", "off_mv") == ["-90{i}.00", "-90{i}.00"]
+      expect lines_of(kept, "readings", "off_mv") == ["-90{i}.00", "-90{i}.00", "-90{i}.00"]
     }
 
     saved = ann.get("/pipelines/north/surveys").int_at("surveys.size")
-    expect archive_of(ann).size == 2 * saved
-    expect profile_of(ann).size == if saved == 0 { 0 } else { saved + 1 }
+    expect archive_of(ann).size == 3 * saved
+    expect profile_of(ann).size == if saved == 0 { 0 } else { saved + 2 }
   })
 }
 

@@ -38,9 +38,17 @@ pub table Measured | fields: Str                              | shown: Str {
   skipped          | ""                                       | "not_measured"
 }
 
+pub table MaxStep | sent: Str | cm: Int {
+  blank           | ""        | 500
+  zero            | "0"       | 0
+  under_two       | "1.99"    | 199
+  two             | "2"       | 200
+  three           | "3"       | 300
+}
+
 pub data Taken { on: On, off: Off, depolarized: Depolarized }
 pub type Pegs = Map<Peg, Taken> where not it.is_empty()
-pub data Walk { is_north_2: Bool, day: Day, timing: Measured, pegs: Pegs }
+pub data Walk { is_north_2: Bool, day: Day, timing: Measured, max_step: MaxStep, pegs: Pegs }
 
 pub fn Walk.pipeline(self) -> Str {
   if @is_north_2 { "north-2" } else { "north" }
@@ -54,6 +62,15 @@ pub fn Walk.rows(self) -> List<Text> {
   @pegs.map((peg, taken) => {
     "{peg},{taken.on_mv()},{taken.off.mv},{taken.depolarized.mv.map(mv => "{mv}") else ""}"
   })
+}
+
+// Whether this peg is between two neighbours, among the passed and failed readings, that are close
+// enough together.
+fn Walk.covers(self, peg: Peg) -> Bool {
+  judged = @pegs.keys().filter(at => row_for(@pegs[at], @timing).0 is "passed" | "failed")
+  behind = judged.filter(at => at < peg).max() else return false
+  ahead = judged.filter(at => at > peg).min() else return false
+  (ahead - behind) * 100 <= @max_step.cm
 }
 
 pub data Filed { walk: Walk, number: Int, is_withdrawn: Bool = false }
@@ -86,8 +103,19 @@ fn Model.history(self, pipeline: Str, peg: Peg) -> List<Filed> {
     .sorted_by(survey => survey.walk.day)
 }
 
+// The surveys that replace this one's reading at a peg, from the earliest to the latest.
+fn Model.replacing(self, survey: Filed, peg: Peg) -> List<Filed> {
+  @surveys
+    .filter(other => other.walk.pipeline() == survey.walk.pipeline() and not other.is_withdrawn)
+    .filter(other => (other.walk.day, other.number) > (survey.walk.day, survey.number))
+    .filter(other => other.walk.pegs.has(peg) or other.walk.covers(peg))
+    .sorted_by(other => other.walk.day)
+}
+
 fn Model.standing(self, pipeline: Str, peg: Peg) -> Filed? {
-  @history(pipeline, peg).filter(survey => not survey.is_withdrawn).last()
+  @history(pipeline, peg)
+    .filter(survey => not survey.is_withdrawn and @replacing(survey, peg).is_empty())
+    .first()
 }
 
 // How many of the readings of the survey that was added last aren't in the profile.

@@ -1,5 +1,4 @@
 // The stored data, and the rules that every change to it has to pass.
-import time
 import server/saved_state { Tx }
 import server/store
 import ./criteria { Potentials }
@@ -46,11 +45,6 @@ spec fn State.keeps_archive_of(self, earlier: State) -> Bool {
 pub spec fn State.stands(self, pipeline: Text, chainage: Chainage, rank: SurveyRank) -> Bool {
   @archive.row((pipeline, chainage, rank)) is not none
     and @withdrawals.row((pipeline, rank.number)) is none
-}
-
-// Whether a survey that was walked after `day` stands at this station.
-pub spec fn State.has_later_walk(self, pipeline: Text, chainage: Chainage, day: time.Date) -> Bool {
-  any rank: SurveyRank { rank.surveyed_on > day and @stands(pipeline, chainage, rank) }
 }
 
 // Whether `station` is the latest reading that stands at this chainage, or none if none does.
@@ -139,17 +133,6 @@ pub fn State.add_survey(edit self, pipeline: Str, take survey: Survey, readings:
   }
 
   number
-}
-
-// How many of these readings are at a station that's held by a survey walked after `day`.
-pub fn State.count_outranked(self, pipeline: Str, day: time.Date, readings: [Reading]) -> Int {
-  claim if @is_valid() {
-    result == readings.count(reading => @has_later_walk(pipeline, reading.chainage_m, day))
-  }
-
-  readings.count(reading => {
-    @latest.get((pipeline, reading.chainage_m)) is some(held) and held.survey.surveyed_on > day
-  })
 }
 
 pub fn State.is_withdrawn(self, pipeline: Str, number: Int) -> Bool {

@@ -1,3 +1,4 @@
+import time
 import ./criteria { CycleSettings, Interruption, Potential }
 import ./survey { Extent }
 

@@ -8,6 +8,7 @@ import server/verbs { Verbs }
 import ./criteria { Action, Outcome, action_for }
 import ./station_cursor
 import ./pipelines
+import ./profile { Covers }
 import ./report { Selection, StationReport }
 import ./state { database, State, Station }
 import ./stretch { LongPageSize, LongPaging, Stretch }
@@ -15,7 +16,7 @@ import ./survey { Chainage }
 
 pub fn add_routes(edit router: http.Router<Text>) {
   router.with(http.Options { cpu: 10s }, group => {
-    group.read("GET /pipelines/:pipeline/profile", profile)
+    group.read("GET /pipelines/:pipeline/profile", profile_page)
     group.read("GET /pipelines/:pipeline/work-list", work_list)
   })
 
@@ -103,6 +104,7 @@ fn stations_after(
     }
   }
 
+  covers = Covers.of(state, pipeline)
   var stations = List<StationReport>()
   for row in along(state, pipeline, stretch, last) {
     invariant stations.size <= limit
@@ -123,7 +125,9 @@ fn stations_after(
       }
     }
 
-    found = report.on_station(state, pipeline, row.key().1, row.value())
+    (chainage_m, latest) = (row.key().1, row.value())
+    if covers.hide(chainage_m, latest.survey) { continue }
+    found = report.on_station(state, pipeline, chainage_m, latest)
     if not selection.has(found) { continue }
     if stations.size == limit { return (stations, true) }
     stations.push(found)
@@ -180,7 +184,7 @@ fn page_of(
   StationPage { stations, next }
 }
 
-fn profile(
+fn profile_page(
   _: SignedIn<Text>,
   request: Request,
   pipeline: Str,
@@ -234,6 +238,7 @@ fn sheet_of(state: State, pipeline: Str, stretch: Stretch, selection: Selection)
     }
   }
 
+  covers = Covers.of(state, pipeline)
   var sheet = csv.Writer.for_people(',')
   sheet.write_header<StationReport>()
   for row in along(state, pipeline, stretch) {
@@ -250,7 +255,9 @@ fn sheet_of(state: State, pipeline: Str, stretch: Stretch, selection: Selection)
       }
     }
 
-    found = report.on_station(state, pipeline, row.key().1, row.value())
+    (chainage_m, latest) = (row.key().1, row.value())
+    if covers.hide(chainage_m, latest.survey) { continue }
+    found = report.on_station(state, pipeline, chainage_m, latest)
     if selection.has(found) { add_row(edit sheet, found) }
   }
 

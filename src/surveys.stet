@@ -10,6 +10,7 @@ import server/verbs { Verbs }
 import ./coverage { Coverage }
 import ./criteria { MeasuredTime, SetTime, Timing }
 import ./pipelines { Paging }
+import ./profile
 import ./state { database, State }
 import ./survey {
   Chainage, MaxStep, Reading, Reason, Survey, SurveyRank, Withdrawal, could_have_been_walked,
@@ -99,9 +100,10 @@ fn upload(
   sent = request.compute(() => Frozen.of(survey_form.read(form)))
   database.write(request, caller, (state, tx) => {
     (number, survey) = save(edit state, pipeline, sent, author_of(tx), tx.now)
+    rank = SurveyRank { surveyed_on: survey.surveyed_on, number }
     receipt = Receipt {
       survey: Flat(view_of(number, survey, withdrawal: none)),
-      outranked_count: state.count_outranked(pipeline, sent.surveyed_on, sent.readings),
+      outranked_count: profile.count_outranked(state, pipeline, rank, sent.readings),
       ignored_columns: sent.ignored_columns,
     }
 

@@ -1,0 +1,51 @@
+// Which readings are in the profile: the latest at each chainage, unless a later survey covers it.
+//
+// Covered readings are left out as a list is read, and stay in `State.latest`. One walk may cover
+// those of any number of earlier ones, which would be more rows than one change can write.
+import ./coverage { Coverage }
+import ./state { State }
+import ./survey { Chainage, Extent, Reading, SurveyRank }
+
+data Cover { survey: SurveyRank, extent: Extent, coverage: Frozen<Coverage> }
+
+fn Cover.replaces(self, chainage: Chainage, rank: SurveyRank) -> Bool {
+  @extent.from_m <= chainage <= @extent.to_m and @survey > rank and @coverage.has(chainage)
+}
+
+// What a pipeline's surveys cover, leaving out those that are withdrawn. It's gathered once for a
+// request, which may then ask about a million readings.
+pub type Covers { all: List<Cover> }
+
+pub fn Covers.of(state: State, pipeline: Str) -> Covers {
+  var all = List<Cover>()
+  for row in state.surveys.all().under(pipeline) {
+    (number, survey) = (row.key().1, row.value())
+    if survey.coverage.spans.is_empty() or state.is_withdrawn(pipeline, number) { continue }
+    rank = SurveyRank { surveyed_on: survey.surveyed_on, number }
+    all.push(Cover { survey: rank, extent: survey.extent, coverage: survey.coverage })
+  }
+
+  Covers { all }
+}
+
+// Whether a survey that's later than `rank` covers this chainage.
+pub fn Covers.hide(self, chainage: Chainage, rank: SurveyRank) -> Bool {
+  @all.any(cover => cover.replaces(chainage, rank))
+}
+
+// Whether the profile has this survey's reading at this chainage.
+pub fn shows(
+  state: State,
+  covers: Covers,
+  pipeline: Str,
+  chainage: Chainage,
+  rank: SurveyRank,
+) -> Bool {
+  state.latest.get((pipeline, chainage))?.survey == some(rank) and not covers.hide(chainage, rank)
+}
+
+// How many of a survey's readings aren't in the profile.
+pub fn count_outranked(state: State, pipeline: Str, rank: SurveyRank, readings: [Reading]) -> Int {
+  covers = Covers.of(state, pipeline)
+  readings.count(reading => not shows(state, covers, pipeline, reading.chainage_m, rank))
+}
