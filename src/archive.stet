@@ -21,26 +21,23 @@ pub fn add_routes(edit router: http.Router<Text>) {
 
 type Status = current | replaced | withdrawn
 
-// This goes by the archive alone, though `status_of` takes a shortcut through the profile.
 spec fn true_status(state: State, pipeline: Text, chainage: Chainage, rank: SurveyRank) -> Status {
   if state.withdrawals.row((pipeline, rank.number)) is not none { return :withdrawn }
   is_outranked = any other: SurveyRank { other > rank and state.stands(pipeline, chainage, other) }
   if is_outranked { :replaced } else { :current }
 }
 
-fn status_of(
+// A reading's status, and the survey that replaced it.
+fn mark_of(
   state: State,
   covers: Covers,
   pipeline: Str,
   chainage: Chainage,
   rank: SurveyRank,
-) -> Status {
-  claim if state.is_valid() and state.archive.row((pipeline, chainage, rank)) is not none {
-    result == true_status(state, pipeline, chainage, rank)
-  }
-
-  if state.is_withdrawn(pipeline, rank.number) { return :withdrawn }
-  if profile.shows(state, covers, pipeline, chainage, rank) { :current } else { :replaced }
+) -> (Status, SurveyRank?) {
+  if state.is_withdrawn(pipeline, rank.number) { return (:withdrawn, none) }
+  replacement = profile.first_replacement(state, covers, pipeline, chainage, rank)
+  (if replacement is none { :current } else { :replaced }, replacement)
 }
 
 // It has no verdict, so that a pass which has been replaced can't be mistaken for today's.
@@ -53,6 +50,7 @@ data ArchivedReading {
   survey: Int,
   surveyed_on: time.Date,
   status: Status,
+  replaced_by: Int?,
 }
 
 ArchivedReading is Json { writes_null = true }
@@ -80,6 +78,7 @@ fn view_of(
     result.is_true_of(state, pipeline)
   }
 
+  (status, replacement) = mark_of(state, covers, pipeline, chainage_m, rank)
   ArchivedReading {
     chainage_m,
     on_mv: potentials.on_mv,
@@ -88,7 +87,8 @@ fn view_of(
     timing: report.timing_of(state, pipeline, rank.number),
     survey: rank.number,
     surveyed_on: rank.surveyed_on,
-    status: status_of(state, covers, pipeline, chainage_m, rank),
+    status,
+    replaced_by: replacement?.number,
   }
 }
 

@@ -792,7 +792,7 @@ fn chainages_of(engineer: TestClient) -> Text {
 
 fn marks_of(engineer: TestClient, survey: Int) -> List<Text> {
   reply = engineer.get("/pipelines/north/archive?survey={survey}")
-  lines_of(reply, "readings", "chainage_m status")
+  lines_of(reply, "readings", "chainage_m status replaced_by")
 }
 
 test "a re-survey replaces the stretch that it walked, until it's withdrawn" with scenarios {
@@ -803,8 +803,8 @@ test "a re-survey replaces the stretch that it walked, until it's withdrawn" wit
     expect chainages_of(ann) == "0.00 1.00 4.00 9.00 10.00 14.00 14.01 19.00 20.00 30.00"
     expect listed_for(ann, "dig") == "0.00 10.00 14.00 20.00 30.00"
     expect marks_of(ann, 1) == [
-      "0.00 current", "2.00 replaced", "4.00 replaced", "6.00 replaced",
-      "10.00 current", "14.00 current", "20.00 current", "30.00 current",
+      "0.00 current null", "2.00 replaced 2", "4.00 replaced 2", "6.00 replaced 2",
+      "10.00 current null", "14.00 current null", "20.00 current null", "30.00 current null",
     ]
 
     // Neither unverified timing nor a spot check covers anything.
@@ -822,10 +822,10 @@ test "a re-survey replaces the stretch that it walked, until it's withdrawn" wit
     late = upload(ann, Sent { ..walked("2026-04-01", "F3 F12 F22"), max_step_m: "10" })
     expect late.int_at("outranked_count") == 2
     expect listed_for(ann, "dig") == "0.00 22.00 30.00"
-    expect marks_of(ann, 6) == ["3.00 replaced", "12.00 replaced", "22.00 current"]
+    expect marks_of(ann, 6) == ["3.00 replaced 2", "12.00 replaced 5", "22.00 current null"]
     expect marks_of(ann, 1) == [
-      "0.00 current", "2.00 replaced", "4.00 replaced", "6.00 replaced",
-      "10.00 replaced", "14.00 replaced", "20.00 replaced", "30.00 current",
+      "0.00 current null", "2.00 replaced 2", "4.00 replaced 6", "6.00 replaced 6",
+      "10.00 replaced 6", "14.00 replaced 6", "20.00 replaced 6", "30.00 current null",
     ]
 
     chief = log_in("chief")
@@ -835,8 +835,10 @@ test "a re-survey replaces the stretch that it walked, until it's withdrawn" wit
 
     for _ in 0..2 {
       expect listed_for(ann, "dig") == "0.00 2.00 4.00 6.00 14.00 20.00 30.00"
-      expect marks_of(ann, 1).filter(mark => not mark.ends_with("current")) == ["10.00 replaced"]
-      expect (marks_of(ann, 2) + marks_of(ann, 6)).count(mark => mark.ends_with("withdrawn")) == 8
+      expect marks_of(ann, 1).filter(mark => not mark.ends_with("current null"))
+        == ["10.00 replaced 5"]
+      expect (marks_of(ann, 2) + marks_of(ann, 6)).count(mark => mark.ends_with("withdrawn null"))
+        == 8
       expect lines_of(ann.get("/pipelines/north/surveys"), "surveys", "max_step_m")
         == ["5.00", "5.00", "5.00", "0.00", "5.00", "10.00"]
       power_loss()

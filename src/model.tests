@@ -161,7 +161,8 @@ pub fn Model.stations(self, pipeline: Str, from: Peg, to: Peg, verdicts: Str) ->
   lines
 }
 
-pub const archive_fields = "chainage_m on_mv off_mv depolarized_mv timing survey surveyed_on status"
+pub const archive_fields =
+  "chainage_m on_mv off_mv depolarized_mv timing survey surveyed_on status replaced_by"
 
 // A line of `archive_fields` for each reading, or for each of one survey's.
 pub fn Model.archive(self, pipeline: Str, from: Peg, to: Peg, wanted: Int?) -> List<Text> {
@@ -172,8 +173,11 @@ pub fn Model.archive(self, pipeline: Str, from: Peg, to: Peg, wanted: Int?) -> L
       if wanted is not none and wanted != some(number) { continue }
       is_current = @standing(pipeline, peg)?.number == some(number)
       status = if is_withdrawn { "withdrawn" } else if is_current { "current" } else { "replaced" }
+      by = if is_withdrawn { none } else { @replacing(survey, peg).first()?.number }
       source = "{walk.timing.shown} {number} {walk.date()}"
-      lines.push("{figures(peg, walk.pegs[peg])} {source} {status}")
+      lines.push(
+        "{figures(peg, walk.pegs[peg])} {source} {status} {by.map(it => "{it}") else "null"}"
+      )
     }
   }
 

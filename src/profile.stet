@@ -44,6 +44,23 @@ pub fn shows(
   state.latest.get((pipeline, chainage))?.survey == some(rank) and not covers.hide(chainage, rank)
 }
 
+// The earliest of the surveys that replace this reading, if any does.
+pub fn first_replacement(
+  state: State,
+  covers: Covers,
+  pipeline: Str,
+  chainage: Chainage,
+  rank: SurveyRank,
+) -> SurveyRank? {
+  var first = state.next_survey_at(pipeline, chainage, rank)
+  for cover in covers.all {
+    if first is some(it) and it <= cover.survey { continue }
+    if cover.replaces(chainage, rank) { first = cover.survey }
+  }
+
+  first
+}
+
 // How many of a survey's readings aren't in the profile.
 pub fn count_outranked(state: State, pipeline: Str, rank: SurveyRank, readings: [Reading]) -> Int {
   covers = Covers.of(state, pipeline)

@@ -206,6 +206,21 @@ fn State.latest_reading(self, pipeline: Str, chainage: Chainage) -> Station? {
   none
 }
 
+// The earliest survey after `rank` that has a reading at this chainage, and isn't withdrawn.
+pub fn State.next_survey_at(
+  self,
+  pipeline: Str,
+  chainage: Chainage,
+  rank: SurveyRank,
+) -> SurveyRank? {
+  for row in @archive.all().under((pipeline, chainage)).after((pipeline, chainage, rank)) {
+    survey = row.key().2
+    if not @is_withdrawn(pipeline, survey.number) { return survey }
+  }
+
+  none
+}
+
 // ## Rules
 
 pub State is saved_state.Stored {
