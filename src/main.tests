@@ -242,7 +242,8 @@ test "a survey is listed with its timing, its extent and who sent it" with scena
     )
     expect created.is_time_near("uploaded_at", 0s)
     listed = ann.get("/pipelines/north/surveys").json_at("surveys.0")
-    expect created.body == listed.trim_suffix("}") + `,"outranked_count":0,"ignored_columns":[]}`
+    expect created.body
+      == listed.trim_suffix("}") + `,"outranked_count":0,"replaced_count":0,"ignored_columns":[]}`
   })
 }
 
@@ -798,8 +799,8 @@ fn marks_of(engineer: TestClient, survey: Int) -> List<Text> {
 test "a re-survey replaces the stretch that it walked, until it's withdrawn" with scenarios {
   with_north(ann => {
     first = upload(ann, walked("2026-03-01", "F0 F2 F4 F6 F10 F14 F20 F30"))
-    expect first.json_at("max_step_m") == "5.00"
-    _ = upload(ann, walked("2026-06-01", "P1 P4 P9 P14.01 P19"))
+    expect first.json_at("max_step_m") == "5.00" and first.int_at("replaced_count") == 0
+    expect upload(ann, walked("2026-06-01", "P1 P4 P9 P14.01 P19")).int_at("replaced_count") == 3
     expect chainages_of(ann) == "0.00 1.00 4.00 9.00 10.00 14.00 14.01 19.00 20.00 30.00"
     expect listed_for(ann, "dig") == "0.00 10.00 14.00 20.00 30.00"
     expect marks_of(ann, 1) == [
@@ -808,19 +809,21 @@ test "a re-survey replaces the stretch that it walked, until it's withdrawn" wit
     ]
 
     // Neither unverified timing nor a spot check covers anything.
-    _ = upload(ann, Sent { ..walked("2026-06-02", "P19 P21"), measured: "" })
-    _ = upload(ann, Sent { ..walked("2026-06-02", "P29 P31"), max_step_m: "0" })
+    untimed = upload(ann, Sent { ..walked("2026-06-02", "P19 P21"), measured: "" })
+    spot_check = upload(ann, Sent { ..walked("2026-06-02", "P29 P31"), max_step_m: "0" })
+    expect untimed.int_at("replaced_count") == 1 and spot_check.int_at("replaced_count") == 0
     expect listed_for(ann, "dig") == "0.00 10.00 14.00 20.00 30.00"
     expect listed_for(ann, "repeat") == "19.00 21.00"
 
     // A suspect reading neither breaks a step nor bridges one.
-    _ = upload(ann, walked("2026-06-03", "P9.5 X11 P13 X15 P18.5"))
+    patchy = upload(ann, walked("2026-06-03", "P9.5 X11 P13 X15 P18.5"))
+    expect patchy.int_at("replaced_count") == 1
     expect listed_for(ann, "dig") == "0.00 14.00 20.00 30.00"
     expect listed_for(ann, "repeat") == "11.00 15.00 19.00 21.00"
 
     // A late upload covers what was walked before it, even with readings that are replaced.
     late = upload(ann, Sent { ..walked("2026-04-01", "F3 F12 F22"), max_step_m: "10" })
-    expect late.int_at("outranked_count") == 2
+    expect late.int_at("outranked_count") == 2 and late.int_at("replaced_count") == 2
     expect listed_for(ann, "dig") == "0.00 22.00 30.00"
     expect marks_of(ann, 6) == ["3.00 replaced 2", "12.00 replaced 5", "22.00 current null"]
     expect marks_of(ann, 1) == [
@@ -903,9 +906,11 @@ test "every list and sheet agrees with a plain model" (steps: Steps, asked: Aske
     for step in steps {
       match step {
         :add(walk) => {
+          before = copy model
           created = upload(ann, sent_for(walk))
           expect created.int_at("number") == model.add(walk)
           expect created.int_at("outranked_count") == model.outranked_count()
+          expect created.int_at("replaced_count") == model.replaced_count(before, walk.pipeline())
         }
         :add_bad_file(walk) => {
           twice = (walk.rows() + walk.rows()).join(" ")

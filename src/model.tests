@@ -124,6 +124,17 @@ pub fn Model.outranked_count(self) -> Int {
   walk.pegs.count((peg, _) => @standing(walk.pipeline(), peg)?.number != some(number))
 }
 
+// How many of the readings that were in the profile of `before` aren't in this one's.
+pub fn Model.replaced_count(self, before: Model, pipeline: Str) -> Int {
+  var count = 0
+  for peg in -2..=2 {
+    shown = before.standing(pipeline, peg) else continue
+    if @standing(pipeline, peg)?.number != some(shown.number) { count += 1 }
+  }
+
+  count
+}
+
 // README.md's table: the verdict, the criterion and the action.
 fn row_for(taken: Taken, timing: Measured) -> (Str, Str, Str) {
   if timing.shown != "verified" { return ("unverified", "instant_off_850_mv", "repeat") }

@@ -4,7 +4,7 @@
 // those of any number of earlier ones, which would be more rows than one change can write.
 import ./coverage { Coverage }
 import ./state { State }
-import ./survey { Chainage, Extent, Reading, SurveyRank }
+import ./survey { Chainage, Extent, Reading, Survey, SurveyRank }
 
 data Cover { survey: SurveyRank, extent: Extent, coverage: Frozen<Coverage> }
 
@@ -65,4 +65,29 @@ pub fn first_replacement(
 pub fn count_outranked(state: State, pipeline: Str, rank: SurveyRank, readings: [Reading]) -> Int {
   covers = Covers.of(state, pipeline)
   readings.count(reading => not shows(state, covers, pipeline, reading.chainage_m, rank))
+}
+
+// The chainages of the readings that would leave the profile if this survey were uploaded now.
+pub fn displaced_by(
+  state: State,
+  pipeline: Str,
+  survey: Survey,
+  readings: [Reading],
+) -> List<Chainage> {
+  covers = Covers.of(state, pipeline)
+  measured = Set.of(readings.map(reading => reading.chainage_m))
+  rows = state.latest.all()
+    .under(pipeline)
+    .from((pipeline, survey.extent.from_m))
+    .through((pipeline, survey.extent.to_m))
+
+  var displaced = List<Chainage>()
+  for row in rows {
+    (chainage, held_by) = (row.key().1, row.value().survey)
+    if held_by.surveyed_on > survey.surveyed_on { continue }
+    is_walked = survey.coverage.has(chainage) or measured.has(chainage)
+    if is_walked and not covers.hide(chainage, held_by) { displaced.push(chainage) }
+  }
+
+  displaced
 }

@@ -85,8 +85,14 @@ fn author_of(tx: Tx) -> Text {
   author.name
 }
 
-// The reply to an upload, which also says what of the file came to nothing.
-data Receipt { survey: Flat<SurveyView>, outranked_count: Int, ignored_columns: List<Text> }
+// The reply to an upload, which also says what it replaced, and what of the file came to nothing.
+data Receipt {
+  survey: Flat<SurveyView>,
+  outranked_count: Int,
+  replaced_count: Int,
+  ignored_columns: List<Text>,
+}
+
 Receipt is Json { writes_null = true }
 
 // The file is read before the change, which other writers wait for. It's then saved in that one
@@ -99,11 +105,12 @@ fn upload(
 ) -> Response {
   sent = request.compute(() => Frozen.of(survey_form.read(form)))
   database.write(request, caller, (state, tx) => {
-    (number, survey) = save(edit state, pipeline, sent, author_of(tx), tx.now)
+    (number, survey, displaced) = save(edit state, pipeline, sent, author_of(tx), tx.now)
     rank = SurveyRank { surveyed_on: survey.surveyed_on, number }
     receipt = Receipt {
       survey: Flat(view_of(number, survey, withdrawal: none)),
       outranked_count: profile.count_outranked(state, pipeline, rank, sent.readings),
+      replaced_count: displaced.size,
       ignored_columns: sent.ignored_columns,
     }
 
@@ -111,8 +118,15 @@ fn upload(
   })
 }
 
-// Returns the new survey and its number.
-fn save(edit state: State, pipeline: Str, sent: Upload, by: Str, now: Moment) -> (Int, Survey) {
+// Returns the new survey's number, the survey, and the chainages of the readings that it took out
+// of the profile.
+fn save(
+  edit state: State,
+  pipeline: Str,
+  sent: Upload,
+  by: Str,
+  now: Moment,
+) -> (Int, Survey, List<Chainage>) {
   claim succeeds
     == ((old state).pipelines.has(pipeline) and could_have_been_walked(sent.surveyed_on, now))
   claim if succeeds {
@@ -161,7 +175,8 @@ fn save(edit state: State, pipeline: Str, sent: Upload, by: Str, now: Moment) ->
     coverage: Frozen.of(Coverage.of(sent.readings, sent.interruption.timing(), sent.max_step_m)),
   }
 
-  (state.add_survey(pipeline, survey, sent.readings), survey)
+  displaced = profile.displaced_by(state, pipeline, survey, sent.readings)
+  (state.add_survey(pipeline, survey, sent.readings), survey, displaced)
 }
 
 data Why is Json { reason: Reason }
