@@ -1,59 +1,20 @@
 #!/usr/bin/env python3
 """Sends the built server the largest files that it allows, kills it, and reads everything back."""
 import csv
-import gzip
 import io
 import json
-import os
-import subprocess
-import urllib.error
-import urllib.request
 
-MAX_READINGS = 50_000
+from service import MAX_READINGS, call, log_in, post, send_survey, start
+
 SURVEYS = 4
 STATIONS = SURVEYS * MAX_READINGS
-ADMIN = {"name": "chief", "password": "a long password"}
-
-opener = urllib.request.build_opener(urllib.request.ProxyHandler({}))
-headers = {"accept-encoding": "gzip"}
-
-
-def start():
-    settings = dict(os.environ, ADMIN_NAME=ADMIN["name"], ADMIN_PASSWORD=ADMIN["password"])
-    server = subprocess.Popen([os.environ["PROGRAM"]], env=settings, stdout=subprocess.PIPE)
-    assert server.stdout.readline().startswith(b"ready")
-    return server
-
-
-def call(path, status=200, body=None, content_type="application/json"):
-    request = urllib.request.Request(
-        os.environ["URL"] + path, body, {**headers, "content-type": content_type})
-    try:
-        reply = opener.open(request, timeout=60)
-    except urllib.error.HTTPError as refusal:
-        reply = refusal
-    content = reply.read()
-    assert reply.status == status, (path, reply.status, content[:200])
-    is_packed = reply.headers["content-encoding"] == "gzip"
-    return (gzip.decompress(content) if is_packed else content).decode("utf-8-sig")
-
-
-def post(path, status, value):
-    return json.loads(call(path, status, json.dumps(value).encode()))
 
 
 # The usual remark brings the largest file close to the largest body.
 def upload(chainages, off_mv_at, status=201, remark="x" * 300, pipeline="north",
            heading="remark"):
-    fields = {"surveyed_on": "2026-06-01", "cycle_on_ms": 800, "cycle_off_ms": 200,
-              "measured_on_ms": 801, "measured_off_ms": 199}
     rows = "".join(f"{at},-1200,{off_mv_at(at)},{remark}\n" for at in chainages)
-    part = '--cut\r\nContent-Disposition: form-data; name="{}"{}\r\n\r\n{}\r\n'.format
-    form = "".join(part(name, "", value) for name, value in fields.items())
-    form += part("readings", '; filename="day.csv"', f"chainage_m,on_mv,off_mv,{heading}\n{rows}")
-    body = (form + "--cut--\r\n").encode(errors="surrogateescape")
-    return json.loads(
-        call(f"/pipelines/{pipeline}/surveys", status, body, "multipart/form-data; boundary=cut"))
+    return send_survey(pipeline, f"chainage_m,on_mv,off_mv,{heading}\n{rows}", status)
 
 
 def all_pages(route, name):
@@ -75,7 +36,7 @@ def off_mv_at(chainage):
 
 server = start()
 try:
-    headers["authorization"] = "Bearer " + post("/login", 200, ADMIN)["token"]
+    log_in()
     post("/pipelines", 201, {"id": "north", "name": "North"})
     for first in range(0, STATIONS, MAX_READINGS):
         upload(reversed(range(first, first + MAX_READINGS)), off_mv_at)

@@ -1,0 +1,52 @@
+"""Starts the built server, and calls it, for the scripts in this folder."""
+import gzip
+import json
+import os
+import subprocess
+import urllib.error
+import urllib.request
+
+MAX_READINGS = 50_000
+ADMIN = {"name": "chief", "password": "chief password"}
+
+opener = urllib.request.build_opener(urllib.request.ProxyHandler({}))
+headers = {"accept-encoding": "gzip"}
+
+
+def start():
+    settings = dict(os.environ, ADMIN_NAME=ADMIN["name"], ADMIN_PASSWORD=ADMIN["password"])
+    server = subprocess.Popen([os.environ["PROGRAM"]], env=settings, stdout=subprocess.PIPE)
+    assert server.stdout.readline().startswith(b"ready")
+    return server
+
+
+def call(path, status=200, body=None, content_type="application/json"):
+    request = urllib.request.Request(
+        os.environ["URL"] + path, body, {**headers, "content-type": content_type})
+    try:
+        reply = opener.open(request, timeout=60)
+    except urllib.error.HTTPError as refusal:
+        reply = refusal
+    content = reply.read()
+    assert reply.status == status, (path, reply.status, content[:200])
+    is_packed = reply.headers["content-encoding"] == "gzip"
+    return (gzip.decompress(content) if is_packed else content).decode("utf-8-sig")
+
+
+def post(path, status, value):
+    return json.loads(call(path, status, json.dumps(value).encode()))
+
+
+def log_in():
+    headers["authorization"] = "Bearer " + post("/login", 200, ADMIN)["token"]
+
+
+def send_survey(pipeline, file, status=201, **settings):
+    fields = {"surveyed_on": "2026-06-01", "cycle_on_ms": 800, "cycle_off_ms": 200,
+              "measured_on_ms": 801, "measured_off_ms": 199, **settings}
+    part = '--cut\r\nContent-Disposition: form-data; name="{}"{}\r\n\r\n{}\r\n'.format
+    form = "".join(part(name, "", value) for name, value in fields.items())
+    form += part("readings", '; filename="day.csv"', file)
+    body = (form + "--cut--\r\n").encode(errors="surrogateescape")
+    return json.loads(
+        call(f"/pipelines/{pipeline}/surveys", status, body, "multipart/form-data; boundary=cut"))

@@ -1,0 +1,41 @@
+#!/usr/bin/env python3
+"""Starts the built server on a data folder that was written before surveys had a max_step_m.
+
+Its pipeline has a survey of 2026-03-01 that fails at 2 m, and one of 2026-06-01 that passes at 1 m
+and 3 m.
+"""
+import json
+import os
+import pathlib
+import tarfile
+
+from service import call, log_in, send_survey, start
+
+
+def listed(route, name, field):
+    return [item[field] for item in json.loads(call(f"/pipelines/north/{route}"))[name]]
+
+
+with tarfile.open(pathlib.Path(__file__).with_name("data-before-max-step.tar.gz")) as old:
+    os.mkdir("data", 0o700)
+    for file in old:
+        pathlib.Path(file.name).write_bytes(old.extractfile(file).read())
+
+server = start()
+try:
+    log_in()
+    assert listed("surveys", "surveys", "max_step_m") == [0, 0]
+    assert listed("work-list?action=dig", "stations", "chainage_m") == [2]
+
+    file = "chainage_m,on_mv,off_mv\n1,-1100,-900\n3,-1100,-900\n"
+    reply = send_survey("north", file, surveyed_on="2026-06-01")
+    assert (reply["replaced_count"], reply["outranked_count"]) == (3, 0)
+
+    server.kill()
+    server.wait()
+    server = start()
+    assert listed("surveys", "surveys", "max_step_m") == [0, 0, 5]
+    assert listed("work-list?action=dig", "stations", "chainage_m") == []
+    assert listed("archive", "readings", "replaced_by") == [3, None, 3, 3, None]
+finally:
+    server.kill()
