@@ -850,6 +850,36 @@ test "a re-survey replaces the stretch that it walked, until it's withdrawn" wit
   })
 }
 
+// The service searches surveys in groups, and the model's runs are too short to fill one.
+test "a reading's replacement is found among a hundred surveys" with scenarios {
+  // Each is a day, a number, and the two chainages that it measured, in no order along the line.
+  surveys =
+    List.filled_by(100, i => (1 + i * 11 % 28, i + 1, i * 37 % 150, i * 37 % 150 + 1 + i % 5))
+  with_north(ann => {
+    for (day, _, from, to) in surveys {
+      expect upload(ann, walked("2026-01-{day.zero_pad(2)}", "F{from} F{to}")).status() == 201
+    }
+
+    var current = List<Int>()
+    for survey in surveys {
+      var marks = List<Text>()
+      for at in [survey.2, survey.3] {
+        replacing = surveys.filter(other => other > survey and other.2 <= at <= other.3)
+        if replacing.min() is some(first) {
+          marks.push("{at}.00 replaced {first.1}")
+        } else {
+          marks.push("{at}.00 current null")
+          current.push(at)
+        }
+      }
+
+      expect marks_of(ann, survey.1) == marks
+    }
+
+    expect listed_for(ann, "dig") == current.sorted().map(at => "{at}.00").join(" ")
+  })
+}
+
 // ## Against a plain model
 
 type Step = add(Walk) | add_bad_file(Walk) | withdraw(pick: u8) | lose_power

@@ -12,9 +12,31 @@ fn Cover.replaces(self, chainage: Chainage, rank: SurveyRank) -> Bool {
   @extent.from_m <= chainage <= @extent.to_m and @survey > rank and @coverage.has(chainage)
 }
 
+// Surveys that begin near each other, and a stretch that takes in all of them. A line may have
+// thousands of surveys, and this lets a search pass over most of them.
+data Group { from_m: Chainage, to_m: Chainage, covers: List<Cover> }
+
+const group_size = 32
+
+fn grouped(covers: [Cover]) -> List<Group> {
+  var groups = List<Group>()
+  for cover in covers.sorted_by(cover => cover.extent.from_m) {
+    Extent { from_m, to_m, .. } = cover.extent
+    if edit groups.last() is some(group) and group.covers.size < group_size {
+      group.from_m = min(group.from_m, from_m)
+      group.to_m = max(group.to_m, to_m)
+      group.covers.push(cover)
+    } else {
+      groups.push(Group { from_m, to_m, covers: [cover] })
+    }
+  }
+
+  groups
+}
+
 // What a pipeline's surveys cover, leaving out those that are withdrawn. It's gathered once for a
 // request, which may then ask about a million readings.
-pub type Covers { all: List<Cover> }
+pub type Covers { groups: List<Group> }
 
 pub fn Covers.of(state: State, pipeline: Str) -> Covers {
   var all = List<Cover>()
@@ -25,12 +47,31 @@ pub fn Covers.of(state: State, pipeline: Str) -> Covers {
     all.push(Cover { survey: rank, extent: survey.extent, coverage: survey.coverage })
   }
 
-  Covers { all }
+  Covers { groups: grouped(all) }
 }
 
-// Whether a survey that's later than `rank` covers this chainage.
+// The earliest of the surveys after `rank` that cover this chainage.
+fn Covers.first_after(self, chainage: Chainage, rank: SurveyRank) -> SurveyRank? {
+  var first: SurveyRank? = none
+  for group in @groups {
+    if not (group.from_m <= chainage <= group.to_m) { continue }
+    for cover in group.covers {
+      if cover.replaces(chainage, rank) { first = earlier_of(first, cover.survey) }
+    }
+  }
+
+  first
+}
+
+fn earlier_of(a: SurveyRank?, b: SurveyRank?) -> SurveyRank? {
+  if a is some(first) and b is some(second) { min(first, second) } else { a else b }
+}
+
+// Whether a survey after `rank` covers this chainage.
 pub fn Covers.hide(self, chainage: Chainage, rank: SurveyRank) -> Bool {
-  @all.any(cover => cover.replaces(chainage, rank))
+  @groups.any(group => {
+    group.from_m <= chainage <= group.to_m and group.covers.any(it => it.replaces(chainage, rank))
+  })
 }
 
 // Whether the profile has this survey's reading at this chainage.
@@ -52,13 +93,7 @@ pub fn first_replacement(
   chainage: Chainage,
   rank: SurveyRank,
 ) -> SurveyRank? {
-  var first = state.next_survey_at(pipeline, chainage, rank)
-  for cover in covers.all {
-    if first is some(it) and it <= cover.survey { continue }
-    if cover.replaces(chainage, rank) { first = cover.survey }
-  }
-
-  first
+  earlier_of(state.next_survey_at(pipeline, chainage, rank), covers.first_after(chainage, rank))
 }
 
 // How many of a survey's readings aren't in the profile.
