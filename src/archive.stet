@@ -21,10 +21,22 @@ pub fn add_routes(edit router: http.Router<Text>) {
 
 type Status = current | replaced | withdrawn
 
+// These go by the archived readings alone, though `mark_of` uses the coverage that was stored.
 spec fn true_status(state: State, pipeline: Text, chainage: Chainage, rank: SurveyRank) -> Status {
   if state.withdrawals.row((pipeline, rank.number)) is not none { return :withdrawn }
-  is_outranked = any other: SurveyRank { other > rank and state.stands(pipeline, chainage, other) }
-  if is_outranked { :replaced } else { :current }
+  if profile.is_replaced(state, pipeline, chainage, rank) { :replaced } else { :current }
+}
+
+spec fn is_first_to_replace(
+  state: State,
+  pipeline: Text,
+  chainage: Chainage,
+  rank: SurveyRank,
+  by: SurveyRank,
+) -> Bool {
+  profile.replaces(state, pipeline, chainage, rank, by) and every other: SurveyRank {
+    if profile.replaces(state, pipeline, chainage, rank, other) { by <= other }
+  }
 }
 
 // A reading's status, and the survey that replaced it.
@@ -35,6 +47,15 @@ fn mark_of(
   chainage: Chainage,
   rank: SurveyRank,
 ) -> (Status, SurveyRank?) {
+  claim if state.is_valid() and covers.are_of(state, pipeline) {
+    result.0 == true_status(state, pipeline, chainage, rank)
+  }
+
+  claim (result.1 is not none) == (result.0 is :replaced)
+  claim if state.is_valid() and covers.are_of(state, pipeline) and result.1 is some(by) {
+    is_first_to_replace(state, pipeline, chainage, rank, by)
+  }
+
   if state.is_withdrawn(pipeline, rank.number) { return (:withdrawn, none) }
   replacement = profile.first_replacement(state, covers, pipeline, chainage, rank)
   (if replacement is none { :current } else { :replaced }, replacement)
@@ -63,6 +84,12 @@ spec fn ArchivedReading.is_true_of(self, state: State, pipeline: Text) -> Bool {
     and state.surveys.row((pipeline, @survey)) is some(survey)
     and @timing == survey.interruption.timing()
     and @status == true_status(state, pipeline, @chainage_m, rank)
+    and (@replaced_by is not none) == (@status is :replaced)
+    and if @replaced_by is some(number) {
+      any by: SurveyRank {
+        by.number == number and is_first_to_replace(state, pipeline, @chainage_m, rank, by)
+      }
+    }
 }
 
 fn view_of(
@@ -74,6 +101,7 @@ fn view_of(
   potentials: Potentials,
 ) -> ArchivedReading {
   claim if state.is_valid()
+      and covers.are_of(state, pipeline)
       and state.archive.row((pipeline, chainage_m, rank)) == some(potentials) {
     result.is_true_of(state, pipeline)
   }
@@ -139,13 +167,26 @@ fn page_of(
     }
   }
 
-  covers = Covers.of(state, pipeline)
   page = rows.page(paging.cursor, paging.limit, ((_, chainage, rank), potentials) => {
     if not wanted.has(rank) { return none }
-    view_of(state, covers, pipeline, chainage, rank, potentials)
+    (chainage, rank, potentials)
   }, max_bytes: system.no_limit)
 
-  ReadingPage { readings: page.items, next: page.next }
+  prove every (chainage, rank, potentials) in page.items {
+    state.archive.row((pipeline, chainage, rank)) == some(potentials)
+  }
+
+  covers = Covers.of(state, pipeline)
+  var readings = List<ArchivedReading>()
+  for (chainage, rank, potentials) in page.items {
+    invariant if state.is_valid() {
+      every reading in readings { reading.is_true_of(state, pipeline) }
+    }
+
+    readings.push(view_of(state, covers, pipeline, chainage, rank, potentials))
+  }
+
+  ReadingPage { readings, next: page.next }
 }
 
 fn list(

@@ -29,15 +29,17 @@ pub fn timing_of(state: State, pipeline: Str, number: Int) -> Timing {
   survey.interruption.timing()
 }
 
-// A station's verdict, worked out from the tables. It's none if there's no such station.
+// The verdict on a chainage's latest reading, worked out from the tables. It's none if there's
+// none.
 pub spec fn verdict_at(state: State, pipeline: Text, chainage: Chainage) -> Verdict? {
   station = try state.latest.row((pipeline, chainage))
   survey = try state.surveys.row((pipeline, station.survey.number))
   judge(station.potentials, survey.interruption.timing())
 }
 
-// Whether this has the profile's reading at its chainage, and that reading's verdict and action.
+// Whether this has the latest reading at its chainage, and that reading's verdict and action.
 pub spec fn StationReport.is_true_of(self, state: State, pipeline: Text) -> Bool {
+  opaque
   potentials = Potentials { on_mv: @on_mv, off_mv: @off_mv, depolarized_mv: @depolarized_mv }
   rank = SurveyRank { surveyed_on: @surveyed_on, number: @survey }
   state.latest.row((pipeline, @chainage_m)) == some(Station { survey: rank, potentials })

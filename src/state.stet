@@ -1,7 +1,8 @@
 // The stored data, and the rules that every change to it has to pass.
 import server/saved_state { Tx }
 import server/store
-import ./criteria { Potentials }
+import ./coverage { bridges, is_covered, is_judged_at }
+import ./criteria { Potentials, judge }
 import ./survey { Chainage, Reading, Survey, SurveyRank, Withdrawal, have_distinct_chainages }
 
 // Engineers have the role 0, and admins have this or more.
@@ -48,7 +49,7 @@ pub spec fn State.stands(self, pipeline: Text, chainage: Chainage, rank: SurveyR
 }
 
 // Whether `station` is the latest reading that stands at this chainage, or none if none does.
-spec fn State.is_latest(self, pipeline: Text, chainage: Chainage, station: Station?) -> Bool {
+pub spec fn State.is_latest(self, pipeline: Text, chainage: Chainage, station: Station?) -> Bool {
   match station {
     some(it) => @stands(pipeline, chainage, it.survey)
       and @archive.row((pipeline, chainage, it.survey)) == some(it.potentials)
@@ -83,8 +84,56 @@ spec fn State.knows_survey_of_each_reading(self) -> Bool {
   }
 }
 
+// So a new survey is later than all the others that were walked on its day.
+spec fn State.numbers_surveys_in_order(self) -> Bool {
+  every key: (Text, Int) {
+    if @surveys.row(key) is not none { key.1 <= @surveys.count_in(:under(key.0)) }
+  }
+}
+
+// Whether the archive has a passed or failed reading of this survey's at this chainage.
+pub spec fn State.has_judged(self, pipeline: Text, chainage: Chainage, rank: SurveyRank) -> Bool {
+  @archive.row((pipeline, chainage, rank)) is some(potentials)
+    and @surveys.row((pipeline, rank.number)) is some(survey)
+    and judge(potentials, survey.interruption.timing()).outcome is :passed | :failed
+}
+
+// Whether it has such readings on both sides of this chainage, at most its `max_step_m` apart.
+pub spec fn State.has_walked(self, pipeline: Text, chainage: Chainage, rank: SurveyRank) -> Bool {
+  @surveys.row((pipeline, rank.number)) is some(survey) and any from_m: Chainage {
+    any to_m: Chainage {
+      @has_judged(pipeline, from_m, rank)
+        and @has_judged(pipeline, to_m, rank)
+        and bridges(from_m, to_m, survey.max_step_m, chainage)
+    }
+  }
+}
+
+// The same, going by the coverage that's stored with the survey.
+pub spec fn State.lists_as_covered(
+  self,
+  pipeline: Text,
+  chainage: Chainage,
+  rank: SurveyRank,
+) -> Bool {
+  @surveys.row((pipeline, rank.number)) is some(survey)
+    and survey.surveyed_on == rank.surveyed_on
+    and survey.covers(chainage)
+}
+
+pub spec fn State.has_true_coverage(self) -> Bool {
+  opaque
+  every key: (Text, Chainage, SurveyRank) {
+    @lists_as_covered(key.0, key.1, key.2) == @has_walked(key.0, key.1, key.2)
+  }
+}
+
 pub spec fn State.is_valid(self) -> Bool {
-  @shows_latest_readings() and @withdraws_only_surveys() and @knows_survey_of_each_reading()
+  @shows_latest_readings()
+    and @withdraws_only_surveys()
+    and @knows_survey_of_each_reading()
+    and @numbers_surveys_in_order()
+    and @has_true_coverage()
 }
 
 pub proof fn new_state_is_valid() { claim State {}.is_valid() }
@@ -96,8 +145,19 @@ pub proof fn new_state_is_valid() { claim State {}.is_valid() }
 pub fn State.add_survey(edit self, pipeline: Str, take survey: Survey, readings: [Reading]) -> Int {
   proved require have_distinct_chainages(readings)
   proved require every reading in readings { survey.extent.covers(reading.chainage_m) }
+  proved require every chainage: Chainage {
+    survey.covers(chainage)
+      == is_covered(readings, survey.interruption.timing(), survey.max_step_m, chainage)
+  }
+
   claim @keeps_archive_of(old self)
   claim (old @surveys).row((pipeline, result)) is none
+  claim if (old self).is_valid() {
+    every number: Int {
+      if (old @surveys).row((pipeline, number)) is not none { number < result }
+    }
+  }
+
   claim @surveys.differs_only_at(old @surveys, (pipeline, result))
   claim identical(@withdrawals, old @withdrawals)
   claim @surveys.row((pipeline, result)) == some(old survey)
@@ -126,13 +186,84 @@ pub fn State.add_survey(edit self, pipeline: Str, take survey: Survey, readings:
   @surveys.insert((pipeline, number), survey)
 
   for reading in readings {
+    invariant if (old self).is_valid() { @shows_latest_readings() }
+
     Reading { chainage_m, potentials } = reading
     @archive.insert((pipeline, chainage_m, rank), potentials)
     if @latest.get((pipeline, chainage_m)) is some(current) and current.survey >= rank { continue }
     @latest.put((pipeline, chainage_m), Station { survey: rank, potentials })
   }
 
+  prove if (old self).is_valid() { @has_true_coverage() } by {
+    coverage_stays_true(old self, self, pipeline, rank, old survey, readings)
+  }
+
   number
+}
+
+// Whether this state is `before` with one more survey.
+pub spec fn State.adds_to(
+  self,
+  before: State,
+  pipeline: Text,
+  rank: SurveyRank,
+  survey: Survey,
+  readings: [Reading],
+) -> Bool {
+  before.surveys.row((pipeline, rank.number)) is none
+    and @surveys.differs_only_at(before.surveys, (pipeline, rank.number))
+    and @surveys.row((pipeline, rank.number)) == some(survey)
+    and survey.surveyed_on == rank.surveyed_on
+    and identical(@withdrawals, before.withdrawals)
+    and @keeps_archive_of(before)
+    and (every reading in readings {
+      @archive.row((pipeline, reading.chainage_m, rank)) == some(reading.potentials)
+    })
+    and every key: (Text, Chainage, SurveyRank) {
+      if @archive.row(key) is some(potentials) and before.archive.row(key) is none {
+        key.0 == pipeline
+          and key.2 == rank
+          and readings.has(Reading { chainage_m: key.1, potentials })
+      }
+    }
+}
+
+proof fn coverage_stays_true(
+  before: State,
+  after: State,
+  pipeline: Text,
+  rank: SurveyRank,
+  survey: Survey,
+  readings: [Reading],
+) {
+  require before.has_true_coverage(), before.knows_survey_of_each_reading()
+  require after.adds_to(before, pipeline, rank, survey, readings)
+  require every chainage: Chainage {
+    survey.covers(chainage)
+      == is_covered(readings, survey.interruption.timing(), survey.max_step_m, chainage)
+  }
+
+  claim after.has_true_coverage()
+
+  prove every at: Chainage {
+    after.has_judged(pipeline, at, rank) == is_judged_at(readings, survey.interruption.timing(), at)
+  }
+
+  prove every key: (Text, Chainage, SurveyRank) {
+    after.lists_as_covered(key.0, key.1, key.2) == after.has_walked(key.0, key.1, key.2)
+  } by {
+    if key.0 == pipeline and key.2 == rank {
+      prove after.has_walked(pipeline, key.1, rank)
+        == is_covered(readings, survey.interruption.timing(), survey.max_step_m, key.1)
+    } else {
+      prove every at: Chainage {
+        after.has_judged(key.0, at, key.2) == before.has_judged(key.0, at, key.2)
+      }
+
+      prove after.has_walked(key.0, key.1, key.2) == before.has_walked(key.0, key.1, key.2)
+      prove before.lists_as_covered(key.0, key.1, key.2) == before.has_walked(key.0, key.1, key.2)
+    }
+  }
 }
 
 pub fn State.is_withdrawn(self, pipeline: Str, number: Int) -> Bool {
@@ -213,9 +344,22 @@ pub fn State.next_survey_at(
   chainage: Chainage,
   rank: SurveyRank,
 ) -> SurveyRank? {
-  for row in @archive.all().under((pipeline, chainage)).after((pipeline, chainage, rank)) {
+  claim if result is some(next) { next > rank and @stands(pipeline, chainage, next) }
+  claim every later: SurveyRank {
+    if later > rank and @stands(pipeline, chainage, later) {
+      result is some(next) and next <= later
+    }
+  }
+
+  for row in @archive.all().under((pipeline, chainage)) {
+    invariant every later: SurveyRank {
+      if later > rank and @stands(pipeline, chainage, later) {
+        _rest.rows_left().get((pipeline, chainage, later)) is not none
+      }
+    }
+
     survey = row.key().2
-    if not @is_withdrawn(pipeline, survey.number) { return survey }
+    if survey > rank and not @is_withdrawn(pipeline, survey.number) { return survey }
   }
 
   none

@@ -5,14 +5,14 @@ import server/http { Request, Response, SignedIn }
 import server/sheets
 import server/store
 import server/verbs { Verbs }
-import ./criteria { Action, Outcome, action_for }
+import ./criteria { Action, Outcome, action_for, judge }
 import ./station_cursor
 import ./pipelines
 import ./profile { Covers }
 import ./report { Selection, StationReport }
 import ./state { database, State, Station }
 import ./stretch { LongPageSize, LongPaging, Stretch }
-import ./survey { Chainage }
+import ./survey { Chainage, SurveyRank }
 
 pub fn add_routes(edit router: http.Router<Text>) {
   router.with(http.Options { cpu: 10s }, group => {
@@ -36,8 +36,61 @@ spec fn belongs(
   chainage: Chainage,
 ) -> Bool {
   stretch.covers(chainage)
+    and state.latest.row((pipeline, chainage)) is not none
+    and is_selected(state, pipeline, selection, chainage)
+}
+
+spec fn is_selected(
+  state: State,
+  pipeline: Text,
+  selection: Selection,
+  chainage: Chainage,
+) -> Bool {
+  opaque
+  state.latest.row((pipeline, chainage)) is some(latest)
+    and profile.is_shown(state, pipeline, chainage, latest.survey)
     and report.verdict_at(state, pipeline, chainage) is some(verdict)
     and selection.takes(verdict.outcome)
+}
+
+// A reading that calls for digging or a repeat is on that list, unless its survey was withdrawn or
+// a later one measured the pipe there: at its chainage, or close enough on both sides.
+pub proof fn no_station_leaves_a_list_unmeasured(
+  state: State,
+  pipeline: Text,
+  chainage: Chainage,
+  rank: SurveyRank,
+) {
+  require state.is_valid(), state.stands(pipeline, chainage, rank)
+  claim if state.archive.row((pipeline, chainage, rank)) is some(potentials)
+      and state.surveys.row((pipeline, rank.number)) is some(survey)
+      and action_for(judge(potentials, survey.interruption.timing()).outcome) is some(action) {
+    belongs(state, pipeline, Stretch {}, :needing(action), chainage) or any later: SurveyRank {
+      later > rank
+        and state.withdrawals.row((pipeline, later.number)) is none
+        and (state.archive.row((pipeline, chainage, later)) is not none
+          or was_measured_around(state, pipeline, chainage, later))
+    }
+  }
+
+  profile.shows_what_is_not_replaced(state, pipeline, chainage, rank)
+  prove state.is_latest(pipeline, chainage, state.latest.row((pipeline, chainage)))
+}
+
+spec fn was_measured_around(
+  state: State,
+  pipeline: Text,
+  chainage: Chainage,
+  by: SurveyRank,
+) -> Bool {
+  state.surveys.row((pipeline, by.number)) is some(survey) and any behind: Chainage {
+    any ahead: Chainage {
+      behind < chainage < ahead
+        and ahead - behind <= survey.max_step_m
+        and state.has_judged(pipeline, behind, by)
+        and state.has_judged(pipeline, ahead, by)
+    }
+  }
 }
 
 fn along(
@@ -46,6 +99,17 @@ fn along(
   stretch: Stretch,
   last: Chainage? = none,
 ) -> store.Iter<(Text, Chainage), Station, store.InMemory> {
+  claim if succeeds {
+    every key: (Text, Chainage) {
+      result.rows_left().get(key)
+        == if key.0 == pipeline and stretch.covers(key.1) and is_past(key.1, last) {
+          state.latest.row(key)
+        } else {
+          none
+        }
+    }
+  }
+
   pipelines.check_registered(state, pipeline)
   stretch.check_direction()
   rows = state.latest.all()
@@ -53,6 +117,27 @@ fn along(
     .from((pipeline, stretch.from_m))
     .through((pipeline, stretch.to_m))
   if last is some(chainage) { rows.after((pipeline, chainage)) } else { rows }
+}
+
+// The report on a chainage's latest reading, if it's in the profile and the list takes it.
+fn listed(
+  state: State,
+  covers: Covers,
+  pipeline: Str,
+  selection: Selection,
+  chainage: Chainage,
+  latest: Station,
+) -> StationReport? {
+  proved require covers.are_of(state, pipeline)
+  proved require state.latest.row((pipeline, chainage)) == some(latest)
+  claim (result is not none) == is_selected(state, pipeline, selection, chainage)
+  claim if result is some(found) {
+    found.chainage_m == chainage and found.is_true_of(state, pipeline)
+  }
+
+  if covers.hide(chainage, latest.survey) { return none }
+  found = report.on_station(state, pipeline, chainage, latest)
+  if selection.has(found) { found } else { none }
 }
 
 spec fn is_past(chainage: Chainage, last: Chainage?) -> Bool {
@@ -125,10 +210,15 @@ fn stations_after(
       }
     }
 
-    (chainage_m, latest) = (row.key().1, row.value())
-    if covers.hide(chainage_m, latest.survey) { continue }
-    found = report.on_station(state, pipeline, chainage_m, latest)
-    if not selection.has(found) { continue }
+    chainage_m = row.key().1
+    prove row.key().0 == pipeline and stretch.covers(chainage_m) and is_past(chainage_m, last)
+    prove ends_before(stations, chainage_m)
+    prove every at: Chainage {
+      if _rest.rows_left().has((pipeline, at)) { chainage_m < at }
+    }
+
+    found = listed(state, covers, pipeline, selection, chainage_m, row.value()) else continue
+    prove belongs(state, pipeline, stretch, selection, found.chainage_m)
     if stations.size == limit { return (stations, true) }
     stations.push(found)
   }
@@ -255,10 +345,12 @@ fn sheet_of(state: State, pipeline: Str, stretch: Stretch, selection: Selection)
       }
     }
 
-    (chainage_m, latest) = (row.key().1, row.value())
-    if covers.hide(chainage_m, latest.survey) { continue }
-    found = report.on_station(state, pipeline, chainage_m, latest)
-    if selection.has(found) { add_row(edit sheet, found) }
+    chainage_m = row.key().1
+    prove row.key().0 == pipeline and stretch.covers(chainage_m)
+    prove every add_row(_, earlier) returned _ { earlier.chainage_m < chainage_m }
+    found = listed(state, covers, pipeline, selection, chainage_m, row.value()) else continue
+    prove belongs(state, pipeline, stretch, selection, found.chainage_m)
+    add_row(edit sheet, found)
   }
 
   sheet

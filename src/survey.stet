@@ -41,6 +41,11 @@ pub data Survey {
   coverage: Frozen<Coverage> = Frozen.of(Coverage {}),
 }
 
+pub spec fn Survey.covers(self, chainage: Chainage) -> Bool {
+  opaque
+  @extent.covers(chainage) and @coverage.has(chainage)
+}
+
 pub type Reason = Text where 1 <= it.size <= 1_000
 
 // Says that a survey was uploaded in error, as to the wrong pipeline or with the wrong timing.

@@ -159,6 +159,12 @@ fn save(
     }
   }
 
+  claim if succeeds and (old state).is_valid() {
+    profile.is_rising(result.2) and every chainage: Chainage {
+      result.2.has(chainage) == profile.has_left(old state, state, pipeline, chainage)
+    }
+  }
+
   pipelines.check_registered(state, pipeline)
   if not could_have_been_walked(sent.surveyed_on, now) {
     fail error.with_field(error.bad_request("can't be in the future"), "surveyed_on")
@@ -176,7 +182,25 @@ fn save(
   }
 
   displaced = profile.displaced_by(state, pipeline, survey, sent.readings)
-  (state.add_survey(pipeline, survey, sent.readings), survey, displaced)
+  number = state.add_survey(pipeline, survey, sent.readings)
+  prove every chainage: Chainage {
+    if (old state).is_valid() {
+      profile.would_displace(old state, pipeline, survey, sent.readings, chainage)
+        == profile.has_left(old state, state, pipeline, chainage)
+    }
+  } by {
+    profile.upload_displaces(
+      old state,
+      state,
+      pipeline,
+      SurveyRank { surveyed_on: survey.surveyed_on, number },
+      survey,
+      sent.readings,
+      chainage,
+    )
+  }
+
+  (number, survey, displaced)
 }
 
 data Why is Json { reason: Reason }
