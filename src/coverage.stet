@@ -25,7 +25,7 @@ pub spec fn bridges(
   from_m < to_m and from_m <= chainage <= to_m and to_m - from_m <= max_step_m
 }
 
-pub spec fn is_judged_at(readings: [Reading], timing: Timing, chainage: Chainage) -> Bool {
+spec fn is_judged_at(readings: [Reading], timing: Timing, chainage: Chainage) -> Bool {
   any reading in readings {
     reading.chainage_m == chainage
       and judge(reading.potentials, timing).outcome is :passed | :failed
@@ -122,8 +122,9 @@ fn spans_along(chainages: [Chainage], max_step_m: MaxStep) -> List<Span> {
 
   var spans = List<Span>()
   for i in 1..chainages.size {
-    invariant are_in_order(spans)
     invariant every span in spans { i <= chainages.size and span.to_m <= chainages[i - 1] }
+
+    // The spans so far are just the steps so far, joined up.
     invariant every at: Chainage {
       is_in_span(spans, at) == is_in_step(chainages, i, max_step_m, at)
     }
@@ -143,6 +144,6 @@ fn spans_along(chainages: [Chainage], max_step_m: MaxStep) -> List<Span> {
 pub fn Coverage.has(self, chainage: Chainage) -> Bool {
   claim if are_in_order(@spans) { result == is_in_span(@spans, chainage) }
 
-  passed_count = @spans.partition_point(span => span.to_m < chainage)
-  @spans.get(passed_count) is some(span) and span.from_m <= chainage
+  behind_count = @spans.partition_point(span => span.to_m < chainage)
+  @spans.get(behind_count) is some(span) and span.from_m <= chainage
 }

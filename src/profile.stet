@@ -57,9 +57,6 @@ pub proof fn shows_what_is_not_replaced(
   require state.is_valid()
   claim is_shown(state, pipeline, chainage, rank)
     == (state.stands(pipeline, chainage, rank) and not is_replaced(state, pipeline, chainage, rank))
-
-  coverage_is_true_at(state, pipeline, chainage)
-  prove state.is_latest(pipeline, chainage, state.latest.row((pipeline, chainage)))
 }
 
 // A survey that's withdrawn leaves no trace in the profile, and nor does the order of events.
@@ -86,17 +83,11 @@ pub proof fn only_standing_surveys_matter(
 
   claim is_shown(a, pipeline, chainage, rank) == is_shown(b, pipeline, chainage, rank)
 
+  // Each shows what isn't replaced, and the same surveys replace a reading in both.
   shows_what_is_not_replaced(a, pipeline, chainage, rank)
   shows_what_is_not_replaced(b, pipeline, chainage, rank)
   prove every by: SurveyRank {
     replaces(a, pipeline, chainage, rank, by) == replaces(b, pipeline, chainage, rank, by)
-  }
-}
-
-proof fn coverage_is_true_at(state: State, pipeline: Text, chainage: Chainage) {
-  require state.has_true_coverage()
-  claim every by: SurveyRank {
-    state.lists_as_covered(pipeline, chainage, by) == state.has_walked(pipeline, chainage, by)
   }
 }
 
@@ -211,13 +202,9 @@ fn Covers.first_after(self, chainage: Chainage, rank: SurveyRank) -> SurveyRank?
   var first: SurveyRank? = none
   for i, group in @groups {
     invariant if first is some(by) { by > rank and any_lists(@groups, chainage, by) }
-    invariant every by: SurveyRank {
-      if by > rank and any_lists(@groups[..i], chainage, by) { first is some(it) and it <= by }
-    }
 
     if not (group.from_m <= chainage <= group.to_m) { continue }
     for j, cover in group.covers {
-      invariant if first is some(by) { by > rank and any_lists(@groups, chainage, by) }
       invariant every by: SurveyRank {
         if by > rank
             and (any_lists(@groups[..i], chainage, by) or lists(group.covers[..j], chainage, by)) {
@@ -269,7 +256,6 @@ pub fn first_replacement(
     }
   }
 
-  proof if state.is_valid() { coverage_is_true_at(state, pipeline, chainage) }
   earlier_of(state.next_survey_at(pipeline, chainage, rank), covers.first_after(chainage, rank))
 }
 
@@ -379,20 +365,5 @@ pub proof fn upload_displaces(
   prove every by: SurveyRank {
     is_covering(after, pipeline, chainage, by)
       == (is_covering(before, pipeline, chainage, by) or by == rank and survey.covers(chainage))
-  }
-
-  prove after.stands(pipeline, chainage, rank)
-    == any reading in readings { reading.chainage_m == chainage }
-  prove every by: SurveyRank {
-    if by != rank {
-      after.stands(pipeline, chainage, by) == before.stands(pipeline, chainage, by)
-    }
-  }
-
-  if before.latest.row((pipeline, chainage)) is some(held) {
-    prove (rank > held.survey) == (held.survey.surveyed_on <= survey.surveyed_on)
-    prove is_hidden(after, pipeline, chainage, held.survey)
-      == (is_hidden(before, pipeline, chainage, held.survey)
-        or rank > held.survey and survey.covers(chainage))
   }
 }

@@ -1,7 +1,7 @@
 // The stored data, and the rules that every change to it has to pass.
 import server/saved_state { Tx }
 import server/store
-import ./coverage { bridges, is_covered, is_judged_at }
+import ./coverage { bridges, is_covered }
 import ./criteria { Potentials, judge }
 import ./survey { Chainage, Reading, Survey, SurveyRank, Withdrawal, have_distinct_chainages }
 
@@ -121,7 +121,7 @@ pub spec fn State.lists_as_covered(
     and survey.covers(chainage)
 }
 
-pub spec fn State.has_true_coverage(self) -> Bool {
+spec fn State.has_true_coverage(self) -> Bool {
   opaque
   every key: (Text, Chainage, SurveyRank) {
     @lists_as_covered(key.0, key.1, key.2) == @has_walked(key.0, key.1, key.2)
@@ -245,23 +245,11 @@ proof fn coverage_stays_true(
 
   claim after.has_true_coverage()
 
-  prove every at: Chainage {
-    after.has_judged(pipeline, at, rank) == is_judged_at(readings, survey.interruption.timing(), at)
-  }
-
   prove every key: (Text, Chainage, SurveyRank) {
     after.lists_as_covered(key.0, key.1, key.2) == after.has_walked(key.0, key.1, key.2)
   } by {
-    if key.0 == pipeline and key.2 == rank {
-      prove after.has_walked(pipeline, key.1, rank)
-        == is_covered(readings, survey.interruption.timing(), survey.max_step_m, key.1)
-    } else {
-      prove every at: Chainage {
-        after.has_judged(key.0, at, key.2) == before.has_judged(key.0, at, key.2)
-      }
-
+    if key.0 != pipeline or key.2 != rank {
       prove after.has_walked(key.0, key.1, key.2) == before.has_walked(key.0, key.1, key.2)
-      prove before.lists_as_covered(key.0, key.1, key.2) == before.has_walked(key.0, key.1, key.2)
     }
   }
 }

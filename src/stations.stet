@@ -74,7 +74,6 @@ pub proof fn no_station_leaves_a_list_unmeasured(
   }
 
   profile.shows_what_is_not_replaced(state, pipeline, chainage, rank)
-  prove state.is_latest(pipeline, chainage, state.latest.row((pipeline, chainage)))
 }
 
 spec fn was_measured_around(
@@ -192,7 +191,6 @@ fn stations_after(
   covers = Covers.of(state, pipeline)
   var stations = List<StationReport>()
   for row in along(state, pipeline, stretch, last) {
-    invariant stations.size <= limit
     invariant every chainage: Chainage {
       if _rest.rows_left().has((pipeline, chainage)) { ends_before(stations, chainage) }
     }
@@ -212,13 +210,8 @@ fn stations_after(
 
     chainage_m = row.key().1
     prove row.key().0 == pipeline and stretch.covers(chainage_m) and is_past(chainage_m, last)
-    prove ends_before(stations, chainage_m)
-    prove every at: Chainage {
-      if _rest.rows_left().has((pipeline, at)) { chainage_m < at }
-    }
 
     found = listed(state, covers, pipeline, selection, chainage_m, row.value()) else continue
-    prove belongs(state, pipeline, stretch, selection, found.chainage_m)
     if stations.size == limit { return (stations, true) }
     stations.push(found)
   }
@@ -345,11 +338,7 @@ fn sheet_of(state: State, pipeline: Str, stretch: Stretch, selection: Selection)
       }
     }
 
-    chainage_m = row.key().1
-    prove row.key().0 == pipeline and stretch.covers(chainage_m)
-    prove every add_row(_, earlier) returned _ { earlier.chainage_m < chainage_m }
-    found = listed(state, covers, pipeline, selection, chainage_m, row.value()) else continue
-    prove belongs(state, pipeline, stretch, selection, found.chainage_m)
+    found = listed(state, covers, pipeline, selection, row.key().1, row.value()) else continue
     add_row(edit sheet, found)
   }
 
