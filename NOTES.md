@@ -74,6 +74,8 @@ The rest are the program's own:
 - A withdrawal brings back the readings that the survey had replaced, except those that another
   still replaces. It can't be undone, but the file can be uploaded again.
 - Verdicts are worked out when they're asked for, and don't expire with a survey's age.
+- What a survey covers is settled at its upload, by the verdicts that its readings get then.
+- Accounts are listed in the order of the clock's time when each was added.
 - Each page of a list shows the data as it is then, so an upload may fall between two pages. A
   cursor that isn't recognized, such as another pipeline's, gets the first page.
 - Signing out ends just that session. Changing a password ends them all, and replies with a new one.

@@ -50,9 +50,6 @@ unquoted remark, as in `12" casing`, is ordinary text.
 Leave out the form's two `measured_` fields if the timing wasn't measured. Timing is verified when
 each of them is within 5% of its `cycle_` setting.
 
-Where surveys overlap, the one walked later wins. The reply's `outranked_count` says how many of the
-upload's readings didn't enter the profile for that reason. If that's a surprise, check its date.
-
 A station gets the first row that fits:
 
 | Station | Verdict | Criterion | Action |
@@ -66,6 +63,28 @@ A station gets the first row that fits:
 A station that would pass is `suspect` instead if its off reading is below -3000 mV, or its on
 reading is more than 20 mV above its off reading. It names the criterion that it would have passed
 on, and its action is `repeat`.
+
+## Re-surveys
+
+A survey covers the pipe between two of its `passed` or `failed` readings that are at most
+`max_step_m` apart. That's a field of the form, from 0 to 10, and is 5 if it's left out or blank.
+Send 0 for spot checks or infill, which then only add stations. A survey covers nothing beyond its
+ends, nothing across a wider step, and nothing at all if its timing is unverified. A `suspect`
+reading counts as if it weren't there.
+
+A reading is replaced if a later survey that isn't withdrawn has a reading at its chainage, or
+covers that chainage. The later survey is the one walked later, or on the same day the one uploaded
+later. A replaced reading is on no profile, work list or sheet. It stays in the archive, where
+`replaced_by` is the number of the earliest of the surveys that replace it. If a survey was sent
+with too wide a step, have it withdrawn, since sending it again doesn't narrow what it covers.
+
+In an upload's reply, `replaced_count` says how many readings it took out of the profile, and
+`outranked_count` how many of its own didn't enter it. If either is a surprise, check its date.
+
+Surveys that were stored before `max_step_m` existed have 0, so upgrading changes no list. Uploading
+such a file again, with its date, applies the new rule. If that day had several files, send them all
+again in their old order, since each new upload is later than the rest of its day. Take a backup
+before upgrading: the earlier release won't open a data folder that this one has saved a survey in.
 
 ## Routes
 
@@ -84,11 +103,11 @@ These are under `/pipelines/:id`:
 
 | Route | What it does |
 |-|-|
-| `POST /surveys`, `GET /surveys` | Uploads a survey, or lists them with their timing |
+| `POST /surveys`, `GET /surveys` | Uploads a survey, or lists them with their timing and `max_step_m` |
 | `POST /surveys/:number/withdraw` | Takes a mistaken survey out of the profile, given a `reason` (admin) |
 | `GET /profile`, `GET /verdicts.csv` | Each station's reading and verdict, by chainage |
 | `GET /work-list`, `GET /work-list.csv` | The stations that didn't pass. Narrow it with `action=dig` or `action=repeat` |
-| `GET /archive` | Every reading, marked `current`, `replaced` or `withdrawn`. Narrow it with `survey=NUMBER` |
+| `GET /archive` | Every reading, marked `current`, `replaced` or `withdrawn`, with `replaced_by`. Narrow it with `survey=NUMBER` |
 
 The last three rows take `from_m` and `to_m`, which are both included. A JSON list takes a `limit`,
 and if its `next` isn't null, pass that as `cursor` for the rest. A page has up to 100,000 stations,
@@ -109,43 +128,55 @@ its tables.
   off reading is at or below that and its own survey's timing was verified. Without verified timing
   it says `unverified`. Its verdict, criterion and action are those given above.
 - A station never passes with an off reading below -3000 mV, or an on reading more than 20 mV above
-  its off reading. It belongs on the dig list or the repeat list.
+  its off reading. Until it's replaced or withdrawn, it belongs on the dig list or the repeat list.
 - An off reading that isn't negative never passes, and a depolarized one above -200 mV earns no
   pass.
 
 **Uploads**
 
-- A survey's date, settings and measured times are each read from their own field of the form.
+- A survey's date, settings, measured times and `max_step_m` are each read from their own field of
+  the form, and a blank `max_step_m` is 5.
 - A file that's accepted has at least one reading, and no two at the same chainage. That each row
   becomes a reading with the right numbers is only tested.
-- Saving a survey keeps its date and timing, puts each of its readings in the archive, and archives
-  nothing else. It's refused only for an unknown pipeline or a future date. Which dates count as
-  future is only tested.
-- `outranked_count` is the number of readings whose station has a survey that was walked later, and
-  isn't withdrawn. That the route asks about the upload's own date and readings is only tested.
+- Saving a survey keeps its date, timing and `max_step_m`, puts each of its readings in the archive,
+  and archives nothing else. It's refused only for an unknown pipeline or a future date. Which dates
+  count as future is only tested.
+- Saving it finds just the readings that were in the profile before it and no longer are, each once.
+  `outranked_count` is the number of a survey's readings that aren't in the profile. That the route
+  replies with these counts, for the upload's own readings, is only tested.
 
 **Stored data,** whichever route changes it
 
 - An archived reading, and a survey's date and timing, are never changed or removed. No reading is
   added to a survey that was saved earlier.
-- Each station in the profile has the latest archived reading at its chainage, leaving out withdrawn
-  surveys, and no chainage that has such a reading is missing. Each reading lies within its survey's
-  extent. This is proved of an empty store and of every change, and isn't checked of a data folder
-  at startup. The archive's marks rest on it.
+- The table that the profile is read from has the latest archived reading at each chainage, leaving
+  out withdrawn surveys. What's stored as a survey's coverage is just what its archived readings
+  cover, and each of those lies within its extent. This is proved of an empty store and of every
+  change, and isn't checked of a data folder at startup. The proofs of `replaced_count`, of the
+  archive's marks and of re-surveys rest on it.
 - Only an admin withdraws a survey, and no withdrawal is undone.
+
+**Re-surveys**
+
+- The profile has just the archived readings that are neither withdrawn nor replaced.
+- A station never leaves the dig list or the repeat list unmeasured. A reading that calls for work
+  belongs on that list unless its survey is withdrawn, or a later survey that stands has a reading at
+  its chainage, or passed or failed readings on both sides of it, at most its `max_step_m` apart.
+- Two stores whose standing surveys have the same numbers, dates, settings and readings have the same
+  profile, whatever else was uploaded and withdrawn.
 
 **Lists**
 
 - A sheet is given one row for each station that belongs in it, and no other, in strictly increasing
-  chainage. A station belongs if it's in the stretch and, for a work list, didn't pass and has the
-  action that was asked for. Each row has the profile's reading and that reading's verdict.
+  chainage. A station belongs if it's in the profile and the stretch and, for a work list, didn't
+  pass and has the action that was asked for. Each row has the profile's reading and its verdict.
 - A page of the profile or the work list has only such stations, in that order, from past its cursor.
   Each one that belongs there is on the page or past its `next`, so following the cursors skips none
   and repeats none.
 - Each reading on a page of the archive is an archived one, with its own survey's timing. It's marked
-  `withdrawn` if its survey was, `replaced` if a later survey that stands has that station, and
-  otherwise `current`. That the archive's pages have all the readings that were asked for, and just
-  those, is only tested.
+  `withdrawn` if its survey was, `replaced` if a later survey that stands has or covers its chainage,
+  and otherwise `current`. Only a replaced one has a `replaced_by`, which is the earliest such survey.
+  That the archive's pages have all the readings that were asked for, and just those, is only tested.
 
 **Access**
 
@@ -155,8 +186,8 @@ its tables.
 ### Checked on every change
 
 A change isn't saved if it breaks one of these: the rules above on what's never changed, removed or
-added and on who withdraws, that a station shows an archived reading, and that only a later survey or
-a withdrawal replaces it.
+added and on who withdraws, that a chainage's latest reading is an archived one, and that only a later
+survey or a withdrawal puts another in its place.
 
 ### Only tested
 
@@ -172,6 +203,8 @@ a withdrawal replaces it.
   stranger, or to someone whose session has ended, depends on whether a survey was uploaded.
 - Which admins an admin can disable, and that a disabled one stays shut out after a restart.
 - That an acknowledged survey is kept whole through crashes, disk faults and uploads at the same time.
-- Size. test/largest.py sends the built server its largest files.
+- Size. test/largest.py sends the built server its largest files, and test/ten_walks.py times it on a
+  line with ten walks of 50,000 readings.
+- That data from before `max_step_m` opens with its lists unchanged (test/upgrade.py).
 
 NOTES.md has the open questions and the smaller rules.
