@@ -53,7 +53,7 @@ spec fn are_in_order(spans: [Span]) -> Bool {
   }
 }
 
-spec fn is_in_span(spans: [Span], chainage: Chainage) -> Bool {
+pub spec fn is_in_span(spans: [Span], chainage: Chainage) -> Bool {
   any span in spans { span.from_m <= chainage <= span.to_m }
 }
 
@@ -72,6 +72,8 @@ pub fn Coverage.of(readings: [Reading], timing: Timing, max_step_m: MaxStep) -> 
   claim every chainage: Chainage {
     result.has(chainage) == is_covered(readings, timing, max_step_m, chainage)
   }
+
+  claim every chainage: Chainage { result.has(chainage) == is_in_span(result.spans, chainage) }
 
   conclusive = readings.filter(reading => is_conclusive(reading.potentials, timing))
   chainages = conclusive.map(reading => reading.chainage_m).sorted()

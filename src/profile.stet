@@ -2,8 +2,9 @@
 //
 // Covered readings are left out as a list is read, and stay in `State.latest`. One walk may cover
 // those of any number of earlier ones, which would be more rows than one change can write.
-import ./coverage { Coverage }
-import ./state { State }
+import time
+import ./coverage { Coverage, Span, is_in_span }
+import ./state { State, Station }
 import ./survey { Chainage, Extent, Reading, Survey, SurveyRank }
 
 // ## The rule
@@ -270,6 +271,18 @@ pub fn count_outranked(state: State, pipeline: Str, rank: SurveyRank, readings: 
   })
 }
 
+// Whether the profile has a reading here that's earlier than a new upload which was walked on
+// `day`.
+spec fn yields_to(state: State, pipeline: Text, chainage: Chainage, day: time.Date) -> Bool {
+  state.latest.row((pipeline, chainage)) is some(held)
+    and held.survey.surveyed_on <= day
+    and not is_hidden(state, pipeline, chainage, held.survey)
+}
+
+fn is_yielding(covers: Covers, chainage: Chainage, held: Station, day: time.Date) -> Bool {
+  held.survey.surveyed_on <= day and not covers.hide(chainage, held.survey)
+}
+
 pub spec fn would_displace(
   state: State,
   pipeline: Text,
@@ -277,57 +290,72 @@ pub spec fn would_displace(
   readings: [Reading],
   chainage: Chainage,
 ) -> Bool {
-  state.latest.row((pipeline, chainage)) is some(held)
-    and not is_hidden(state, pipeline, chainage, held.survey)
-    and held.survey.surveyed_on <= survey.surveyed_on
+  yields_to(state, pipeline, chainage, survey.surveyed_on)
     and (survey.covers(chainage) or any reading in readings { reading.chainage_m == chainage })
 }
 
-pub spec fn is_rising(chainages: [Chainage]) -> Bool {
-  every i in 0..chainages.size {
-    every j in 0..i { chainages[j] < chainages[i] }
-  }
-}
-
-// The chainages of the readings that would leave the profile if this survey were uploaded now.
+// The chainages of the readings that would leave the profile if this survey were uploaded now. It
+// looks only where the survey went, since a spot check's two ends may be a whole line apart.
 pub fn displaced_by(
   state: State,
   pipeline: Str,
   survey: Survey,
   readings: [Reading],
-) -> List<Chainage> {
-  proved require every reading in readings { survey.extent.covers(reading.chainage_m) }
-  claim is_rising(result)
-  claim every chainage: Chainage {
-    result.has(chainage) == would_displace(state, pipeline, survey, readings, chainage)
+) -> Set<Chainage> {
+  proved require every at: Chainage { survey.covers(at) == is_in_span(survey.coverage.spans, at) }
+  claim every at: Chainage {
+    result.has(at) == would_displace(state, pipeline, survey, readings, at)
   }
 
   covers = Covers.of(state, pipeline)
-  measured = Set.of(readings.map(reading => reading.chainage_m))
-  rows = state.latest.all()
-    .under(pipeline)
-    .from((pipeline, survey.extent.from_m))
-    .through((pipeline, survey.extent.to_m))
-
-  var displaced = List<Chainage>()
-  for row in rows {
-    invariant is_rising(displaced)
+  var displaced =
+    displaced_within(state, covers, pipeline, survey.surveyed_on, survey.coverage.spans)
+  for done, reading in readings {
     invariant every at: Chainage {
-      if _rest.rows_left().has((pipeline, at)) {
-        every earlier in displaced { earlier < at }
+      displaced.has(at) == would_displace(state, pipeline, survey, readings[..done], at)
+    }
+
+    chainage = reading.chainage_m
+    held = state.latest.get((pipeline, chainage)) else continue
+    if is_yielding(covers, chainage, held, survey.surveyed_on) { displaced.add(chainage) }
+  }
+
+  displaced
+}
+
+fn displaced_within(
+  state: State,
+  covers: Covers,
+  pipeline: Str,
+  day: time.Date,
+  spans: [Span],
+) -> Set<Chainage> {
+  proved require covers.are_of(state, pipeline)
+  claim every at: Chainage {
+    result.has(at) == (is_in_span(spans, at) and yields_to(state, pipeline, at, day))
+  }
+
+  var displaced = Set<Chainage>()
+  for done, span in spans {
+    invariant every at: Chainage {
+      displaced.has(at) == (is_in_span(spans[..done], at) and yields_to(state, pipeline, at, day))
+    }
+
+    rows = state.latest.all()
+      .under(pipeline)
+      .from((pipeline, span.from_m))
+      .through((pipeline, span.to_m))
+    for row in rows {
+      invariant every at: Chainage {
+        displaced.has(at)
+          == (yields_to(state, pipeline, at, day)
+            and (is_in_span(spans[..done], at)
+              or span.from_m <= at <= span.to_m and not _rest.rows_left().has((pipeline, at))))
       }
-    }
 
-    invariant every at: Chainage {
-      displaced.has(at)
-        == (would_displace(state, pipeline, survey, readings, at)
-          and not _rest.rows_left().has((pipeline, at)))
+      (chainage, held) = (row.key().1, row.value())
+      if is_yielding(covers, chainage, held, day) { displaced.add(chainage) }
     }
-
-    (chainage, held_by) = (row.key().1, row.value().survey)
-    if held_by.surveyed_on > survey.surveyed_on { continue }
-    is_walked = survey.coverage.has(chainage) or measured.has(chainage)
-    if is_walked and not covers.hide(chainage, held_by) { displaced.push(chainage) }
   }
 
   displaced

@@ -126,7 +126,7 @@ fn save(
   sent: Upload,
   by: Str,
   now: Moment,
-) -> (Int, Survey, List<Chainage>) {
+) -> (Int, Survey, Set<Chainage>) {
   claim succeeds
     == ((old state).pipelines.has(pipeline) and could_have_been_walked(sent.surveyed_on, now))
   claim if succeeds {
@@ -160,7 +160,7 @@ fn save(
   }
 
   claim if succeeds and (old state).is_valid() {
-    profile.is_rising(result.2) and every chainage: Chainage {
+    every chainage: Chainage {
       result.2.has(chainage) == profile.has_left(old state, state, pipeline, chainage)
     }
   }
