@@ -10,9 +10,9 @@ None.
    -850 mV and its timing was verified.
 2. A station without verified timing is reported as unverified, never as passing.
 3. Each verdict names the criterion that it was judged on.
-4. A pipeline's profile has strictly increasing chainage and one reading for each station. It has just
-   the readings that are neither withdrawn nor replaced. A reading is replaced if a later survey that
-   isn't withdrawn has a reading at its chainage, or covers that chainage.
+4. A pipeline's profile has strictly increasing chainage and one reading for each station. It has
+   just the readings that are neither withdrawn nor replaced. A reading is replaced if a later survey
+   that isn't withdrawn has a reading at its chainage, or covers that chainage.
 5. No reading that the service accepted is ever lost or changed, even after it has been replaced.
    The archive has no other readings, and a survey gains none after its upload.
 6. Every station in the profile that doesn't pass is on the list for digging or for a repeat survey.

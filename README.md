@@ -141,7 +141,7 @@ its tables.
 - Saving a survey keeps its date, timing and `max_step_m`, puts each of its readings in the archive,
   and archives nothing else. It's refused only for an unknown pipeline or a future date. Which dates
   count as future is only tested.
-- Saving it finds just the readings that were in the profile before it and no longer are, each once.
+- Saving a survey finds just the readings that were in the profile before it, and no longer are.
   `outranked_count` is the number of a survey's readings that aren't in the profile. That the route
   replies with these counts, for the upload's own readings, is only tested.
 
