@@ -2,12 +2,17 @@
 
 ## Open questions for the owner
 
-None.
+1. Is it right that rounding never earns a pass that rule 1 or 9 forbids? The nearest hundredth to an
+   off reading of -849.996 is -850.00, which would pass. Those rules outrank the ticket on decimals,
+   so it's archived as -849.99. README.md lists the three such cases.
+2. Should the 100 mV criterion be as strict? No rule below covers it, so it's judged on the nearest
+   hundredths, as that ticket says. A station that's under 0.01 mV short of 100 mV can pass, and so
+   can one with a depolarized potential of -199.996.
 
 ## Rules that must always hold
 
 1. A station passes the -850 mV instant-off criterion only if its off reading is at or below
-   -850 mV and its timing was verified.
+   -850 mV, both in its file and in the archive, and its timing was verified.
 2. A station without verified timing is reported as unverified, never as passing.
 3. Each verdict names the criterion that it was judged on.
 4. A pipeline's profile has strictly increasing chainage and one reading for each station. It has
@@ -20,13 +25,16 @@ None.
 8. Every line of an accepted file, but for its header and blank rows, is archived as its own
    station's reading.
 9. A station never passes with an off reading below -3000 mV, or with an on reading more than 20 mV
-   above its off reading. While it's in the profile, it's on the dig list or the repeat list.
+   above its off reading, whether in its file or in the archive. While it's in the profile, it's on
+   the dig list or the repeat list.
 10. A disabled admin can see and change nothing, also after a restart.
 11. A station never leaves the dig list or the repeat list unmeasured. Unless its survey is
     withdrawn, a later survey has a reading at its chainage, or has passed or failed readings on both
     sides of it, at most that survey's `max_step_m` apart.
 12. The profile depends only on the surveys that stand, and on which is later. Withdrawing one leaves
     it as if that survey had never been uploaded.
+13. Every archived number is less than 0.01 from the one in its file. So a file that needs no
+    rounding is archived and judged just as it was written.
 
 ## Other rules
 
@@ -39,7 +47,10 @@ The owner has decided these:
 - Readings that can't be right are accepted and archived. They make a station `suspect` only if it
   would have passed. The criteria also judge readings that were stored before they changed.
 - A logger's -9999 in the on column alone doesn't stop a station from passing.
-- A station is an exact chainage, to the centimetre. No reading is moved or interpolated.
+- A file's numbers are rounded to the nearest hundredth, with a half going away from zero, before
+  their limits apply. The form's fields, and a list's `from_m` and `to_m`, are never rounded.
+- A station is an exact chainage, once that's rounded to the centimetre. No reading is moved any
+  further, or interpolated.
 - A survey covers the chainages between two of its passed or failed readings that are at most its
   `max_step_m` apart, even once those have been replaced. That's 0 to 10 m, and 5 if it's left out.
   Surveys that were stored before the option have 0.
@@ -53,15 +64,17 @@ The owner has decided these:
 The rest are the program's own:
 
 - One bad row refuses a whole file, and the error gives its line. That includes a missing off
-  reading, a chainage that comes twice, and a number that has an exponent or would have to be
-  rounded.
+  reading, two chainages that round to the same centimetre, and a number that has an exponent or a
+  thousands separator. A single point is always a decimal point, so 1.234 is 1.23.
+- The digits that rounding drops aren't kept. Steps are measured between rounded chainages, so
+  readings that were logged at 0 and 5.004 m are 5 m apart.
 - Column names ignore case and surrounding spaces, and none of the four that count may come twice.
   Other columns, such as remarks or GPS positions, are ignored and aren't archived. A file may have
   200 columns. Blank rows are skipped wherever they are, and any other needs a cell for each column.
 - `ignored_columns` has the names in the file's order, as written but for surrounding spaces. It
   leaves out blank ones, and repeats one that comes twice. A character is a Unicode code point, and
-  bytes that aren't UTF-8 are shown as U+FFFD. It isn't stored, and nor are `outranked_count` and
-  `replaced_count`.
+  bytes that aren't UTF-8 are shown as U+FFFD. It isn't stored, and nor are `outranked_count`,
+  `replaced_count` and `rounded_count`.
 - A cell that begins with a quote is a quoted one, and has to end with its closing quote. So a lone
   ditto mark (") refuses its file. So does a quoted cell with a space before it.
 - Potentials keep their sign as sent, so +900 mV fails. They may be up to 100 V either way, chainage
