@@ -1,0 +1,82 @@
+fn logged(text: Str) -> Logged { Logged.read(text) else panic("the test wrote a number") }
+
+test "a number goes to the nearest hundredth, and a half goes away from zero" {
+  for (text, hundredths) in [
+    ("1.005", 101),
+    ("1.00499999999999999999999", 100),
+    ("-912.335", -91_234),
+    ("-912.3333", -91_233),
+    ("2.2860000000000005", 229),
+    ("-0.004", 0),
+    ("-.005", -1),
+    ("+9.995", 1_000),
+    ("50.{"9".repeat(60)}", 5_100),
+  ] {
+    expect logged(text).nearest() == hundredths and logged(text).needs_rounding()
+  }
+}
+
+test "a number with two decimal places is as it was, however it's spelled" {
+  for (text, hundredths) in [
+    ("7", 700),
+    ("1.", 100),
+    (".5", 50),
+    ("+001.500", 150),
+    ("-0.000", 0),
+    ("-849.99{"0".repeat(60)}", -84_999),
+  ] {
+    number = logged(text)
+    expect not number.needs_rounding()
+    expect [number.floor(), number.nearest(), number.ceiling()] == [hundredths; 3]
+  }
+}
+
+test "anything but a plain number is refused, also past its second decimal place" {
+  text = each(
+    "",
+    "-",
+    ".",
+    "--1.005",
+    "4.0001e1",
+    "1.e5",
+    "1E2",
+    "1,000.005",
+    "1 000.005",
+    "1.000,5",
+    "1.000.000",
+    "1.005-",
+    "1.00 5",
+    "1.0é",
+    "1.00é",
+    "NaN",
+    "92233720368547758.075",
+    "-92233720368547758.085",
+  )
+  expect Logged.read(text) is none
+}
+
+type Millionths = Int where -200_000_000_000 <= it <= 200_000_000_000
+type SixPlaces = Decimal(6)
+
+fn expect_exact_rounding(millionths: Int) {
+  exact = SixPlaces.units(millionths)
+  text = exact.text()
+  number = logged(text)
+  for (hundredths, rounding) in [
+    (number.floor(), Round.floor),
+    (number.nearest(), Round.half_up),
+    (number.ceiling(), Round.ceiling),
+  ] {
+    expect TwoPlaces.from_decimal(exact, rounding) == some(TwoPlaces.units(hundredths))
+  }
+
+  expect number.needs_rounding() == (millionths % 10_000 != 0)
+}
+
+test "rounding agrees with exact arithmetic" (millionths: Millionths) {
+  expect_exact_rounding(millionths)
+}
+
+test "rounding agrees with exact arithmetic at every millionth around zero" {
+  for millionths in -20_000..=20_000 { expect_exact_rounding(millionths) }
+}
