@@ -46,12 +46,12 @@ pub type Criterion = instant_off_850_mv | polarization_100_mv
 pub type Outcome = passed | suspect | failed | unverified
 pub data Verdict { outcome: Outcome, criterion: Criterion }
 
-const instant_off_limit: Millivolts = -850
+pub const instant_off_limit: Millivolts = -850
 const least_polarization: Millivolts = 100
 const highest_depolarized: Millivolts = -200
 
-const lowest_off: Millivolts = -3_000
-const most_on_above_off: Millivolts = 20
+pub const lowest_off: Millivolts = -3_000
+pub const most_on_above_off: Millivolts = 20
 
 // A logger's -9999 for "no reading" isn't plausible, and nor are on and off readings that were
 // swapped, since switching the current on makes a pipe more negative.

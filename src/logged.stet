@@ -41,3 +41,10 @@ pub fn Logged.floor(self) -> Int {
 pub fn Logged.ceiling(self) -> Int {
   if @needs_rounding() and not @is_negative { @hundredths + 1 } else { @hundredths }
 }
+
+// Says exactly whether one negative number is more than `hundredths` above another.
+pub fn Logged.is_more_than_above(self, hundredths: Int, other: Logged) -> Bool {
+  require @is_negative and other.is_negative
+
+  (@hundredths - hundredths, other.further_digits) > (other.hundredths, @further_digits)
+}
