@@ -880,6 +880,20 @@ test "a reading's replacement is found among a hundred surveys" with scenarios {
   })
 }
 
+// ## Rounding
+
+test "a station that only just misses a limit is still on a work list once it's rounded"
+    with scenarios {
+  with_north(ann => {
+    _ = upload(ann, Sent { rows: "1,-1100,-849.996 2,-3200,-3000.004 3,-879.996,-900" })
+    _ = upload(ann, Sent { rows: "4,-1100,-849.996", measured: "" })
+    expect listed_for(ann, "dig") == "1.00"
+    expect listed_for(ann, "repeat") == "2.00 3.00 4.00"
+    expect lines_of(ann.get("/pipelines/north/archive"), "readings", "on_mv off_mv")
+      == ["-1100.00 -849.99", "-3200.00 -3000.01", "-879.99 -900.00", "-1100.00 -850.00"]
+  })
+}
+
 // ## Against a plain model
 
 type Step = add(Walk) | add_bad_file(Walk) | withdraw(pick: u8) | lose_power

@@ -3,7 +3,9 @@
 import csv
 import error
 import system
-import ./criteria { Millivolts, Potential, Potentials }
+import ./criteria { Timing }
+import ./logged { Logged }
+import ./rounding { LoggedPotential, LoggedPotentials }
 import ./survey { Chainage, Metres, Reading, have_distinct_chainages }
 
 // That's 50 km at one reading a metre, which is several days' walking.
@@ -14,7 +16,8 @@ const max_columns = 200
 pub data Contents { readings: List<Reading>, ignored_columns: List<Text> }
 
 // Returns at least one reading, in strictly increasing chainage, whichever way the line was walked.
-pub fn read(file: [u8], limit: Int = max_readings) -> Contents {
+// Rounding needs the survey's timing, since it depends on whether a station would pass.
+pub fn read(file: [u8], timing: Timing, limit: Int = max_readings) -> Contents {
   claim if succeeds {
     1 <= result.readings.size <= limit and have_distinct_chainages(result.readings)
   }
@@ -29,11 +32,11 @@ pub fn read(file: [u8], limit: Int = max_readings) -> Contents {
 
   // Sorting loses no row, and adds none.
   claim if succeeds {
-    any read_rows(_, _) returned unsorted { is_permutation(result.readings, unsorted.readings) }
+    any read_rows(_, _, _) returned unsorted { is_permutation(result.readings, unsorted.readings) }
   }
 
   // The columns that count are ASCII, so a logger's remarks may be in any encoding that extends it.
-  Contents { readings, ignored_columns } = read_rows(file.utf8_lossy(), limit) catch e {
+  Contents { readings, ignored_columns } = read_rows(file.utf8_lossy(), timing, limit) catch e {
     match e {
       csv.ParseError(problem) => fail problem.error()
       error.Error(problem) => fail problem
@@ -44,7 +47,7 @@ pub fn read(file: [u8], limit: Int = max_readings) -> Contents {
   Contents { readings: readings.sorted_by(reading => reading.chainage_m), ignored_columns }
 }
 
-fn read_rows(text: Str, limit: Int) -> Contents {
+fn read_rows(text: Str, timing: Timing, limit: Int) -> Contents {
   claim if succeeds {
     result.readings.size <= max(limit, 0) and have_distinct_chainages(result.readings)
   }
@@ -66,7 +69,7 @@ fn read_rows(text: Str, limit: Int) -> Contents {
       fail error.new(413, "a file may have at most {limit} readings")
     }
 
-    found = header.reading_in(rows)
+    found = header.reading_in(rows, timing)
     if line_of.get(found.chainage_m) is some(earlier) {
       fail error.bad_request("lines {earlier} and {rows.line} have the same chainage")
     }
@@ -164,33 +167,35 @@ fn refusal(rows: csv.LineReader, column: Str, problem: error.Sentence) -> error.
 
 // ## Cells
 
-fn Header.reading_in(self, rows: csv.LineReader) -> Reading {
+fn Header.reading_in(self, rows: csv.LineReader, timing: Timing) -> Reading {
   if rows.row.size != @width {
     fail csv.ParseError { line: rows.line, kind: :wrong_cell_count }
   }
 
-  chainage_m = Chainage.of(@chainage.number_in<Metres>(rows))
+  chainage_m = Chainage.of(Metres.units(@chainage.number_in(rows).nearest()))
     else fail refusal(rows, @chainage.name, "must be -100000000 to 100000000")
-  var potentials = Potentials { on_mv: @on.potential_in(rows), off_mv: @off.potential_in(rows) }
-  if @depolarized is some(column) and column.cell_in(rows) != "" {
-    potentials.depolarized_mv = column.potential_in(rows)
+  var potentials = LoggedPotentials {
+    on: @on.potential_in(rows),
+    off: @off.potential_in(rows),
+    depolarized: none,
   }
 
-  Reading { chainage_m, potentials }
+  if @depolarized is some(column) and column.cell_in(rows) != "" {
+    potentials.depolarized = column.potential_in(rows)
+  }
+
+  Reading { chainage_m, potentials: potentials.rounded(timing) }
 }
 
-fn Column.potential_in(self, rows: csv.LineReader) -> Potential {
-  Potential.of(@number_in<Millivolts>(rows))
-    else fail refusal(rows, @name, "must be -100000 to 100000")
+fn Column.potential_in(self, rows: csv.LineReader) -> LoggedPotential {
+  LoggedPotential.of(@number_in(rows)) else fail refusal(rows, @name, "must be -100000 to 100000")
 }
 
-fn Column.number_in<D: Decimal>(self, rows: csv.LineReader) -> D {
+fn Column.number_in(self, rows: csv.LineReader) -> Logged {
   cell = @cell_in(rows)
   if cell == "" { fail refusal(rows, @name, "is empty") }
-
-  // A spreadsheet writes an exponent, as in 1.23E+05, once it has rounded the number.
-  if D.read(cell) is some(number) and not cell.has('e') and not cell.has('E') { return number }
-  fail refusal(rows, @name, "must be a number with at most 2 decimal places")
+  Logged.read(cell)
+    else fail refusal(rows, @name, "must be a number, with no exponent or thousands separator")
 }
 
 const padding = ascii_set(" \t")

@@ -1,9 +1,12 @@
+import ./criteria { Potential, Potentials }
+
 const header = "chainage_m,on_mv,off_mv\n"
 
-fn readings_in(file: [u8]) -> List<Reading> { read(file).readings }
+fn contents_of(file: [u8]) -> Contents { read(file, :verified) }
+fn readings_in(file: [u8]) -> List<Reading> { contents_of(file).readings }
 
 fn refusal_of(text: Str) -> Text {
-  _ = read(text, limit: 3) catch e { return "{e.status} {e.public_message()}" }
+  _ = read(text, :verified, limit: 3) catch e { return "{e.status} {e.public_message()}" }
   "accepted"
 }
 
@@ -37,8 +40,8 @@ test "a bad number is refused in any column, and a short row is too" {
   for (row, reason) in [
     ("100000000.01,-1,-1,", "chainage_m: must be -100000000 to 100000000"),
     (" ,-1,-1,", "chainage_m: is empty"),
-    ("1,-11OO,-1,", "on_mv: must be a number with at most 2 decimal places"),
-    ("1,-1,-1,n/a", "depolarized_mv: must be a number with at most 2 decimal places"),
+    ("1,-11OO,-1,", "on_mv: must be a number, with no exponent or thousands separator"),
+    ("1,-1,-1,n/a", "depolarized_mv: must be a number, with no exponent or thousands separator"),
     ("1,-1,-1,-100000.01", "depolarized_mv: must be -100000 to 100000"),
     ("1,-1,-1", "a row has a different number of cells than the header"),
   ] {
@@ -46,9 +49,39 @@ test "a bad number is refused in any column, and a short row is too" {
   }
 }
 
-test "an off reading is never rounded, guessed or left out" {
+test "a number's limits apply once it's rounded" {
+  columns = "chainage_m,on_mv,off_mv,depolarized_mv\n"
+  for (sign, factor) in [("", 1), ("-", -1)] {
+    row = "{sign}100000000.0049,{sign}100000.0049,{sign}100000.0049,{sign}100000.0049"
+    most = Potential(100_000 * factor)
+    potentials = Potentials { on_mv: most, off_mv: most, depolarized_mv: most }
+    expect readings_in(columns + row)
+      == [Reading { chainage_m: Chainage(100_000_000 * factor), potentials }]
+
+    for (beyond, column) in [
+      ("{sign}100000000.005,-1,-1,", "chainage_m"),
+      ("1,{sign}100000.005,-1,", "on_mv"),
+      ("1,-1,{sign}100000.005,", "off_mv"),
+      ("1,-1,-1,{sign}100000.005", "depolarized_mv"),
+    ] {
+      expect refusal_of(columns + beyond).starts_with("400 {column}: must be -100000")
+    }
+  }
+}
+
+test "two chainages that round to the same centimetre refuse the file" {
+  expect refusal_of("{header}-0.004,-1,-1\n2,-1,-1\n0.004,-1,-1")
+    == "400 lines 2 and 4 have the same chainage"
+  expect refusal_of("{header}1.0049,-1,-1\n1.005,-1,-1") == "accepted"
+}
+
+test "an off reading is never rounded into a pass" {
+  expect readings_in("{header}1,-1100,-849.999")[0].potentials.off_mv == -849.99
+}
+
+test "an off reading is never guessed or left out" {
   off = each(
-    "-849.999",
+    `"-1,000.005"`,
     "-8.5e2",
     "-8.5E+02",
     "",
@@ -131,7 +164,7 @@ test "a remark that only looks like a quoted cell is refused" {
 
 test "a quote doesn't become part of a number" {
   expect refusal_of("{header}1,-1100,-900\"")
-    == "400 off_mv: must be a number with at most 2 decimal places, on line 2"
+    == "400 off_mv: must be a number, with no exponent or thousands separator, on line 2"
 }
 
 test "other columns may have any names, in a logger's own encoding" {
@@ -157,7 +190,7 @@ test "a file whose columns could be misread is refused" {
 test "the depolarized column has two spellings, and a file may use just one" {
   (name, other) =
     (each("depolarized_mv", " Depolarised_mV"), each("depolarized_mv", "depolarised_mv"))
-  contents = read("{name},{header}-550,1,-900,-700")
+  contents = contents_of("{name},{header}-550,1,-900,-700")
   expect contents.readings[0].potentials.depolarized_mv == some(-550)
   expect contents.ignored_columns == []
   expect refusal_of("{name},{header}n/a,1,-900,-700").starts_with("400 {name.trim().lower_ascii()}")
@@ -167,13 +200,13 @@ test "the depolarized column has two spellings, and a file may use just one" {
 
 test "ignored columns are named in order and as written, but for blank ones" {
   names = `gps,chainage_m, Remark ,,on_mv,"Soil, type", ,depolarized,off_mv,gps,12" Pipe`
-  expect read("\u{feff}{names}\n,1,,,-1100,,,,-701,,").ignored_columns
+  expect contents_of("\u{feff}{names}\n,1,,,-1100,,,,-701,,").ignored_columns
     == ["gps", "Remark", "Soil, type", "depolarized", "gps", `12" Pipe`]
 }
 
 test "an ignored column's name is cut to 100 characters" {
   (char, count) = (each("x", "é", "🛠"), each(99, 100, 101))
-  expect read("  {char.repeat(count)} ,{header},1,-1100,-701").ignored_columns
+  expect contents_of("  {char.repeat(count)} ,{header},1,-1100,-701").ignored_columns
     == [char.repeat(min(count, 100))]
 }
 
@@ -203,7 +236,7 @@ test "every reading comes back exactly, in chainage order" (walked: Map<Chainage
 }
 
 test "any bytes are either read or refused as the sender's fault" (rest: List<u8>) {
-  _ = read(concat([header, rest])) catch e {
+  _ = contents_of(concat([header, rest])) catch e {
     expect e.status == 400
     return
   }

@@ -66,8 +66,10 @@ pub fn read(form: multipart.Form) -> Upload {
   }
 
   claim if succeeds {
-    any survey_file.read(file, _) returned contents {
-      file == form.files[0].content and contents.readings == result.readings
+    any survey_file.read(file, timing, _) returned contents {
+      file == form.files[0].content
+        and timing == result.interruption.timing()
+        and contents.readings == result.readings
     }
   }
 
@@ -88,7 +90,7 @@ pub fn read(form: multipart.Form) -> Upload {
     "the form needs one file, in the field `readings`",
   )
   file = form.files[0]
-  Contents { readings, ignored_columns } = survey_file.read(file.content)
+  Contents { readings, ignored_columns } = survey_file.read(file.content, interruption.timing())
   extent = Extent {
     from_m: readings[0].chainage_m,
     to_m: readings[readings.size - 1].chainage_m,
