@@ -243,7 +243,8 @@ test "a survey is listed with its timing, its extent and who sent it" with scena
     expect created.is_time_near("uploaded_at", 0s)
     listed = ann.get("/pipelines/north/surveys").json_at("surveys.0")
     expect created.body
-      == listed.trim_suffix("}") + `,"outranked_count":0,"replaced_count":0,"ignored_columns":[]}`
+      == listed.trim_suffix("}")
+        + `,"outranked_count":0,"replaced_count":0,"rounded_count":0,"ignored_columns":[]}`
   })
 }
 
@@ -881,6 +882,87 @@ test "a reading's replacement is found among a hundred surveys" with scenarios {
 }
 
 // ## Rounding
+
+fn logged_on(day: Str, rows: Str) -> Sent {
+  Sent { rows, day, measured: "measured_on_ms=800 measured_off_ms=200" }
+}
+
+// The counts of rounded rows and of replaced readings, in the reply to an upload that's accepted.
+fn counts_in(created: Reply) -> (Int, Int) {
+  expect created.status() == 201
+  (created.int_at("rounded_count"), created.int_at("replaced_count"))
+}
+
+// The profile, which has to be the same in JSON and in CSV.
+fn stations_of(engineer: TestClient) -> List<Text> {
+  stations = lines_of(engineer.get("/pipelines/north/profile"), "stations", station_fields)
+  expect sheet_lines(engineer.get("/pipelines/north/verdicts.csv"))[1..]
+    == stations.map(line => line.replace("null", "").replace(" ", ","))
+  stations
+}
+
+fn figures_of(engineer: TestClient, survey: Int) -> List<Text> {
+  reply = engineer.get("/pipelines/north/archive?survey={survey}")
+  lines_of(reply, "readings", "chainage_m on_mv off_mv")
+}
+
+test "a logger's decimals are rounded, and the reply counts the rows" with scenarios {
+  with_north(ann => {
+    in_feet = upload(
+      ann,
+      logged_on(
+        "2026-07-01",
+        "0,-1100,-900 0.762,-1104.126,-912.3333 1.524,-950.5,-701.999 2.2860000000000005,-1100,-900",
+      ),
+    )
+    expect counts_in(in_feet) == (3, 0)
+    expect in_feet.int_at("reading_count") == 4 and in_feet.json_at("to_m") == "2.29"
+    expect chainages_of(ann) == "0.00 0.76 1.52 2.29"
+    expect stations_of(ann)[1].starts_with("0.76 -1104.13 -912.33 null passed")
+    expect stations_of(ann)[2].starts_with("1.52 -950.50 -702.00 null failed")
+    expect listed_for(ann, "dig") == "1.52"
+
+    halves = "-1.005,-1100.005,-912.335 11.005,-1100.004,-900.994999 20.500,-1100.000,-900.0"
+    expect counts_in(upload(ann, logged_on("2026-07-02", halves))) == (2, 0)
+    expect figures_of(ann, 2)
+      == ["-1.01 -1100.01 -912.34", "11.01 -1100.00 -900.99", "20.50 -1100.00 -900.00"]
+
+    located =
+      logged_on("2026-07-03", "1.5249,-950,-780.126,-600.554,51.123456 30,-1100,-900,,51.123457")
+    expect counts_in(upload(ann, Sent { ..located, columns: "{with_depolarized},latitude" }))
+      == (1, 1)
+    expect stations_of(ann)[3]
+      .starts_with("1.52 -950.00 -780.13 -600.55 passed polarization_100_mv")
+    expect listed_for(ann, "dig") == ""
+
+    twice = upload(ann, Sent { rows: "40.001,-1100,-900 41,-1100,-900 39.996,-1100,-900" })
+    expect twice.status() == 400 and twice.contains("lines 2 and 4")
+    for (rows, field) in [
+      ("4.0001e1,-1100,-900", "chainage_m"),
+      ("40,-1100,-100000.005", "off_mv"),
+    ] {
+      refusal = upload(ann, Sent { rows })
+      expect refusal.status() == 400 and refusal.text_at("field") == field
+    }
+
+    expect ann.get("/pipelines/north/surveys").int_at("surveys.size") == 3
+
+    long = logged_on("2026-07-04", "-0.004,-1100,-950 50.{"9".repeat(60)},-1100,-950")
+    expect counts_in(upload(ann, long)) == (2, 1)
+    expect figures_of(ann, 4) == ["0.00 -1100.00 -950.00", "51.00 -1100.00 -950.00"]
+
+    // Only a file's numbers are rounded.
+    timed = upload(ann, Sent { ..long, measured: "measured_on_ms=800.001 measured_off_ms=200" })
+    expect timed.status() == 400 and timed.text_at("field") == "measured_on_ms"
+    stretch = ann.get("/pipelines/north/profile?from_m=0.762")
+    expect stretch.status() == 400 and stretch.contains("from_m")
+
+    kill()
+    start([])
+    expect chainages_of(ann) == "-1.01 0.00 0.76 1.52 2.29 11.01 20.50 30.00 51.00"
+    expect stations_of(ann).all(station => station.contains(" passed "))
+  })
+}
 
 test "a station that only just misses a limit is still on a work list once it's rounded"
     with scenarios {

@@ -15,6 +15,10 @@ pub data LoggedPotentials {
   depolarized: LoggedPotential?,
 }
 
+pub fn LoggedPotentials.need_rounding(self) -> Bool {
+  @on.needs_rounding() or @off.needs_rounding() or @depolarized is some(it) and it.needs_rounding()
+}
+
 pub fn LoggedPotentials.rounded(self, timing: Timing) -> Potentials {
   nearest = @nearest()
   verdict = judge(nearest, timing)

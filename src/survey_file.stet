@@ -13,7 +13,7 @@ pub const max_readings = 50_000
 
 const max_columns = 200
 
-pub data Contents { readings: List<Reading>, ignored_columns: List<Text> }
+pub data Contents { readings: List<Reading>, rounded_count: Size, ignored_columns: List<Text> }
 
 // Returns at least one reading, in strictly increasing chainage, whichever way the line was walked.
 // Rounding needs the survey's timing, since it depends on whether a station would pass.
@@ -36,15 +36,15 @@ pub fn read(file: [u8], timing: Timing, limit: Int = max_readings) -> Contents {
   }
 
   // The columns that count are ASCII, so a logger's remarks may be in any encoding that extends it.
-  Contents { readings, ignored_columns } = read_rows(file.utf8_lossy(), timing, limit) catch e {
+  contents = read_rows(file.utf8_lossy(), timing, limit) catch e {
     match e {
       csv.ParseError(problem) => fail problem.error()
       error.Error(problem) => fail problem
     }
   }
 
-  error.check(not readings.is_empty(), "the file has no readings")
-  Contents { readings: readings.sorted_by(reading => reading.chainage_m), ignored_columns }
+  error.check(not contents.readings.is_empty(), "the file has no readings")
+  Contents { ..contents, readings: contents.readings.sorted_by(reading => reading.chainage_m) }
 }
 
 fn read_rows(text: Str, timing: Timing, limit: Int) -> Contents {
@@ -55,13 +55,13 @@ fn read_rows(text: Str, timing: Timing, limit: Int) -> Contents {
   // A named reader would refuse a file for its blank rows, or for the names of its other columns.
   var unread: Str = text, rows = csv.line_reader_with(format)
   if not next_filled_row(edit rows, edit unread) {
-    return Contents { readings: [], ignored_columns: [] }
+    return Contents { readings: [], rounded_count: 0, ignored_columns: [] }
   }
 
   header = header_in(rows)
   ignored_columns = header.ignored_among(rows.row)
 
-  var readings = List<Reading>(), line_of = Map<Chainage, Int>()
+  var readings = List<Reading>(), line_of = Map<Chainage, Int>(), rounded_count = 0
   while next_filled_row(edit rows, edit unread) {
     invariant every reading in readings { line_of.has(reading.chainage_m) }
 
@@ -69,16 +69,17 @@ fn read_rows(text: Str, timing: Timing, limit: Int) -> Contents {
       fail error.new(413, "a file may have at most {limit} readings")
     }
 
-    found = header.reading_in(rows, timing)
+    (found, was_rounded) = header.reading_in(rows, timing)
     if line_of.get(found.chainage_m) is some(earlier) {
       fail error.bad_request("lines {earlier} and {rows.line} have the same chainage")
     }
 
     line_of[found.chainage_m] = rows.line
     readings.push(found)
+    if was_rounded { rounded_count += 1 }
   }
 
-  Contents { readings, ignored_columns }
+  Contents { readings, rounded_count, ignored_columns }
 }
 
 // ## Rows
@@ -167,12 +168,14 @@ fn refusal(rows: csv.LineReader, column: Str, problem: error.Sentence) -> error.
 
 // ## Cells
 
-fn Header.reading_in(self, rows: csv.LineReader, timing: Timing) -> Reading {
+// Also says whether rounding changed any of the row's numbers.
+fn Header.reading_in(self, rows: csv.LineReader, timing: Timing) -> (Reading, Bool) {
   if rows.row.size != @width {
     fail csv.ParseError { line: rows.line, kind: :wrong_cell_count }
   }
 
-  chainage_m = Chainage.of(Metres.units(@chainage.number_in(rows).nearest()))
+  chainage = @chainage.number_in(rows)
+  chainage_m = Chainage.of(Metres.units(chainage.nearest()))
     else fail refusal(rows, @chainage.name, "must be -100000000 to 100000000")
   var potentials = LoggedPotentials {
     on: @on.potential_in(rows),
@@ -184,7 +187,8 @@ fn Header.reading_in(self, rows: csv.LineReader, timing: Timing) -> Reading {
     potentials.depolarized = column.potential_in(rows)
   }
 
-  Reading { chainage_m, potentials: potentials.rounded(timing) }
+  reading = Reading { chainage_m, potentials: potentials.rounded(timing) }
+  (reading, chainage.needs_rounding() or potentials.need_rounding())
 }
 
 fn Column.potential_in(self, rows: csv.LineReader) -> LoggedPotential {

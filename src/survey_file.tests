@@ -75,6 +75,15 @@ test "two chainages that round to the same centimetre refuse the file" {
   expect refusal_of("{header}1.0049,-1,-1\n1.005,-1,-1") == "accepted"
 }
 
+test "a row counts as rounded once, if any of its four numbers changed" {
+  endings = ["", "000", "0001"]
+  (chainage, on, off, depolarized) = (each(endings), each(endings), each(endings), each(endings))
+  row = "1.25{chainage},-1100.25{on},-900.25{off},-600.25{depolarized},51.123456"
+  file = "chainage_m,on_mv,off_mv,depolarized_mv,latitude\n{row}\n2,-1100,-849.999,,\n3,-1,-1,,"
+  expect contents_of(file).rounded_count
+    == if [chainage, on, off, depolarized].has("0001") { 2 } else { 1 }
+}
+
 test "an off reading is never rounded into a pass" {
   expect readings_in("{header}1,-1100,-849.999")[0].potentials.off_mv == -849.99
 }

@@ -15,6 +15,7 @@ pub type Upload {
   pub readonly file_name: Text,
   pub readonly extent: Extent,
   pub readonly readings: List<Reading>,
+  pub readonly rounded_count: Size,
   pub readonly ignored_columns: List<Text>,
 }
   claim have_distinct_chainages(@readings)
@@ -90,7 +91,8 @@ pub fn read(form: multipart.Form) -> Upload {
     "the form needs one file, in the field `readings`",
   )
   file = form.files[0]
-  Contents { readings, ignored_columns } = survey_file.read(file.content, interruption.timing())
+  Contents { readings, rounded_count, ignored_columns } =
+    survey_file.read(file.content, interruption.timing())
   extent = Extent {
     from_m: readings[0].chainage_m,
     to_m: readings[readings.size - 1].chainage_m,
@@ -104,6 +106,7 @@ pub fn read(form: multipart.Form) -> Upload {
     file_name: file.header.client_file_name,
     extent,
     readings,
+    rounded_count,
     ignored_columns,
   }
 }

@@ -85,11 +85,12 @@ fn author_of(tx: Tx) -> Text {
   author.name
 }
 
-// The reply to an upload, which also says what it replaced, and what of the file came to nothing.
+// The reply to an upload, which also says what it replaced, and what wasn't kept as it was sent.
 data Receipt {
   survey: Flat<SurveyView>,
   outranked_count: Int,
   replaced_count: Int,
+  rounded_count: Int,
   ignored_columns: List<Text>,
 }
 
@@ -111,6 +112,7 @@ fn upload(
       survey: Flat(view_of(number, survey, withdrawal: none)),
       outranked_count: profile.count_outranked(state, pipeline, rank, sent.readings),
       replaced_count: displaced.size,
+      rounded_count: sent.rounded_count,
       ignored_columns: sent.ignored_columns,
     }
 
