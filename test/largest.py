@@ -3,6 +3,7 @@
 import csv
 import io
 import json
+from decimal import ROUND_HALF_UP, Decimal
 
 from service import MAX_READINGS, call, log_in, post, send_survey, start
 
@@ -28,6 +29,14 @@ def all_pages(route, name):
 
 def sheet(route):
     return list(csv.DictReader(io.StringIO(call(f"/pipelines/north/{route}"))))
+
+
+# Uploads the rows, and returns how many were rounded and what the archive has of them.
+def round_trip(rows):
+    reply = send_survey("south", "chainage_m,on_mv,off_mv\n" + "\n".join(rows))
+    page = json.loads(call(f"/pipelines/south/archive?survey={reply['number']}"), parse_float=str)
+    archived = [[it["chainage_m"], it["on_mv"], it["off_mv"]] for it in page["readings"]]
+    return reply["rounded_count"], archived
 
 
 def off_mv_at(chainage):
@@ -59,6 +68,23 @@ try:
         heading = ",".join([filler * (8_000_000 // count)] * count)
         reply = upload([0], off_mv_at, 201, "," * (count - 1), "south", heading)
         assert reply["ignored_columns"] == [shown * 50] * count
+
+    # So may the decimal places, of one number or of two that differ only in the last of them.
+    zeros = "0" * 8_000_000
+    for row, rounded_count, archived in [
+        (f"1.{zeros}{zeros},-1100,-900", 0, ["1.00", "-1100.00", "-900.00"]),
+        (f"1,-1100,-849.{'9' * 16_000_000}", 1, ["1.00", "-1100.00", "-849.99"]),
+        (f"1,-880.{zeros}1,-900.{zeros}2", 1, ["1.00", "-880.00", "-900.01"]),
+    ]:
+        assert round_trip([row]) == (rounded_count, [archived])
+
+    # Every number in the longest file may need rounding. Python's decimals say what to expect.
+    rows = [[f"{at * 0.762 - 9_000:.100f}", f"{-1_200 - at / 7:.100f}", f"{-900 - at / 200:.100f}"]
+            for at in range(MAX_READINGS)]
+    nearest = [[str(Decimal(cell).quantize(Decimal("0.01"), ROUND_HALF_UP)) for cell in row]
+               for row in rows]
+    changed = sum(list(map(Decimal, a)) != list(map(Decimal, b)) for a, b in zip(rows, nearest))
+    assert round_trip(map(",".join, rows)) == (changed, nearest)
 
     server.kill()
     server.wait()
