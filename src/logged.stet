@@ -7,6 +7,7 @@ type Hundredths = Int where Int.min_value() < it < Int.max_value()
 // -912.33450 is kept as -91233 hundredths, and the further digits "45", which never end in a zero.
 // The sign is needed apart for a number such as -0.005.
 pub type Logged { hundredths: Hundredths, is_negative: Bool, further_digits: Str }
+  claim if @hundredths < 0 { @is_negative }
 
 type TwoPlaces = Decimal(2)
 
@@ -30,6 +31,8 @@ pub fn Logged.needs_rounding(self) -> Bool { not @further_digits.is_empty() }
 
 // These three return hundredths. An exact half goes away from zero.
 pub fn Logged.nearest(self) -> Int {
+  claim @floor() <= result <= @ceiling()
+
   is_half_or_more = @further_digits.get(0) is some(digit) and digit >= '5'
   if is_half_or_more == @is_negative { @floor() } else { @ceiling() }
 }
@@ -39,6 +42,8 @@ pub fn Logged.floor(self) -> Int {
 }
 
 pub fn Logged.ceiling(self) -> Int {
+  claim result == @floor() + if @needs_rounding() { 1 } else { 0 }
+
   if @needs_rounding() and not @is_negative { @hundredths + 1 } else { @hundredths }
 }
 

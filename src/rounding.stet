@@ -1,7 +1,7 @@
 // Rounds a station's potentials for the archive. Each goes to the nearest hundredth, unless that
 // would give the station a pass that rule 1 or 9 in NOTES.md denies to the numbers in its file.
 import ./criteria {
-  Millivolts, Potential, Potentials, Timing, instant_off_limit, judge, lowest_off,
+  Millivolts, Potential, Potentials, Timing, Verdict, instant_off_limit, judge, lowest_off,
   most_on_above_off,
 }
 import ./logged { Logged }
@@ -19,7 +19,27 @@ pub fn LoggedPotentials.need_rounding(self) -> Bool {
   @on.needs_rounding() or @off.needs_rounding() or @depolarized is some(it) and it.needs_rounding()
 }
 
+spec fn is_next_to(stored: Potential, number: Logged) -> Bool {
+  number.floor() <= stored.units <= number.ceiling()
+}
+
+// Rules 1 and 9, for the numbers in the file. Their limits are in hundredths here.
+spec fn LoggedPotentials.forbid(self, verdict: Verdict) -> Bool {
+  verdict.outcome is :passed
+    and (verdict.criterion is :instant_off_850_mv and @off.ceiling() > -850_00
+      or @off.floor() < -3_000_00
+      or @on.is_more_than_above(20_00, @off))
+}
+
 pub fn LoggedPotentials.rounded(self, timing: Timing) -> Potentials {
+  claim never panics
+  claim not @forbid(judge(result, timing))
+  claim is_next_to(result.on_mv, @on) and is_next_to(result.off_mv, @off)
+  claim result.depolarized_mv.map(it => it.units) == @depolarized.map(it => it.nearest())
+  claim if not @forbid(judge(@nearest(), timing)) {
+    result.on_mv.units == @on.nearest() and result.off_mv.units == @off.nearest()
+  }
+
   nearest = @nearest()
   verdict = judge(nearest, timing)
   if verdict.outcome is not :passed { return nearest }
