@@ -39,9 +39,9 @@ An admin who tries to disable themselves, or an admin who was added after them, 
 ## Survey files and verdicts
 
 A file is CSV with the columns `chainage_m`, `on_mv` and `off_mv`, and optionally `depolarized_mv`,
-which may be spelled `depolarised_mv`. Numbers have at most two decimal places. Its rows may be in
-any order, and there may be 50,000 of them, in 16 MiB. The upload's reply names any other columns in
-`ignored_columns`, each cut to 100 characters.
+which may be spelled `depolarised_mv`. Its rows may be in any order, and there may be 50,000 of
+them, in 16 MiB. The upload's reply names any other columns in `ignored_columns`, each cut to 100
+characters.
 
 Each line is one row, so a remark can't have several lines. A quoted cell with a line break in it,
 even in the header, refuses the file with 400 and the line where it opens. A quote within an
@@ -63,6 +63,26 @@ A station gets the first row that fits:
 A station that would pass is `suspect` instead if its off reading is below -3000 mV, or its on
 reading is more than 20 mV above its off reading. It names the criterion that it would have passed
 on, and its action is `repeat`.
+
+### Rounding
+
+A file's numbers may have any number of decimal places, but no exponent or thousands separator. Each
+is rounded to the nearest hundredth, and an exact half goes away from zero, so -912.335 is archived
+as -912.34. Two chainages that round to the same centimetre refuse the file. In the upload's reply,
+`rounded_count` is the number of rows in which rounding changed a number. The form's fields, and a
+list's `from_m` and `to_m`, take at most two decimal places.
+
+Verdicts are given on the archived numbers. So in three cases, where the nearest hundredths would
+pass a station that its file doesn't, one number goes to the hundredth on its other side:
+
+| In the file | Example | Archived | Verdict |
+|-|-|-|-|
+| Off is below -3000 mV | off -3000.004 | off -3000.01 | `suspect` |
+| On is more than 20 mV above off | on -879.996, off -900 | on -879.99 | `suspect` |
+| Off is above -850 mV | off -849.996 | off -849.99 | `failed`, unless it passes on polarization |
+
+In the second case it's the off reading that moves, if the on reading was exact or was already
+rounded upward. The 100 mV criterion has no such exception.
 
 ## Re-surveys
 
@@ -129,8 +149,18 @@ its tables.
   it says `unverified`. Its verdict, criterion and action are those given above.
 - A station never passes with an off reading below -3000 mV, or an on reading more than 20 mV above
   its off reading. Until it's replaced or withdrawn, it belongs on the dig list or the repeat list.
-- An off reading that isn't negative never passes, and a depolarized one above -200 mV earns no
-  pass.
+- An off reading that isn't negative never passes, and a depolarized one that's archived above
+  -200 mV earns no pass.
+
+**Rounding**
+
+- Rounding a row's potentials never passes a station on -850 mV whose off reading was logged above
+  that. Nor does it pass one that was logged with an off reading below -3000 mV, or an on reading more
+  than 20 mV above it. The file is rounded with its own survey's timing.
+- Each potential goes to one of the two hundredths around it, and one that needs no rounding is
+  unchanged. It goes to the nearest unless that would give such a pass.
+- Those take a number's digits as read. Finding the hundredths around a number and the nearest one,
+  and comparing two numbers' further digits, are only tested.
 
 **Uploads**
 
@@ -198,6 +228,7 @@ survey or a withdrawal puts another in its place.
 - Reading a file: that each line gives its own station its own reading or else refuses the file,
   even beside stray quotes, and that other columns and blank rows change no reading. Also which
   columns the reply names as ignored.
+- Reading and rounding a number, which are compared with exact arithmetic, and `rounded_count`.
 - The lists of surveys, of pipelines and of accounts, with their pages.
 - Signing in, and that signing out, a new password or being disabled ends a session. No reply to a
   stranger, or to someone whose session has ended, depends on whether a survey was uploaded.
