@@ -137,30 +137,35 @@ and a sheet has them all. Long replies are gzipped for clients that accept it.
 
 ### Proved
 
-These hold for every input, of the calls that return. No proof rules out a panic, which fails its
-request and saves nothing. They take the libraries' word for what they do, such as the store's for
-its tables.
+These hold for every input, with three limits:
 
-**Verdicts**
+- A request may still panic. It then fails, and saves nothing.
+- The libraries, such as the store, are trusted to do what they say.
+- What's said of the profile, the lists, the counts and the archive needs the stored tables to agree
+  with each other. That's proved of an empty store and of every change to it, but a data folder isn't
+  checked for it at startup.
+
+**Verdicts,** which go by the archived numbers
 
 - Timing is verified exactly when it was measured and both times are within 5% of their settings.
-- A station's report says that it passed -850 mV instant-off, or is suspect on it, exactly when its
-  off reading is at or below that and its own survey's timing was verified. Without verified timing
-  it says `unverified`. Its verdict, criterion and action are those given above.
+- A station's verdict, criterion and action are those given under "Survey files and verdicts". So it
+  passes on -850 mV only if its off reading is at or below that, and its own survey's timing was
+  verified. Without verified timing it's `unverified`.
 - A station never passes with an off reading below -3000 mV, or an on reading more than 20 mV above
   its off reading. Until it's replaced or withdrawn, it belongs on the dig list or the repeat list.
-- An off reading that isn't negative never passes, and a depolarized one that's archived above
-  -200 mV earns no pass.
+- An off reading that isn't negative never passes, and a depolarized one above -200 mV earns no pass.
 
 **Rounding**
 
 - Rounding a row's potentials never passes a station on -850 mV whose off reading was logged above
   that. Nor does it pass one that was logged with an off reading below -3000 mV, or an on reading more
-  than 20 mV above it. The file is rounded with its own survey's timing.
+  than 20 mV above it.
 - Each potential goes to one of the two hundredths around it, and one that needs no rounding is
   unchanged. It goes to the nearest unless that would give such a pass.
-- Those take a number's digits as read. Finding the hundredths around a number and the nearest one,
-  and comparing two numbers' further digits, are only tested.
+
+Those two are about the step that rounds one row. It's only tested that every row goes through that
+step with its survey's timing, and that a number's digits are read, rounded and compared correctly.
+Neither protects the 100 mV criterion: close to its limits, rounding can gain or lose a pass.
 
 **Uploads**
 
@@ -171,47 +176,46 @@ its tables.
 - Saving a survey keeps its date, timing and `max_step_m`, puts each of its readings in the archive,
   and archives nothing else. It's refused only for an unknown pipeline or a future date. Which dates
   count as future is only tested.
-- Saving a survey finds just the readings that were in the profile before it, and no longer are.
-  `outranked_count` is the number of a survey's readings that aren't in the profile. That the route
-  replies with these counts, for the upload's own readings, is only tested.
+- `replaced_count` counts just the readings that an upload took out of the profile, and
+  `outranked_count` just those of its own that didn't enter it. Putting the two counts in the reply
+  is only tested.
 
 **Stored data,** whichever route changes it
 
 - An archived reading, and a survey's date and timing, are never changed or removed. No reading is
   added to a survey that was saved earlier.
-- The table that the profile is read from has the latest archived reading at each chainage, leaving
-  out withdrawn surveys. What's stored as a survey's coverage is just what its archived readings
-  cover, and each of those lies within its extent. This is proved of an empty store and of every
-  change, and isn't checked of a data folder at startup. The proofs of `replaced_count`, of the
-  archive's marks and of re-surveys rest on it.
+- The pipe that a survey is recorded as covering follows from its archived readings, by the rule under
+  "Re-surveys" above. All of those readings lie between its `from_m` and `to_m`.
 - Only an admin withdraws a survey, and no withdrawal is undone.
 
 **Re-surveys**
 
 - The profile has just the archived readings that are neither withdrawn nor replaced.
-- A station never leaves the dig list or the repeat list unmeasured. A reading that calls for work
-  belongs on that list unless its survey is withdrawn, or a later survey that stands has a reading at
-  its chainage, or passed or failed readings on both sides of it, at most its `max_step_m` apart.
-- Two stores whose standing surveys have the same numbers, dates, settings and readings have the same
-  profile, whatever else was uploaded and withdrawn.
+- A reading stays on the dig list or the repeat list until its survey is withdrawn, or a later survey
+  measures the pipe there. That takes a reading at its chainage, or passed or failed readings on both
+  sides of it, at most that survey's `max_step_m` apart. Any reading at its chainage will do, so an
+  unverified or suspect one moves a station from the dig list to the repeat list.
+- A withdrawn survey leaves no trace in the profile, which depends only on the other surveys'
+  numbers, dates, settings and readings.
 
 **Lists**
 
 - A sheet is given one row for each station that belongs in it, and no other, in strictly increasing
   chainage. A station belongs if it's in the profile and the stretch and, for a work list, didn't
   pass and has the action that was asked for. Each row has the profile's reading and its verdict.
-- A page of the profile or the work list has only such stations, in that order, from past its cursor.
-  Each one that belongs there is on the page or past its `next`, so following the cursors skips none
-  and repeats none.
+- Following the cursors of the profile or the work list gives those same stations, in that order,
+  with none skipped or repeated. But an upload or a withdrawal between two pages may change a stretch
+  that you've already read.
 - Each reading on a page of the archive is an archived one, with its own survey's timing. It's marked
-  `withdrawn` if its survey was, `replaced` if a later survey that stands has or covers its chainage,
-  and otherwise `current`. Only a replaced one has a `replaced_by`, which is the earliest such survey.
-  That the archive's pages have all the readings that were asked for, and just those, is only tested.
+  `withdrawn` if its survey was, `replaced` if a later survey that isn't withdrawn has or covers its
+  chainage, and otherwise `current`. Only a replaced one has a `replaced_by`, which is the earliest
+  such survey. That the pages have all the readings that were asked for, and just those, is only
+  tested.
 
 **Access**
 
-- Every route but `POST /login` and `GET /healthz` needs a credential. Which tokens count as one is
-  only tested.
+- Every route but `POST /login` and `GET /healthz` needs a credential. Which tokens count as one,
+  and that only an admin can add, list or disable accounts, are only tested.
 
 ### Checked on every change
 
