@@ -57,3 +57,68 @@ All of it was sent to the built server.
 - Six million readings in 120 surveys. An upload took at most 0.3 s, a page 0.7 s, the sheet of two
   million stations 2.2 s, and a restart after a kill 5 s, with the same sheet afterwards. Six
   uploads of 15 MB and three such sheets at once all succeeded.
+
+## 2027-01-07, of 1a94e1c
+
+A second review of the same code, which looked where the first didn't. It found one small bug, which
+can take a station off the dig list. The first review's bug and questions still stand.
+
+### Bug: a retry that comes over a day later is saved again, and can hide a failed station
+
+**Input.** Three uploads to one pipeline, all dated 2027-02-10 and with verified timing:
+
+1. The row `10,-1100,-900`, with an `Idempotency-Key`. Suppose that the crew never gets the reply.
+2. A recheck, `10,-1100,-700`, which puts 10 m on the dig list.
+3. The first request again, with the same key, 25 hours later, as when a laptop is next online.
+
+**Right answer.** The retry gets 409, and 10 m stays on the dig list. NOTES.md says that "a retry
+under the same `Idempotency-Key` header gets 409, and saves nothing more", and neither it nor
+README.md gives a time limit.
+
+**What it did.** After 23 hours the retry got 409. After 25 it was saved as survey 3, its pass
+replaced the recheck's failure, and the work list was empty. This was seen in a scenario test, which
+ran the committed server and moved its clock.
+
+### For the owner to decide
+
+Each of these was seen, and breaks no written rule.
+
+1. **Sending a file again to supply its timing, as NOTES.md advises, can hide a later failure.** A
+   morning's file with passes at 10, 12.5 and 15 m was sent without timing, and the afternoon's spot
+   check failed at 11 m. Sending the morning's file again with its timing emptied the dig list.
+   README.md warns of this order only for upgrades. Should the advice say to send the day's later
+   files again too?
+2. **Chainages in the wrong unit or notation clear the dig list at the start of the line.** Passes
+   logged in kilometres, at `0.512`, `1.634`, `3.207` and `4.871`, replaced failures at 1, 2, 3 and
+   4 m. Before rounding, those decimals would have refused the file. `1.000` and `2.000`, meant as
+   thousands, replaced failures from 1 to 2 m, with a `rounded_count` of 0. Should the reply warn
+   when it takes stations off the dig list?
+3. **A different file under a key that was already used gets 409 `already_done`, and isn't saved,**
+   even if it's for another pipeline. That's the very reply that a true retry gets, so a script that
+   reuses a key would take a lost survey for a saved one. Should the two be told apart?
+4. **The archive is slow where the same chainages were read thousands of times.** With 100 test posts
+   read daily, a full page took 2 s after two years, and 15 to 20 s after ten. Reading all 365,000
+   took 69 s, against 1.6 s for as many at different chainages. Will anyone upload such readings?
+5. **Swapping the data folder under a running server can lose an acknowledged upload.** The folder
+   was renamed, and a copy put in its place. In two of four tries the next upload got 201, but was
+   missing after a restart. Where that was checked, it was in the renamed folder. Later uploads got
+   503, while `/healthz` still said `ok`. Should README.md say to stop the server before a restore?
+
+### What was tried, with nothing else found
+
+All of it was sent to the built server.
+
+- Each list's cursor on the other lists and pipelines, cursors cut short, and about 50 odd queries,
+  form fields and file names.
+- 4,000 generated files with shuffled columns, quoting, padding, mixed line endings, and remarks made
+  of control characters, broken UTF-8 and other line separators. Every reading came back right.
+- Profiles, sheets and archive pages read during 25 large uploads, each then withdrawn three times at
+  once. No reply showed half of a change, and just one withdrawal succeeded each time.
+- 15 kills while three callers uploaded, an upload at 8 KB a second, and a key that's reused after a
+  refusal, a new session or a new password.
+- A limit on file size, and one on memory. Uploads were refused, and no acknowledged survey was
+  lost. With memory full, long lists got 503, but withdrawing and disabling still worked. A million
+  readings take about 100 MB, as README.md says.
+- Each of the store's files removed, emptied or with a bit flipped. The server either refused to
+  start, or listed every survey and withdrawal.
+- Restarts that name a new admin with a weak password, an engineer's name, or an admin's in capitals.
