@@ -202,6 +202,7 @@ data Sent {
   cycle: Text = "cycle_on_ms=800 cycle_off_ms=200",
   measured: Text = "measured_on_ms=801 measured_off_ms=199.5",
   max_step_m: Text? = none,
+  key: Text? = none,
 }
 
 // `rows` has a space between the rows of the file, and a ~ for a space within one.
@@ -217,7 +218,8 @@ fn upload(engineer: TestClient, sent: Sent) -> Reply {
   if sent.max_step_m is some(step) { parts.push(:field("max_step_m", step)) }
   for name in sent.file_fields { parts.push(:file(name, "day.csv", "text/csv", file)) }
   form = multipart.encode(parts) catch _ { panic("the names are plain") }
-  engineer.with_header("content-type", form.content_type)
+  sender = sent.key.map(key => engineer.with_header("idempotency-key", key)) else engineer
+  sender.with_header("content-type", form.content_type)
     .call_with_bytes("POST", "/pipelines/{sent.pipeline}/surveys", form.body)
 }
 
@@ -973,6 +975,37 @@ test "a station that only just misses a limit is still on a work list once it's 
     expect listed_for(ann, "repeat") == "2.00 3.00 4.00"
     expect lines_of(ann.get("/pipelines/north/archive"), "readings", "on_mv off_mv")
       == ["-1100.00 -849.99", "-3200.00 -3000.01", "-879.99 -900.00", "-1100.00 -850.00"]
+  })
+}
+
+// ## Retries
+
+// An upload's status, and then its survey's number or its error's code.
+fn answer_to(engineer: TestClient, sent: Sent) -> Text {
+  reply = upload(engineer, sent)
+  detail = if reply.status() == 201 { reply.json_at("number") } else { reply.text_at("error") }
+  "{reply.status()} {detail}"
+}
+
+fn survey_count(engineer: TestClient, pipeline: Str = "north") -> Int {
+  engineer.get("/pipelines/{pipeline}/surveys").int_at("surveys.size")
+}
+
+test "a late retry saves nothing, and so hides no failure that was found since" with scenarios {
+  with_north(ann => {
+    first = Sent { ..logged_on("2026-08-01", "10,-1100,-900"), key: "k1" }
+    expect answer_to(ann, first) == "201 1"
+    expect answer_to(ann, logged_on("2026-08-01", "10,-1100,-700")) == "201 2"
+
+    wait(25h)
+    expect answer_to(ann, first) == "409 already_done"
+
+    wait(24h * 360)
+    kill()
+    start([])
+    ann_later = log_in("ann")
+    expect answer_to(ann_later, first) == "409 already_done"
+    expect survey_count(ann_later) == 2 and listed_for(ann_later, "dig") == "10.00"
   })
 }
 
