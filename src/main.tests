@@ -1009,6 +1009,60 @@ test "a late retry saves nothing, and so hides no failure that was found since" 
   })
 }
 
+table Sender | login: Str {
+  ann        | "ann"
+  chief      | "chief"
+}
+
+// The last two are longer than a table's keys may be, and differ only at their ends.
+table Key    | header: Text? {
+  left_out   | none
+  short      | "k1"
+  long       | "{"k".repeat(9_000)}1"
+  other_long | "{"k".repeat(9_000)}2"
+}
+
+table Gap | days: Int {
+  day     | 1
+  weeks   | 40
+  year    | 366
+}
+
+type KeyStep = send(Sender, Key) | pause(Gap) | withdraw_last | lose_power
+type KeySteps = List<KeyStep> where it.size <= 12
+
+test "an engineer's key saves one survey, whatever happens between tries" (steps: KeySteps)
+    with scenarios {
+  set_time_limit(5m)
+  with_north(_ => {
+    var used = Set<(Sender, Key)>(), count = 0
+
+    // Each upload is tried again at the end, so that every run that has a key has a retry.
+    for step in steps + steps.filter(step => step is :send(_, _)) {
+      match step {
+        :send(sender, key) => {
+          answer = answer_to(log_in(sender.login), Sent { rows: "10,-1100,-900", key: key.header })
+          if used.has((sender, key)) {
+            expect answer == "409 already_done"
+          } else {
+            count += 1
+            expect answer == "201 {count}"
+            if key is not :left_out { used.add((sender, key)) }
+          }
+        }
+        :pause(gap) => wait(24h * gap.days + 1h, jumps: 3)
+        :withdraw_last => _ = withdraw(log_in("chief"), count)
+        :lose_power => {
+          power_loss()
+          start([])
+        }
+      }
+    }
+
+    expect survey_count(log_in("ann")) == count
+  })
+}
+
 // ## Against a plain model
 
 type Step = add(Walk) | add_bad_file(Walk) | withdraw(pick: u8) | lose_power
