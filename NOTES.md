@@ -35,6 +35,7 @@
     it as if that survey had never been uploaded.
 13. Every archived number is less than 0.01 from the one in its file. So a file that needs no
     rounding is archived and judged just as it was written.
+14. An engineer's `Idempotency-Key` saves at most one survey.
 
 ## Other rules
 
@@ -82,8 +83,10 @@ The rest are the program's own:
 - A form is refused if it has an unknown or repeated field, or only one of the two measured times.
 - A survey can't be dated a day that hasn't yet begun in any time zone.
 - Each upload is a new survey, numbered from 1 within its pipeline, even if its file was sent
-  before. To supply timing that was left out, upload the file again with the same date. A retry
-  under the same `Idempotency-Key` header gets 409, and saves nothing more.
+  before. To supply timing that was left out, upload the file again with the same date.
+- An upload's `Idempotency-Key` never expires, though the owner asked only for a year. Uploads' keys
+  are kept apart from those that are sent to the other routes, which last a day. A key that's blank
+  or sent twice gets 400 `odd_key`.
 - A withdrawal brings back the readings that the survey had replaced, except those that another
   still replaces. It can't be undone, but the file can be uploaded again.
 - Verdicts are worked out when they're asked for, and don't expire with a survey's age.

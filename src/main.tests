@@ -999,6 +999,7 @@ test "a late retry saves nothing, and so hides no failure that was found since" 
 
     wait(25h)
     expect answer_to(ann, first) == "409 already_done"
+    expect upload(ann, first).header("x-key-conflict") == "already_done"
 
     wait(24h * 360)
     kill()
@@ -1006,6 +1007,15 @@ test "a late retry saves nothing, and so hides no failure that was found since" 
     ann_later = log_in("ann")
     expect answer_to(ann_later, first) == "409 already_done"
     expect survey_count(ann_later) == 2 and listed_for(ann_later, "dig") == "10.00"
+  })
+}
+
+test "a blank key, or a second one, refuses the upload" with scenarios {
+  // The test client would leave out an empty header, or a second one of the same name.
+  key = each(" ", "k1\r\nidempotency-key: k2")
+  with_north(ann => {
+    expect answer_to(ann, Sent { rows: "10,-1100,-900", key }) == "400 odd_key"
+    expect survey_count(ann) == 0
   })
 }
 

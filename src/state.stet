@@ -20,14 +20,21 @@ pub data Pipeline { name: PipelineName }
 // archive, so that a long profile is read in one pass.
 pub data Station { survey: SurveyRank, potentials: Potentials }
 
-// Every key begins with the pipeline's id. The profile is read from `latest`, whose key is what
-// keeps it in strictly increasing chainage, with one reading for each station.
+// An engineer's id, and an Idempotency-Key of theirs.
+pub type UploadKey = (Text, Text)
+
+// The survey that was saved under a key.
+pub data KeyUse { pipeline: Text, number: Int }
+
+// Every key but an UploadKey begins with the pipeline's id. The profile is read from `latest`,
+// whose key is what keeps it in strictly increasing chainage, with one reading for each station.
 pub type State {
   pub pipelines: store.Table<Text, Pipeline> = store.Table(),
   pub readonly surveys: store.Table<(Text, Int), Survey> = store.Table(),
   pub readonly withdrawals: store.Table<(Text, Int), Withdrawal> = store.Table(),
   pub readonly archive: store.Table<(Text, Chainage, SurveyRank), Potentials> = store.Table(),
   pub readonly latest: store.Table<(Text, Chainage), Station> = store.Table(),
+  pub upload_keys: store.Table<UploadKey, KeyUse> = store.Table(),
 }
 
 pub State is store.Tables { latest as "profile" }
@@ -360,7 +367,7 @@ pub State is saved_state.Stored {
 
   fn rules(before: State, after: State, edit tx: Tx) {
     // A new table won't compile until it's listed here.
-    State { pipelines, surveys, withdrawals, archive, latest } = after
+    State { pipelines, surveys, withdrawals, archive, latest, upload_keys } = after
 
     pipelines_stay = pipelines.all_changes(before.pipelines, (id, _, _) => pipelines.has(id))
     kept_pipelines_stay = tx.keeps_rule("a pipeline is never removed", pipelines_stay)
@@ -393,6 +400,20 @@ pub State is saved_state.Stored {
     kept_only_admin_withdraws =
       tx.keeps_rule("only an admin withdraws a survey", only_admin_withdraws)
     proved require kept_only_admin_withdraws
+
+    keys_stay = upload_keys.all_old_rows(before.upload_keys, _ => false)
+    kept_keys_stay = tx.keeps_rule("an upload's key is never forgotten or used again", keys_stay)
+    proved require kept_keys_stay
+
+    keys_come_with_survey = upload_keys.all_changes(before.upload_keys, (_, _, row) => {
+      row is some(used)
+        and surveys.has((used.pipeline, used.number))
+        and not before.surveys.has((used.pipeline, used.number))
+    })
+
+    kept_keys_come_with_survey =
+      tx.keeps_rule("a key is used up only along with its survey", keys_come_with_survey)
+    proved require kept_keys_come_with_survey
 
     stations_are_archived = latest.all_changes(before.latest, ((id, chainage), _, station) => {
       shown = station else return true

@@ -102,6 +102,8 @@ fn rank_of(number: Int) -> SurveyRank {
   SurveyRank { surveyed_on: survey_on(number).surveyed_on, number }
 }
 
+fn use_for(number: Int) -> KeyUse { KeyUse { pipeline: "north", number } }
+
 fn State.show(edit self, number: Int, off_mv: Potential) {
   @latest.put(("north", 0), Station { survey: rank_of(number), potentials: off_at(off_mv) })
 }
@@ -122,6 +124,24 @@ test "a reading is archived only along with its survey" {
 
   expect not is_allowed(state => state.archive.put(("north", 1, rank_of(2)), off_at(-900)))
   expect not is_allowed(state => state.archive.put(("north", 1, rank_of(3)), off_at(-900)))
+}
+
+test "a key is used up only along with its survey, and stays used" {
+  key: UploadKey = ("ann", "k1")
+  expect not is_allowed(state => state.upload_keys.put(key, use_for(2)))
+  expect not is_allowed(state => state.upload_keys.put(key, use_for(3)))
+
+  walk = Walk { is_north: true, day: 1, offs: Map.of_pairs([(0, -700)]) }
+  var used = State {}
+  number = used.add_walk(walk)
+  used.upload_keys.put(key, use_for(number))
+  expect passes_rules(State {}, used)
+
+  var forgotten = copy used, used_again = copy used
+  forgotten.upload_keys.remove(key)
+  next = used_again.add_walk(walk)
+  used_again.upload_keys.put(key, use_for(next))
+  expect not passes_rules(used, forgotten) and not passes_rules(used, used_again)
 }
 
 test "a failing station can't be dropped, improved or put back to an older reading" {

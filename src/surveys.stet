@@ -5,17 +5,19 @@ import json { Json }
 import multipart
 import time
 import server/http { Created, Reply, Request, Response, SignedIn, Staff }
+import server/rules
 import server/saved_state { Tx }
 import server/verbs { Verbs }
 import ./coverage { Coverage }
 import ./criteria { MeasuredTime, SetTime, Timing }
 import ./pipelines { Paging }
 import ./profile
-import ./state { database, State }
+import ./state { database, KeyUse, State, UploadKey }
 import ./survey {
   Chainage, MaxStep, Reading, Reason, Survey, SurveyRank, Withdrawal, could_have_been_walked,
 }
 import ./survey_form { Upload }
+import ./upload_keys
 
 pub fn add_routes(edit router: http.Router<Text>) {
   router.read("GET /pipelines/:pipeline/surveys", list)
@@ -105,8 +107,9 @@ fn upload(
   form: multipart.Form,
 ) -> Response {
   sent = request.compute(() => Frozen.of(survey_form.read(form)))
-  database.write(request, caller, (state, tx) => {
-    (number, survey, displaced) = save(edit state, pipeline, sent, author_of(tx), tx.now)
+  key = upload_keys.sent_with(request, caller.id)
+  database.write(request, rules.caller(caller).ignore_idempotency_key(), (state, tx) => {
+    (number, survey, displaced) = save(edit state, pipeline, sent, key, author_of(tx), tx.now)
     rank = SurveyRank { surveyed_on: survey.surveyed_on, number }
     receipt = Receipt {
       survey: Flat(view_of(number, survey, withdrawal: none)),
@@ -126,11 +129,15 @@ fn save(
   edit state: State,
   pipeline: Str,
   sent: Upload,
+  upload_key: UploadKey?,
   by: Str,
   now: Moment,
 ) -> (Int, Survey, Set<Chainage>) {
   claim succeeds
-    == ((old state).pipelines.has(pipeline) and could_have_been_walked(sent.surveyed_on, now))
+    == ((old state).pipelines.has(pipeline)
+      and could_have_been_walked(sent.surveyed_on, now)
+      and not (upload_key is some(it) and (old state).upload_keys.has(it)))
+  claim if succeeds and upload_key is some(it) { state.upload_keys.has(it) }
   claim if succeeds {
     state.surveys.row((pipeline, result.0)) == some(result.1)
       and result.1.surveyed_on == sent.surveyed_on
@@ -167,6 +174,7 @@ fn save(
     }
   }
 
+  if upload_key is some(it) { upload_keys.check_unused(state, it) }
   pipelines.check_registered(state, pipeline)
   if not could_have_been_walked(sent.surveyed_on, now) {
     fail error.with_field(error.bad_request("can't be in the future"), "surveyed_on")
@@ -202,6 +210,7 @@ fn save(
     )
   }
 
+  if upload_key is some(it) { state.upload_keys.insert(it, KeyUse { pipeline, number }) }
   (number, survey, displaced)
 }
 
