@@ -1010,6 +1010,29 @@ test "a late retry saves nothing, and so hides no failure that was found since" 
   })
 }
 
+// Each form that's sent has a new multipart boundary.
+test "another upload under a used key is told that it wasn't saved" with scenarios {
+  with_north(ann => {
+    expect register(ann, "feet").status() == 201
+    first = Sent { ..logged_on("2026-08-01", "10,-1100,-900"), key: "k1" }
+    other_file = Sent { ..first, rows: "20,-1100,-700" }
+    expect answer_to(ann, first) == "201 1"
+    expect answer_to(ann, logged_on("2026-08-01", "10,-1100,-700")) == "201 2"
+
+    expect answer_to(ann, first) == "409 already_done"
+    for other in [
+      other_file,
+      Sent { ..first, day: "2026-08-02" },
+      Sent { ..first, pipeline: "feet" },
+    ] {
+      expect answer_to(ann, other) == "409 key_reused"
+    }
+
+    expect survey_count(ann) == 2 and survey_count(ann, "feet") == 0
+    expect answer_to(new_engineer("bo"), other_file) == "201 3"
+  })
+}
+
 test "a blank key, or a second one, refuses the upload" with scenarios {
   // The test client would leave out an empty header, or a second one of the same name.
   key = each(" ", "k1\r\nidempotency-key: k2")
