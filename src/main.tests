@@ -1061,30 +1061,84 @@ table Gap | days: Int {
   year    | 366
 }
 
-type KeyStep = send(Sender, Key) | pause(Gap) | withdraw_last | lose_power
+// How an upload differs from a usual one. The last three are refused.
+type Variation =
+  | usual
+  | pipeline
+  | day
+  | set_on
+  | set_off
+  | measured_on
+  | measured_off
+  | untimed
+  | max_step
+  | reading
+  | hidden_digit
+  | remark
+  | bad_row
+  | future
+  | unknown_pipeline
+
+fn varied(variation: Variation, key: Key) -> Sent {
+  usual = Sent {
+    rows: "10,-1100,-900,a",
+    columns: "chainage_m,on_mv,off_mv,remark",
+    key: key.header,
+  }
+
+  match variation {
+    :usual => usual
+    :pipeline => Sent { ..usual, pipeline: "north-2" }
+    :day => Sent { ..usual, day: "2027-02-11" }
+    :set_on => Sent { ..usual, cycle: "cycle_on_ms=801 cycle_off_ms=200" }
+    :set_off => Sent { ..usual, cycle: "cycle_on_ms=800 cycle_off_ms=201" }
+    :measured_on => Sent { ..usual, measured: "measured_on_ms=802 measured_off_ms=199.5" }
+    :measured_off => Sent { ..usual, measured: "measured_on_ms=801 measured_off_ms=199" }
+    :untimed => Sent { ..usual, measured: "" }
+    :max_step => Sent { ..usual, max_step_m: "0" }
+    :reading => Sent { ..usual, rows: "10,-1100,-700,a" }
+    :hidden_digit => Sent { ..usual, rows: "10,-1100,-900.001,a" }
+    :remark => Sent { ..usual, rows: "10,-1100,-900,b" }
+    :bad_row => Sent { ..usual, rows: "10,-1100,oops,a" }
+    :future => Sent { ..usual, day: "9999-12-31" }
+    :unknown_pipeline => Sent { ..usual, pipeline: "south" }
+  }
+}
+
+// A plain model of uploads under keys.
+data Ledger { used: Map<(Sender, Key), Variation> = Map(), saved: List<Text> = [] }
+
+fn Ledger.count_in(self, pipeline: Str) -> Int { @saved.count(it => it == pipeline) }
+
+fn Ledger.answer(edit self, sender: Sender, key: Key, variation: Variation) -> Text {
+  if variation is :bad_row { return "400 bad_request" }
+  if @used.get((sender, key)) is some(first) {
+    return if first == variation { "409 already_done" } else { "409 key_reused" }
+  }
+
+  if variation is :future { return "400 bad_request" }
+  if variation is :unknown_pipeline { return "404 not_found" }
+  if key is not :left_out { @used[(sender, key)] = variation }
+  pipeline = varied(variation, key).pipeline
+  @saved.push(pipeline)
+  "201 {@count_in(pipeline)}"
+}
+
+type KeyStep = send(Sender, Key, Variation) | pause(Gap) | withdraw_last | lose_power
 type KeySteps = List<KeyStep> where it.size <= 12
 
-test "an engineer's key saves one survey, whatever happens between tries" (steps: KeySteps)
-    with scenarios {
-  set_time_limit(5m)
-  with_north(_ => {
-    var used = Set<(Sender, Key)>(), count = 0
-
-    // Each upload is tried again at the end, so that every run that has a key has a retry.
-    for step in steps + steps.filter(step => step is :send(_, _)) {
+fn expect_ledgers_answers(steps: [KeyStep]) {
+  with_north(ann => {
+    expect register(ann, "north-2").status() == 201
+    var ledger = Ledger {}
+    for step in steps {
       match step {
-        :send(sender, key) => {
-          answer = answer_to(log_in(sender.login), Sent { rows: "10,-1100,-900", key: key.header })
-          if used.has((sender, key)) {
-            expect answer == "409 already_done"
-          } else {
-            count += 1
-            expect answer == "201 {count}"
-            if key is not :left_out { used.add((sender, key)) }
-          }
+        :send(sender, key, variation) => {
+          expect answer_to(log_in(sender.login), varied(variation, key))
+            == ledger.answer(sender, key, variation)
         }
         :pause(gap) => wait(24h * gap.days + 1h, jumps: 3)
-        :withdraw_last => _ = withdraw(log_in("chief"), count)
+        :withdraw_last => _ = withdraw(log_in("chief"), ledger.count_in("north"))
         :lose_power => {
           power_loss()
           start([])
@@ -1092,8 +1146,31 @@ test "an engineer's key saves one survey, whatever happens between tries" (steps
       }
     }
 
-    expect survey_count(log_in("ann")) == count
+    for id in ["north", "north-2"] {
+      expect survey_count(log_in("ann"), id) == ledger.count_in(id)
+    }
   })
+}
+
+test "an engineer's key saves one survey, whatever happens between tries" (steps: KeySteps)
+    with scenarios {
+  set_time_limit(5m)
+
+  // Drawn steps seldom share a key, so each is used again at the end, for a retry and another
+  // upload.
+  var all_steps: List<KeyStep> = copy steps
+  for step in steps {
+    :send(sender, key, _) = step else continue
+    all_steps.extend([step, :send(sender, key, :usual)])
+  }
+
+  expect_ledgers_answers(all_steps)
+}
+
+test "of any two uploads under one key, only a retry of a saved one is already done"
+    with scenarios {
+  sends = Variation.all.map(variation => KeyStep.send(:ann, :short, variation))
+  expect_ledgers_answers([each(sends)] + sends)
 }
 
 // ## Against a plain model
@@ -1218,6 +1295,28 @@ test "whatever fails, an acknowledged survey is kept, and none is half saved" wi
     saved = ann.get("/pipelines/north/surveys").int_at("surveys.size")
     expect archive_of(ann).size == 3 * saved
     expect profile_of(ann).size == if saved == 0 { 0 } else { saved + 2 }
+  })
+}
+
+test "whatever fails, a key saves one survey, and only its retry is already done" with scenarios {
+  with_north(ann => {
+    offs = ["-900.00", "-900.00", "-700.00"]
+    tries = offs.map(off => Sent { rows: "10,-1100,{off}", key: "k1" })
+    replies = simulate(() => tasks.map_index(3, i => upload(ann, tries[i])))
+    power_loss()
+    start([])
+
+    kept = lines_of(ann.get("/pipelines/north/archive"), "readings", "off_mv")
+    expect kept.size <= 1
+    for i, reply in replies {
+      if reply.end is :status(201) or reply.contains("already_done") { expect kept == [offs[i]] }
+      if reply.contains("key_reused") { expect kept.size == 1 and kept != [offs[i]] }
+    }
+
+    expect answer_to(ann, tries[0]) == match kept.first() {
+      none => "201 1"
+      some(off) => if off == offs[0] { "409 already_done" } else { "409 key_reused" }
+    }
   })
 }
 
