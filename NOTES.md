@@ -35,7 +35,8 @@
     it as if that survey had never been uploaded.
 13. Every archived number is less than 0.01 from the one in its file. So a file that needs no
     rounding is archived and judged just as it was written.
-14. An engineer's `Idempotency-Key` saves at most one survey.
+14. An engineer's `Idempotency-Key` saves at most one survey, and `already_done` is said only of an
+    upload that was saved.
 
 ## Other rules
 
@@ -87,6 +88,9 @@ The rest are the program's own:
 - An upload's `Idempotency-Key` never expires, though the owner asked only for a year. Uploads' keys
   are kept apart from those that are sent to the other routes, which last a day. A key that's blank
   or sent twice gets 400 `odd_key`.
+- A retry's fields are compared by what they mean, so 800 is the same as 800.0, and a `max_step_m`
+  of 5 as one that's left out. Its file is compared byte for byte, but not by name. Under a used key,
+  a bad form or file still gets 400, but an unknown pipeline or a future date gets `key_reused`.
 - A withdrawal brings back the readings that the survey had replaced, except those that another
   still replaces. It can't be undone, but the file can be uploaded again.
 - Verdicts are worked out when they're asked for, and don't expire with a survey's age.

@@ -196,6 +196,7 @@ test "an engineer can replace the password that the admin chose" with scenarios 
 data Sent {
   rows: Text,
   file_fields: List<Text> = ["readings"],
+  file_name: Text = "day.csv",
   columns: Text = "chainage_m,on_mv,off_mv",
   pipeline: Text = "north",
   day: Text = "2027-02-10",
@@ -216,7 +217,7 @@ fn upload(engineer: TestClient, sent: Sent) -> Reply {
   }
 
   if sent.max_step_m is some(step) { parts.push(:field("max_step_m", step)) }
-  for name in sent.file_fields { parts.push(:file(name, "day.csv", "text/csv", file)) }
+  for name in sent.file_fields { parts.push(:file(name, sent.file_name, "text/csv", file)) }
   form = multipart.encode(parts) catch _ { panic("the names are plain") }
   sender = sent.key.map(key => engineer.with_header("idempotency-key", key)) else engineer
   sender.with_header("content-type", form.content_type)
@@ -1033,6 +1034,21 @@ test "another upload under a used key is told that it wasn't saved" with scenari
   })
 }
 
+test "a retry may name its file differently, and order and spell its fields differently"
+    with scenarios {
+  with_north(ann => {
+    first = Sent { rows: "10,-1100,-900", key: "k1" }
+    expect answer_to(ann, first) == "201 1"
+    for retry in [
+      Sent { ..first, file_name: "copy.csv" },
+      Sent { ..first, cycle: "cycle_off_ms=200 cycle_on_ms=800.0" },
+      Sent { ..first, max_step_m: "5" },
+    ] {
+      expect answer_to(ann, retry) == "409 already_done"
+    }
+  })
+}
+
 test "a blank key, or a second one, refuses the upload" with scenarios {
   // The test client would leave out an empty header, or a second one of the same name.
   key = each(" ", "k1\r\nidempotency-key: k2")
@@ -1309,8 +1325,12 @@ test "whatever fails, a key saves one survey, and only its retry is already done
     kept = lines_of(ann.get("/pipelines/north/archive"), "readings", "off_mv")
     expect kept.size <= 1
     for i, reply in replies {
-      if reply.end is :status(201) or reply.contains("already_done") { expect kept == [offs[i]] }
-      if reply.contains("key_reused") { expect kept.size == 1 and kept != [offs[i]] }
+      if reply.end is :status(201) { expect kept == [offs[i]] }
+      if reply.end is :status(409) {
+        expect kept.size == 1
+        expect reply.text_at("error")
+          == if kept[0] == offs[i] { "already_done" } else { "key_reused" }
+      }
     }
 
     expect answer_to(ann, tries[0]) == match kept.first() {

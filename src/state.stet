@@ -23,8 +23,8 @@ pub data Station { survey: SurveyRank, potentials: Potentials }
 // An engineer's id, and an Idempotency-Key of theirs.
 pub type UploadKey = (Text, Text)
 
-// The survey that was saved under a key.
-pub data KeyUse { pipeline: Text, number: Int }
+// The survey that was saved under a key, and the SHA-256 of its file.
+pub data KeyUse { pipeline: Text, number: Int, file_hash: [u8; 32] }
 
 // Every key but an UploadKey begins with the pipeline's id. The profile is read from `latest`,
 // whose key is what keeps it in strictly increasing chainage, with one reading for each station.

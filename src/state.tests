@@ -102,7 +102,7 @@ fn rank_of(number: Int) -> SurveyRank {
   SurveyRank { surveyed_on: survey_on(number).surveyed_on, number }
 }
 
-fn use_for(number: Int) -> KeyUse { KeyUse { pipeline: "north", number } }
+fn use_for(number: Int) -> KeyUse { KeyUse { pipeline: "north", number, file_hash: [0; 32] } }
 
 fn State.show(edit self, number: Int, off_mv: Potential) {
   @latest.put(("north", 0), Station { survey: rank_of(number), potentials: off_at(off_mv) })

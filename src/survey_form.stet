@@ -1,6 +1,7 @@
 // Reads the form that a survey is uploaded in: its file, its date and its settings.
 import error
 import multipart { Fields }
+import sha256
 import time
 import ./criteria {
   CycleSettings, Interruption, MeasuredCycle, MeasuredTime, Milliseconds, SetTime,
@@ -13,6 +14,7 @@ pub type Upload {
   pub readonly interruption: Interruption,
   pub readonly max_step_m: MaxStep,
   pub readonly file_name: Text,
+  pub readonly file_hash: [u8; 32],
   pub readonly extent: Extent,
   pub readonly readings: List<Reading>,
   pub readonly rounded_count: Size,
@@ -104,6 +106,7 @@ pub fn read(form: multipart.Form) -> Upload {
     interruption,
     max_step_m,
     file_name: file.header.client_file_name,
+    file_hash: sha256.sha256(file.content),
     extent,
     readings,
     rounded_count,

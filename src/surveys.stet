@@ -137,7 +137,7 @@ fn save(
     == ((old state).pipelines.has(pipeline)
       and could_have_been_walked(sent.surveyed_on, now)
       and not (upload_key is some(it) and (old state).upload_keys.has(it)))
-  claim if succeeds and upload_key is some(it) { state.upload_keys.has(it) }
+  claim if succeeds and upload_key is some(it) { upload_keys.is_retry(state, it, pipeline, sent) }
   claim if succeeds {
     state.surveys.row((pipeline, result.0)) == some(result.1)
       and result.1.surveyed_on == sent.surveyed_on
@@ -174,7 +174,7 @@ fn save(
     }
   }
 
-  if upload_key is some(it) { upload_keys.check_unused(state, it) }
+  if upload_key is some(it) { upload_keys.check_unused(state, it, pipeline, sent) }
   pipelines.check_registered(state, pipeline)
   if not could_have_been_walked(sent.surveyed_on, now) {
     fail error.with_field(error.bad_request("can't be in the future"), "surveyed_on")
@@ -210,7 +210,10 @@ fn save(
     )
   }
 
-  if upload_key is some(it) { state.upload_keys.insert(it, KeyUse { pipeline, number }) }
+  if upload_key is some(it) {
+    state.upload_keys.insert(it, KeyUse { pipeline, number, file_hash: sent.file_hash })
+  }
+
   (number, survey, displaced)
 }
 
