@@ -854,6 +854,32 @@ test "a re-survey replaces the stretch that it walked, until it's withdrawn" wit
   })
 }
 
+fn replaced_and_dig_counts(created: Reply) -> (Int, Int) {
+  (created.int_at("replaced_count"), created.int_at("replaced_dig_count"))
+}
+
+test "an upload's reply counts the readings that it took off the dig list" with scenarios {
+  with_north(ann => {
+    morning = walked("2026-08-01", "P10 P12.5 P15")
+    spot_check = Sent { ..logged_on("2026-08-01", "11,-1100,-700"), max_step_m: "0" }
+    expect replaced_and_dig_counts(upload(ann, Sent { ..morning, measured: "" })) == (0, 0)
+    expect replaced_and_dig_counts(upload(ann, spot_check)) == (0, 0)
+    expect replaced_and_dig_counts(upload(ann, morning)) == (4, 1)
+    expect listed_for(ann, "dig") == ""
+    expect replaced_and_dig_counts(upload(ann, spot_check)) == (0, 0)
+    expect listed_for(ann, "dig") == "11.00"
+
+    early = upload(ann, walked("2026-07-01", "P11"))
+    expect early.int_at("outranked_count") == 1 and replaced_and_dig_counts(early) == (0, 0)
+
+    // It's counted whatever replaces it.
+    expect replaced_and_dig_counts(upload(ann, logged_on("2026-08-01", "11,-1100,-710"))) == (1, 1)
+    expect listed_for(ann, "dig") == "11.00"
+    expect replaced_and_dig_counts(upload(ann, walked("2026-08-01", "X11"))) == (1, 1)
+    expect listed_for(ann, "dig") == "" and listed_for(ann, "repeat") == "11.00"
+  })
+}
+
 // The service searches surveys in groups, and the model's runs are too short to fill one.
 test "a reading's replacement is found among a hundred surveys" with scenarios {
   // Each is a day, a number, and the two chainages that it measured, in no order along the line.
