@@ -1275,7 +1275,9 @@ test "every list and sheet agrees with a plain model" (steps: Steps, asked: Aske
           created = upload(ann, sent_for(walk))
           expect created.int_at("number") == model.add(walk)
           expect created.int_at("outranked_count") == model.outranked_count()
-          expect created.int_at("replaced_count") == model.replaced_count(before, walk.pipeline())
+          replaced = model.replaced_actions(before, walk.pipeline())
+          expect replaced_and_dig_counts(created)
+            == (replaced.size, replaced.count(it => it == "dig"))
         }
         :add_bad_file(walk) => {
           twice = (walk.rows() + walk.rows()).join(" ")

@@ -124,15 +124,17 @@ pub fn Model.outranked_count(self) -> Int {
   walk.pegs.count((peg, _) => @standing(walk.pipeline(), peg)?.number != some(number))
 }
 
-// How many of the readings that were in the profile of `before` aren't in this one's.
-pub fn Model.replaced_count(self, before: Model, pipeline: Str) -> Int {
-  var count = 0
+// The action of each reading that was in the profile of `before`, and isn't in this one's.
+pub fn Model.replaced_actions(self, before: Model, pipeline: Str) -> List<Text> {
+  var actions = List<Text>()
   for peg in -2..=2 {
-    shown = before.standing(pipeline, peg) else continue
-    if @standing(pipeline, peg)?.number != some(shown.number) { count += 1 }
+    Filed { walk, number, .. } = before.standing(pipeline, peg) else continue
+    if @standing(pipeline, peg)?.number != some(number) {
+      actions.push(row_for(walk.pegs[peg], walk.timing).2)
+    }
   }
 
-  count
+  actions
 }
 
 // README.md's table: the verdict, the criterion and the action.
