@@ -76,7 +76,7 @@ The rest are the program's own:
 - `ignored_columns` has the names in the file's order, as written but for surrounding spaces. It
   leaves out blank ones, and repeats one that comes twice. A character is a Unicode code point, and
   bytes that aren't UTF-8 are shown as U+FFFD. It isn't stored, and nor are `outranked_count`,
-  `replaced_count` and `rounded_count`.
+  `replaced_count`, `replaced_dig_count` and `rounded_count`.
 - A cell that begins with a quote is a quoted one, and has to end with its closing quote. So a lone
   ditto mark (") refuses its file. So does a quoted cell with a space before it.
 - Potentials keep their sign as sent, so +900 mV fails. They may be up to 100 V either way, chainage
@@ -84,7 +84,8 @@ The rest are the program's own:
 - A form is refused if it has an unknown or repeated field, or only one of the two measured times.
 - A survey can't be dated a day that hasn't yet begun in any time zone.
 - Each upload is a new survey, numbered from 1 within its pipeline, even if its file was sent
-  before. To supply timing that was left out, upload the file again with the same date.
+  before. To supply timing that was left out, upload the file again with the same date, and
+  then that day's later files, in order.
 - An upload's `Idempotency-Key` never expires, though the owner asked only for a year. Uploads' keys
   are kept apart from those that are sent to the other routes, which last a day. A key that's blank
   or sent twice gets 400 `odd_key`.

@@ -100,11 +100,33 @@ with too wide a step, have it withdrawn, since sending it again doesn't narrow w
 
 In an upload's reply, `replaced_count` says how many readings it took out of the profile, and
 `outranked_count` how many of its own didn't enter it. If either is a surprise, check its date.
+`replaced_dig_count` says how many of the replaced readings were on the dig list, whatever replaced
+them, even another failure. If it isn't 0, make sure that the survey really measured them again:
+
+- **Whoever sends a file again,** as to supply its timing, **must then send that day's later files
+  again too, in order.** Each new upload is later than the rest of its day, so the morning's passes
+  would otherwise replace the afternoon's failures.
+- **A wrong unit of chainage, such as kilometres, isn't detected, and nor is a file that was cut
+  short.** Its readings replace those at the chainages that it gives, until it's withdrawn.
 
 Surveys that were stored before `max_step_m` existed have 0, so upgrading changes no list. Uploading
-such a file again, with its date, applies the new rule. If that day had several files, send them all
-again in their old order, since each new upload is later than the rest of its day. Take a backup
-before upgrading: the earlier release won't open a data folder that this one has saved a survey in.
+such a file again, with its date, applies the new rule. Take a backup before upgrading: an earlier
+release may refuse a data folder that this one has saved a survey in.
+
+## Retries
+
+Send each upload with an `Idempotency-Key` header of its own, such as a UUID. If no reply comes, send
+it again under the same key.
+
+| An upload under a key that has saved a survey | Gets | And |
+|-|-|-|
+| Has the same pipeline, field values and file contents | 409 `already_done` | was saved the first time |
+| Is any other valid upload | 409 `key_reused` | isn't saved, and needs a new key |
+
+A key is kept for at least a year. In fact it has no time limit, and outlasts restarts and its
+survey's withdrawal. Keys that were used before the release that added `replaced_dig_count` are
+forgotten. Each engineer's keys are their own, a refused upload uses up no key, and an upload without
+a key is always a new survey. To send a file again on purpose, use a new key.
 
 ## Routes
 

@@ -247,7 +247,8 @@ test "a survey is listed with its timing, its extent and who sent it" with scena
     listed = ann.get("/pipelines/north/surveys").json_at("surveys.0")
     expect created.body
       == listed.trim_suffix("}")
-        + `,"outranked_count":0,"replaced_count":0,"rounded_count":0,"ignored_columns":[]}`
+        + `,"outranked_count":0,"replaced_count":0,"replaced_dig_count":0,`
+        + `"rounded_count":0,"ignored_columns":[]}`
   })
 }
 

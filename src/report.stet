@@ -104,6 +104,14 @@ pub fn on_station(
   }
 }
 
+// Whether this chainage's latest reading calls for digging.
+pub fn calls_for_digging(state: State, pipeline: Str, chainage: Chainage) -> Bool {
+  claim result == (verdict_at(state, pipeline, chainage)?.outcome is some(:failed))
+
+  station = state.latest.get((pipeline, chainage)) else return false
+  on_station(state, pipeline, chainage, station).action is some(:dig)
+}
+
 // Which stations go in a list.
 pub type Selection = every_station | needing_work | needing(Action)
 

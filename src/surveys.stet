@@ -12,6 +12,7 @@ import ./coverage { Coverage }
 import ./criteria { MeasuredTime, SetTime, Timing }
 import ./pipelines { Paging }
 import ./profile
+import ./report
 import ./state { database, KeyUse, State, UploadKey }
 import ./survey {
   Chainage, MaxStep, Reading, Reason, Survey, SurveyRank, Withdrawal, could_have_been_walked,
@@ -92,6 +93,7 @@ data Receipt {
   survey: Flat<SurveyView>,
   outranked_count: Int,
   replaced_count: Int,
+  replaced_dig_count: Int,
   rounded_count: Int,
   ignored_columns: List<Text>,
 }
@@ -109,12 +111,14 @@ fn upload(
   sent = request.compute(() => Frozen.of(survey_form.read(form)))
   key = upload_keys.sent_with(request, caller.id)
   database.write(request, rules.caller(caller).ignore_idempotency_key(), (state, tx) => {
-    (number, survey, displaced) = save(edit state, pipeline, sent, key, author_of(tx), tx.now)
+    (number, survey, displaced, dig_count) =
+      save(edit state, pipeline, sent, key, author_of(tx), tx.now)
     rank = SurveyRank { surveyed_on: survey.surveyed_on, number }
     receipt = Receipt {
       survey: Flat(view_of(number, survey, withdrawal: none)),
       outranked_count: profile.count_outranked(state, pipeline, rank, sent.readings),
       replaced_count: displaced.size,
+      replaced_dig_count: dig_count,
       rounded_count: sent.rounded_count,
       ignored_columns: sent.ignored_columns,
     }
@@ -123,8 +127,8 @@ fn upload(
   })
 }
 
-// Returns the new survey's number, the survey, and the chainages of the readings that it took out
-// of the profile.
+// Returns the new survey's number, the survey, the chainages of the readings that it took out of
+// the profile, and how many of those were on the dig list.
 fn save(
   edit state: State,
   pipeline: Str,
@@ -132,7 +136,7 @@ fn save(
   upload_key: UploadKey?,
   by: Str,
   now: Moment,
-) -> (Int, Survey, Set<Chainage>) {
+) -> (Int, Survey, Set<Chainage>, Int) {
   claim succeeds
     == ((old state).pipelines.has(pipeline)
       and could_have_been_walked(sent.surveyed_on, now)
@@ -174,6 +178,11 @@ fn save(
     }
   }
 
+  claim if succeeds {
+    result.3
+      == result.2.count(at => report.verdict_at(old state, pipeline, at)?.outcome is some(:failed))
+  }
+
   if upload_key is some(it) { upload_keys.check_unused(state, it, pipeline, sent) }
   pipelines.check_registered(state, pipeline)
   if not could_have_been_walked(sent.surveyed_on, now) {
@@ -192,6 +201,7 @@ fn save(
   }
 
   displaced = profile.displaced_by(state, pipeline, survey, sent.readings)
+  dig_count = displaced.count(chainage => report.calls_for_digging(state, pipeline, chainage))
   number = state.add_survey(pipeline, survey, sent.readings)
   prove every chainage: Chainage {
     if (old state).is_valid() {
@@ -214,7 +224,7 @@ fn save(
     state.upload_keys.insert(it, KeyUse { pipeline, number, file_hash: sent.file_hash })
   }
 
-  (number, survey, displaced)
+  (number, survey, displaced, dig_count)
 }
 
 data Why is Json { reason: Reason }

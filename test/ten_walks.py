@@ -31,6 +31,7 @@ def walk(year, centimetres, off_mv, max_step_m):
     reply = timed(f"upload for {year}", lambda: send_survey(
         "north", "chainage_m,on_mv,off_mv\n" + rows,
         surveyed_on=f"{year}-06-01", max_step_m=max_step_m))
+    assert reply["replaced_dig_count"] == reply["replaced_count"]  # No walk replaces a pass.
     return reply["replaced_count"], reply["outranked_count"]
 
 
