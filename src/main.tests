@@ -594,6 +594,21 @@ test "a station that would pass on impossible figures is listed for a repeat" wi
   })
 }
 
+test "a file in volts is refused, and puts no station on the dig list" with scenarios {
+  with_north(ann => {
+    for rows in ["0,-1.104,-0.912 2.5,-1.05,-0.701 5,-9999,-9999", "0,-10.004,10"] {
+      refusal = upload(ann, logged_on("2026-08-01", rows))
+      expect refusal.status() == 400
+      expect refusal.text_at("message")
+        == "the potentials look like volts, and must be in millivolts"
+    }
+
+    expect answer_to(ann, logged_on("2026-08-01", "0,-10.005,-5")) == "201 1"
+    expect answer_to(ann, logged_on("2026-08-01", "0,-1100,-900 2.5,0,0")) == "201 2"
+    expect listed_for(ann, "dig") == "2.50"
+  })
+}
+
 // ## Late uploads
 
 test "an upload's reply counts the readings that lost to a later walk" with scenarios {
