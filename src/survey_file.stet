@@ -30,6 +30,13 @@ pub fn read(file: [u8], timing: Timing, limit: Int = max_readings) -> Contents {
     }
   }
 
+  // At most half of an accepted file's readings could be in volts.
+  claim if succeeds {
+    2 * result.readings.count(
+      it => -10 <= it.potentials.on_mv <= 10 and -10 <= it.potentials.off_mv <= 10
+    ) <= result.readings.size
+  }
+
   // Sorting loses no row, and adds none.
   claim if succeeds {
     any read_rows(_, _, _) returned unsorted { is_permutation(result.readings, unsorted.readings) }

@@ -5,8 +5,8 @@ const header = "chainage_m,on_mv,off_mv\n"
 fn contents_of(file: [u8]) -> Contents { read(file, :verified) }
 fn readings_in(file: [u8]) -> List<Reading> { contents_of(file).readings }
 
-fn refusal_of(text: Str) -> Text {
-  _ = read(text, :verified, limit: 3) catch e { return "{e.status} {e.public_message()}" }
+fn refusal_of(text: Str, limit: Int = 3) -> Text {
+  _ = read(text, :verified, limit) catch e { return "{e.status} {e.public_message()}" }
   "accepted"
 }
 
@@ -249,6 +249,43 @@ test "any bytes are either read or refused as the sender's fault" (rest: List<u8
     expect e.status == 400
     return
   }
+}
+
+// ## Volts
+
+const in_volts = "400 the potentials look like volts, and must be in millivolts"
+
+type Real = Int where -10_000 <= it <= 10_000
+type RealLine = List<(Real, Real)> where not it.is_empty()
+type Volts = Decimal(3)
+
+test "no line that's logged in volts is taken for millivolts" (line: RealLine) {
+  var text = copy header
+  for at, (on_mv, off_mv) in line {
+    text.add("{at},{Volts.units(on_mv)},{Volts.units(off_mv)}\n")
+  }
+
+  expect refusal_of(text, limit: max_readings) == in_volts
+}
+
+table Cell   | text: Str  | is_near_zero: Bool {
+  usual      | "-900"     | false
+  just_below | "-10.005"  | false
+  lowest     | "-10.0049" | true
+  zero       | "0"        | true
+  highest    | "10.0049"  | true
+  just_above | "10.005"   | false
+}
+
+test "a file is refused just when over half of its readings have on and off near zero" {
+  (on, off, small_count, usual_count) = (each(Cell.all), each(Cell.all), each(0..3), each(0..3))
+  cells = List.filled(small_count, "-1,-1") + List.filled(usual_count, "-1100,-900")
+  var text = "depolarized_mv,{header}-600,-1,{on.text},{off.text}\n\n"
+  for at, row in cells { text.add("-0.5,{at},{row}\n") }
+
+  is_over_half =
+    small_count + (if on.is_near_zero and off.is_near_zero { 1 } else { -1 }) > usual_count
+  expect refusal_of(text, limit: max_readings) == if is_over_half { in_volts } else { "accepted" }
 }
 
 // ## Files as people write them
