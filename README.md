@@ -47,6 +47,11 @@ Each line is one row, so a remark can't have several lines. A quoted cell with a
 even in the header, refuses the file with 400 and the line where it opens. A quote within an
 unquoted remark, as in `12" casing`, is ordinary text.
 
+Potentials are in millivolts, and nothing is converted. A file is refused with 400 if more than half
+of its readings have both on and off from -10 to 10 mV, both included, once rounded, since those look
+like volts. That's the only check on units. It misses a file that has volts in half of its rows or
+fewer, or in just one column, and it doesn't apply to surveys that were already stored.
+
 Leave out the form's two `measured_` fields if the timing wasn't measured. Timing is verified when
 each of them is within 5% of its `cycle_` setting.
 

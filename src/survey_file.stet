@@ -3,7 +3,7 @@
 import csv
 import error
 import system
-import ./criteria { Timing }
+import ./criteria { Potentials, Timing }
 import ./logged { Logged }
 import ./rounding { LoggedPotential, LoggedPotentials }
 import ./survey { Chainage, Metres, Reading, have_distinct_chainages }
@@ -51,7 +51,17 @@ pub fn read(file: [u8], timing: Timing, limit: Int = max_readings) -> Contents {
   }
 
   error.check(not contents.readings.is_empty(), "the file has no readings")
-  Contents { ..contents, readings: contents.readings.sorted_by(reading => reading.chainage_m) }
+  readings = contents.readings.sorted_by(reading => reading.chainage_m)
+  error.check(
+    2 * readings.count(reading => looks_like_volts(reading.potentials)) <= readings.size,
+    "the potentials look like volts, and must be in millivolts",
+  )
+  Contents { ..contents, readings }
+}
+
+// A few such readings are ordinary, since a logger may write 0 where it measured nothing.
+fn looks_like_volts(potentials: Potentials) -> Bool {
+  -10 <= potentials.on_mv <= 10 and -10 <= potentials.off_mv <= 10
 }
 
 fn read_rows(text: Str, timing: Timing, limit: Int) -> Contents {

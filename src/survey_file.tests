@@ -1,4 +1,4 @@
-import ./criteria { Potential, Potentials }
+import ./criteria { Potential }
 
 const header = "chainage_m,on_mv,off_mv\n"
 
@@ -72,7 +72,7 @@ test "a number's limits apply once it's rounded" {
 test "two chainages that round to the same centimetre refuse the file" {
   expect refusal_of("{header}-0.004,-1,-1\n2,-1,-1\n0.004,-1,-1")
     == "400 lines 2 and 4 have the same chainage"
-  expect refusal_of("{header}1.0049,-1,-1\n1.005,-1,-1") == "accepted"
+  expect refusal_of("{header}1.0049,-1100,-900\n1.005,-1100,-900") == "accepted"
 }
 
 test "a row counts as rounded once, if any of its four numbers changed" {
@@ -220,15 +220,15 @@ test "an ignored column's name is cut to 100 characters" {
 }
 
 test "a file may have as many readings as the limit, and no more" {
-  three = "{header}1,-1,-1\n2,-1,-1\n3,-1,-1\n"
+  three = "{header}1,-1100,-900\n2,-1100,-900\n3,-1100,-900\n"
   expect refusal_of(three) == "accepted"
-  expect refusal_of("{three}4,-1,-1") == "413 a file may have at most 3 readings"
+  expect refusal_of("{three}4,-1100,-900") == "413 a file may have at most 3 readings"
 }
 
 test "a file may have 200 columns, and no more" {
   for (count, answer) in [(200, "accepted"), (201, "400")] {
     blanks = ",".repeat(count - 3)
-    expect refusal_of("chainage_m,on_mv,off_mv{blanks}\n1,-1,-1{blanks}").starts_with(answer)
+    expect refusal_of("chainage_m,on_mv,off_mv{blanks}\n1,-1100,-900{blanks}").starts_with(answer)
   }
 }
 
@@ -237,6 +237,12 @@ test "every reading comes back exactly, in chainage order" (walked: Map<Chainage
   var text = "chainage_m,on_mv,off_mv,depolarized_mv\n"
   for chainage, it in walked {
     text.add("{chainage},{it.on_mv},{it.off_mv},{it.depolarized_mv.map(mv => mv.text()) else ""}\n")
+  }
+
+  small_count = walked.count((_, it) => max(it.on_mv.units.abs(), it.off_mv.units.abs()) <= 10_00)
+  if small_count > walked.size - small_count {
+    expect refusal_of(text, limit: max_readings) == in_volts
+    return
   }
 
   expect readings_in(text) == walked.keys()
