@@ -1021,6 +1021,24 @@ test "a station that only just misses a limit is still on a work list once it's 
   })
 }
 
+test "a station with a full 100 mV of polarization keeps its pass once it's rounded"
+    with scenarios {
+  with_north(ann => {
+    rows = "0,-1100,-849.996,-749.996 1,-1100,-849.9999,-749.9968 2,-1100,-849.986,-749.986 "
+      + "3,-1100,-849.996,-750 4,-1100,-849.996,-700.004"
+    _ = upload(ann, Sent { ..logged_on("2026-08-01", rows), columns: with_depolarized })
+    fields = "off_mv depolarized_mv verdict criterion"
+    expect lines_of(ann.get("/pipelines/north/profile"), "stations", fields) == [
+      "-849.99 -749.99 passed polarization_100_mv",
+      "-849.99 -749.99 passed polarization_100_mv",
+      "-849.99 -749.99 passed polarization_100_mv",
+      "-849.99 -750.00 failed polarization_100_mv",
+      "-849.99 -700.00 passed polarization_100_mv",
+    ]
+    expect listed_for(ann, "dig") == "3.00"
+  })
+}
+
 // ## Retries
 
 // An upload's status, and then its survey's number or its error's code.
