@@ -31,9 +31,23 @@ spec fn LoggedPotentials.forbid(self, verdict: Verdict) -> Bool {
       or @on.is_more_than_above(20_00, @off))
 }
 
+// Whether the station passes on the numbers in its file. Only negative ones can be compared.
+spec fn LoggedPotentials.earn_pass(self, timing: Timing) -> Bool {
+  timing is :verified
+    and @on.ceiling() < 0
+    and @off.ceiling() < 0
+    and @off.floor() >= -3_000_00
+    and not @on.is_more_than_above(20_00, @off)
+    and (@off.ceiling() <= -850_00
+      or @depolarized is some(base)
+        and base.ceiling() <= -200_00
+        and not @off.is_more_than_above(-100_00, base))
+}
+
 pub fn LoggedPotentials.rounded(self, timing: Timing) -> Potentials {
   claim never panics
   claim not @forbid(judge(result, timing))
+  claim if @earn_pass(timing) { judge(result, timing).outcome is :passed }
   claim is_next_to(result.on_mv, @on) and is_next_to(result.off_mv, @off)
   claim result.depolarized_mv.map(it => it.units) == @depolarized.map(it => it.nearest())
   claim if not @forbid(judge(@nearest(), timing)) {

@@ -102,3 +102,32 @@ test "around each limit, a number leaves its nearest hundredth just to stop a fo
     }
   }
 }
+
+fn passes(on: Exact, off: Exact, depolarized: Exact) -> Bool {
+  off >= -3_000
+    and on <= off + 20
+    and (off <= -850 or depolarized <= -200 and off <= depolarized - 100)
+}
+
+test "around each limit, a pass is kept, and a depolarized reading moves only to keep one" {
+  (near_off, on_above_off) = (each(-3_000, -850, -700, -300), each(-300, 20))
+  timing = each(Timing.verified, Timing.not_measured)
+  for on_nudge in nudges {
+    for off_nudge in nudges {
+      for depolarized_nudge in nudges {
+        on = Exact(near_off + on_above_off) + Exact.units(on_nudge)
+        off = Exact(near_off) + Exact.units(off_nudge)
+        depolarized = Exact(near_off + 100) + Exact.units(depolarized_nudge)
+        stored = archived("{on} {off} {depolarized}", timing)
+        expect stored.depolarized_mv is some(it) and is_close(it, depolarized)
+        expect not is_forbidden(judge(stored, timing), on, off)
+
+        is_earned = timing is :verified and passes(on, off, depolarized)
+        if is_earned { expect judge(stored, timing).outcome is :passed }
+
+        unmoved = Potentials { ..stored, depolarized_mv: nearest_to(depolarized) }
+        expect (stored != unmoved) == (is_earned and judge(unmoved, timing).outcome is not :passed)
+      }
+    }
+  }
+}
