@@ -2,12 +2,7 @@
 
 ## Open questions for the owner
 
-1. Is it right that rounding never earns a pass that rule 1 or 9 forbids? The nearest hundredth to an
-   off reading of -849.996 is -850.00, which would pass. Those rules outrank the ticket on decimals,
-   so it's archived as -849.99. README.md lists the three such cases.
-2. Should the 100 mV criterion be as strict? No rule below covers it, so it's judged on the nearest
-   hundredths, as that ticket says. A station that's under 0.01 mV short of 100 mV can pass, and so
-   can one with a depolarized potential of -199.996.
+None.
 
 ## Rules that must always hold
 
@@ -37,6 +32,7 @@
     rounding is archived and judged just as it was written.
 14. An engineer's `Idempotency-Key` saves at most one survey, and `already_done` is said only of an
     upload that was saved.
+15. A station that passes on the numbers in its file also passes on those that are archived for it.
 
 ## Other rules
 
@@ -51,6 +47,9 @@ The owner has decided these:
 - A logger's -9999 in the on column alone doesn't stop a station from passing.
 - A file's numbers are rounded to the nearest hundredth, with a half going away from zero, before
   their limits apply. The form's fields, and a list's `from_m` and `to_m`, are never rounded.
+- Rounding never earns a pass that rule 1 or 9 forbids. The 100 mV criterion needn't be as strict, so
+  a station that's under 0.01 mV short of 100 mV can pass, and so can one with a depolarized
+  potential of -199.996.
 - A station is an exact chainage, once that's rounded to the centimetre. No reading is moved any
   further, or interpolated.
 - A survey covers the chainages between two of its passed or failed readings that are at most its

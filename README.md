@@ -87,7 +87,10 @@ pass a station that its file doesn't, one number goes to the hundredth on its ot
 | Off is above -850 mV | off -849.996 | off -849.99 | `failed`, unless it passes on polarization |
 
 In the second case it's the off reading that moves, if the on reading was exact or was already
-rounded upward. The 100 mV criterion has no such exception.
+rounded upward. In the third, the depolarized reading moves too if that's needed to keep a pass that
+the file earns: off -849.996 and depolarized -749.996 are archived as -849.99 and -749.99, and pass.
+So rounding never costs a station its pass. Close to the limits of the 100 mV criterion, it can give
+one. Stored surveys aren't rounded again.
 
 ## Re-surveys
 
@@ -187,12 +190,13 @@ These hold for every input, with three limits:
 - Rounding a row's potentials never passes a station on -850 mV whose off reading was logged above
   that. Nor does it pass one that was logged with an off reading below -3000 mV, or an on reading more
   than 20 mV above it.
+- A station that passes on the numbers in its row also passes once they're rounded.
 - Each potential goes to one of the two hundredths around it, and one that needs no rounding is
-  unchanged. It goes to the nearest unless that would give such a pass.
+  unchanged. All go to the nearest unless that would give a pass that the first point rules out. Even
+  then, a depolarized reading does, unless the station would lose a pass that its row earns.
 
-Those two are about the step that rounds one row. It's only tested that every row goes through that
+Those three are about the step that rounds one row. It's only tested that every row goes through that
 step with its survey's timing, and that a number's digits are read, rounded and compared correctly.
-Neither protects the 100 mV criterion: close to its limits, rounding can gain or lose a pass.
 
 **Uploads**
 

@@ -47,8 +47,8 @@ pub type Outcome = passed | suspect | failed | unverified
 pub data Verdict { outcome: Outcome, criterion: Criterion }
 
 pub const instant_off_limit: Millivolts = -850
-const least_polarization: Millivolts = 100
-const highest_depolarized: Millivolts = -200
+pub const least_polarization: Millivolts = 100
+pub const highest_depolarized: Millivolts = -200
 
 pub const lowest_off: Millivolts = -3_000
 pub const most_on_above_off: Millivolts = 20

@@ -1,8 +1,9 @@
 // Rounds a station's potentials for the archive. Each goes to the nearest hundredth, unless that
-// would give the station a pass that rule 1 or 9 in NOTES.md denies to the numbers in its file.
+// would give the station a pass that rule 1 or 9 in NOTES.md denies to the numbers in its file, or
+// lose it one that they earn.
 import ./criteria {
-  Millivolts, Potential, Potentials, Timing, Verdict, instant_off_limit, judge, lowest_off,
-  most_on_above_off,
+  Millivolts, Potential, Potentials, Timing, Verdict, highest_depolarized, instant_off_limit, judge,
+  least_polarization, lowest_off, most_on_above_off,
 }
 import ./logged { Logged }
 
@@ -49,9 +50,22 @@ pub fn LoggedPotentials.rounded(self, timing: Timing) -> Potentials {
   claim not @forbid(judge(result, timing))
   claim if @earn_pass(timing) { judge(result, timing).outcome is :passed }
   claim is_next_to(result.on_mv, @on) and is_next_to(result.off_mv, @off)
-  claim result.depolarized_mv.map(it => it.units) == @depolarized.map(it => it.nearest())
+  claim (result.depolarized_mv is none) == (@depolarized is none)
+  claim if result.depolarized_mv is some(stored) and @depolarized is some(base) {
+    is_next_to(stored, base)
+  }
+
+  // A depolarized reading leaves its nearest hundredth only to keep a pass that its file earns.
+  claim if result.depolarized_mv.map(it => it.units) != @depolarized.map(it => it.nearest()) {
+    @earn_pass(timing)
+      and judge(Potentials { ..result, depolarized_mv: @nearest().depolarized_mv }, timing).outcome
+        is :failed
+  }
+
   claim if not @forbid(judge(@nearest(), timing)) {
-    result.on_mv.units == @on.nearest() and result.off_mv.units == @off.nearest()
+    result.on_mv.units == @on.nearest()
+      and result.off_mv.units == @off.nearest()
+      and result.depolarized_mv.map(it => it.units) == @depolarized.map(it => it.nearest())
   }
 
   nearest = @nearest()
@@ -68,10 +82,24 @@ pub fn LoggedPotentials.rounded(self, timing: Timing) -> Potentials {
       Potentials { ..nearest, off_mv: potential(@off.floor()) }
     }
   } else if verdict.criterion is :instant_off_850_mv and @off.ceiling() > instant_off_limit.units {
-    Potentials { ..nearest, off_mv: potential(@off.ceiling()) }
+    // Raising the off reading takes from the polarization, so the depolarized one may have to
+    // follow.
+    raised = Potentials { ..nearest, off_mv: potential(@off.ceiling()) }
+    if judge(raised, timing).outcome is :failed
+        and @depolarized is some(base)
+        and is_polarized(@off, base) {
+      Potentials { ..raised, depolarized_mv: potential(base.ceiling()) }
+    } else {
+      raised
+    }
   } else {
     nearest
   }
+}
+
+fn is_polarized(off: Logged, depolarized: Logged) -> Bool {
+  depolarized.ceiling() <= highest_depolarized.units
+    and not off.is_more_than_above(-least_polarization.units, depolarized)
 }
 
 fn LoggedPotentials.nearest(self) -> Potentials {
