@@ -13,9 +13,9 @@ STATIONS = SURVEYS * MAX_READINGS
 
 # The usual remark brings the largest file close to the largest body.
 def upload(chainages, off_mv_at, status=201, remark="x" * 300, pipeline="north",
-           heading="remark"):
+           heading="remark", key=None):
     rows = "".join(f"{at},-1200,{off_mv_at(at)},{remark}\n" for at in chainages)
-    return send_survey(pipeline, f"chainage_m,on_mv,off_mv,{heading}\n{rows}", status)
+    return send_survey(pipeline, f"chainage_m,on_mv,off_mv,{heading}\n{rows}", status, key)
 
 
 def all_pages(route, name):
@@ -86,9 +86,21 @@ try:
     changed = sum(list(map(Decimal, a)) != list(map(Decimal, b)) for a, b in zip(rows, nearest))
     assert round_trip(map(",".join, rows)) == (changed, nearest)
 
+    # The largest file may be in volts, or be sent under a key that's near the limit on headers.
+    in_volts = "".join(f"{at},-1.104,-0.912,{'x' * 300}\n" for at in range(MAX_READINGS))
+    refusal = send_survey("north", "chainage_m,on_mv,off_mv,remark\n" + in_volts, 400)
+    assert "look like volts" in refusal["message"]
+    keyed = {"pipeline": "south", "key": "k" * 30_000}
+    upload(range(MAX_READINGS), off_mv_at, **keyed)
+
     server.kill()
     server.wait()
     server = start()
+
+    # The second of these differs only in its last row.
+    assert upload(range(MAX_READINGS), off_mv_at, 409, **keyed)["error"] == "already_done"
+    last_moved = [*range(MAX_READINGS - 1), MAX_READINGS]
+    assert upload(last_moved, off_mv_at, 409, **keyed)["error"] == "key_reused"
 
     verdicts = [(at, "failed" if at % 7 == 0 else "passed") for at in range(STATIONS)]
     digs = [(at, "failed") for at in range(0, STATIONS, 7)]

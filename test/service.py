@@ -2,7 +2,9 @@
 import gzip
 import json
 import os
+import pathlib
 import subprocess
+import tarfile
 import urllib.error
 import urllib.request
 
@@ -13,6 +15,13 @@ opener = urllib.request.build_opener(urllib.request.ProxyHandler({}))
 headers = {"accept-encoding": "gzip"}
 
 
+def unpack(old_data):
+    with tarfile.open(pathlib.Path(__file__).with_name(old_data)) as old:
+        os.mkdir("data", 0o700)
+        for file in old:
+            pathlib.Path(file.name).write_bytes(old.extractfile(file).read())
+
+
 def start():
     settings = dict(os.environ, ADMIN_NAME=ADMIN["name"], ADMIN_PASSWORD=ADMIN["password"])
     server = subprocess.Popen([os.environ["PROGRAM"]], env=settings, stdout=subprocess.PIPE)
@@ -20,9 +29,11 @@ def start():
     return server
 
 
-def call(path, status=200, body=None, content_type="application/json"):
+def call(path, status=200, body=None, content_type="application/json", key=None):
     request = urllib.request.Request(
         os.environ["URL"] + path, body, {**headers, "content-type": content_type})
+    if key:
+        request.add_header("idempotency-key", key)
     try:
         reply = opener.open(request, timeout=60)
     except urllib.error.HTTPError as refusal:
@@ -41,12 +52,12 @@ def log_in():
     headers["authorization"] = "Bearer " + post("/login", 200, ADMIN)["token"]
 
 
-def send_survey(pipeline, file, status=201, **settings):
+def send_survey(pipeline, file, status=201, key=None, **settings):
     fields = {"surveyed_on": "2026-06-01", "cycle_on_ms": 800, "cycle_off_ms": 200,
               "measured_on_ms": 801, "measured_off_ms": 199, **settings}
     part = '--cut\r\nContent-Disposition: form-data; name="{}"{}\r\n\r\n{}\r\n'.format
     form = "".join(part(name, "", value) for name, value in fields.items())
     form += part("readings", '; filename="day.csv"', file)
     body = (form + "--cut--\r\n").encode(errors="surrogateescape")
-    return json.loads(
-        call(f"/pipelines/{pipeline}/surveys", status, body, "multipart/form-data; boundary=cut"))
+    content_type = "multipart/form-data; boundary=cut"
+    return json.loads(call(f"/pipelines/{pipeline}/surveys", status, body, content_type, key))

@@ -5,22 +5,15 @@ Its pipeline has a survey of 2026-03-01 that fails at 2 m, and one of 2026-06-01
 and 3 m.
 """
 import json
-import os
-import pathlib
-import tarfile
 
-from service import call, log_in, send_survey, start
+from service import call, log_in, send_survey, start, unpack
 
 
 def listed(route, name, field):
     return [item[field] for item in json.loads(call(f"/pipelines/north/{route}"))[name]]
 
 
-with tarfile.open(pathlib.Path(__file__).with_name("data-before-max-step.tar.gz")) as old:
-    os.mkdir("data", 0o700)
-    for file in old:
-        pathlib.Path(file.name).write_bytes(old.extractfile(file).read())
-
+unpack("data-before-max-step.tar.gz")
 server = start()
 try:
     log_in()
