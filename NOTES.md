@@ -32,7 +32,9 @@ None.
     rounding is archived and judged just as it was written.
 14. An engineer's `Idempotency-Key` saves at most one survey, and `already_done` is said only of an
     upload that was saved.
-15. A station that passes on the numbers in its file also passes on those that are archived for it.
+15. A station that passes on the numbers in its file also passes on its archived numbers.
+16. An upgrade changes no list. So a stored survey stays as it is, even if it's in volts, or was
+    rounded before there was a rule 15.
 
 ## Other rules
 
@@ -82,8 +84,8 @@ The rest are the program's own:
   up to 100,000 km either way, and an on or off time up to an hour.
 - A form is refused if it has an unknown or repeated field, or only one of the two measured times.
 - A survey can't be dated a day that hasn't yet begun in any time zone.
-- Each upload is a new survey, numbered from 1 within its pipeline, even if its file was sent
-  before. To supply timing that was left out, upload the file again with the same date, and
+- Each upload that's saved is a new survey, numbered from 1 within its pipeline, even if its file was
+  sent before. To supply timing that was left out, upload the file again with the same date, and
   then that day's later files, in order.
 - An upload's `Idempotency-Key` never expires, though the owner asked only for a year. Uploads' keys
   are kept apart from those that are sent to the other routes, which last a day. A key that's blank

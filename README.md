@@ -204,12 +204,16 @@ step with its survey's timing, and that a number's digits are read, rounded and 
   the form, and a blank `max_step_m` is 5.
 - A file that's accepted has at least one reading, and no two at the same chainage. That each row
   becomes a reading with the right numbers is only tested.
+- In a file that's accepted, at most half of the readings have both on and off from -10 to 10 mV.
+  That no other file is refused as volts is only tested.
 - Saving a survey keeps its date, timing and `max_step_m`, puts each of its readings in the archive,
-  and archives nothing else. It's refused only for an unknown pipeline or a future date. Which dates
-  count as future is only tested.
+  and archives nothing else. It's refused exactly when its pipeline is unknown, its date is in the
+  future or its key is used. Which dates count as future is only tested.
+- Saving a survey uses up its key, if it has one. Reading that key from the request, and choosing
+  between `already_done` and `key_reused`, are only tested.
 - `replaced_count` counts just the readings that an upload took out of the profile, and
-  `outranked_count` just those of its own that didn't enter it. Putting the two counts in the reply
-  is only tested.
+  `outranked_count` just those of its own that didn't enter it. `replaced_dig_count` counts just the
+  replaced ones that had failed. Putting the three counts in the reply is only tested.
 
 **Stored data,** whichever route changes it
 
@@ -218,6 +222,7 @@ step with its survey's timing, and that a number's digits are read, rounded and 
 - The pipe that a survey is recorded as covering follows from its archived readings, by the rule under
   "Re-surveys" above. All of those readings lie between its `from_m` and `to_m`.
 - Only an admin withdraws a survey, and no withdrawal is undone.
+- A key is used up only along with a new survey, and is never forgotten or given to another.
 
 **Re-surveys**
 
@@ -251,8 +256,8 @@ step with its survey's timing, and that a number's digits are read, rounded and 
 ### Checked on every change
 
 A change isn't saved if it breaks one of these: the rules above on what's never changed, removed or
-added and on who withdraws, that a chainage's latest reading is an archived one, and that only a later
-survey or a withdrawal puts another in its place.
+added, on who withdraws and on keys, that a chainage's latest reading is an archived one, and that
+only a later survey or a withdrawal puts another in its place.
 
 ### Only tested
 
@@ -269,8 +274,12 @@ survey or a withdrawal puts another in its place.
   stranger, or to someone whose session has ended, depends on whether a survey was uploaded.
 - Which admins an admin can disable, and that a disabled one stays shut out after a restart.
 - That an acknowledged survey is kept whole through crashes, disk faults and uploads at the same time.
+- That a retry gets `already_done` and any other upload `key_reused`, after pauses of over a year,
+  withdrawals and power failures. Neither is said unless the key's survey was kept, even when uploads
+  race through crashes and disk faults.
 - Size. test/largest.py sends the built server its largest files, and test/ten_walks.py times it on a
   line with ten walks of 50,000 readings.
-- That data from before `max_step_m` opens with its lists unchanged (test/upgrade.py).
+- That earlier releases' data opens with its lists unchanged (test/upgrade.py and
+  test/upgrade_keys.py).
 
 NOTES.md has the open questions and the smaller rules.
