@@ -1,5 +1,5 @@
 // Rounds a station's potentials for the archive. Each goes to the nearest hundredth, unless that
-// would give the station a pass that rule 1 or 9 in NOTES.md denies to the numbers in its file, or
+// would give the station a pass that rule 1 or 2 in NOTES.md denies to the numbers in its file, or
 // lose it one that they earn.
 import ./criteria {
   Millivolts, Potential, Potentials, Timing, Verdict, highest_depolarized, instant_off_limit, judge,
@@ -24,7 +24,7 @@ spec fn is_next_to(stored: Potential, number: Logged) -> Bool {
   number.floor() <= stored.units <= number.ceiling()
 }
 
-// Rules 1 and 9, for the numbers in the file. Their limits are in hundredths here.
+// Rules 1 and 2, for the numbers in the file. Their limits are in hundredths here.
 spec fn LoggedPotentials.forbid(self, verdict: Verdict) -> Bool {
   verdict.outcome is :passed
     and (verdict.criterion is :instant_off_850_mv and @off.ceiling() > -850_00
