@@ -1,7 +1,5 @@
 // These tests run the real server on a simulated network, disk and clock.
-import csv
 import json
-import multipart
 import tasks
 import server/access_test { Customer }
 import server/request_search
@@ -10,26 +8,15 @@ import server/scenarios {
 }
 import server/two_worlds
 import ./model { Model, Peg, Walk, archive_fields, station_fields }
+import ./scenes/helpers {
+  Sent, answer_to, archive_of, chainages_of, counts_in, disable, figures_of, lines_of, listed_for,
+  log_in, logged_on, login_of, marks_of, new_engineer, odd_rows, pages_of, profile_of, register,
+  replaced_and_dig_counts, restart_for, sheet_lines, stations_of, survey_count, upload, walked,
+  with_depolarized, with_north, withdraw, work_of,
+}
 
-fn with_server(scene: fn()) {
+pub fn with_server(scene: fn()) {
   scenarios.run(main, settings: ["ADMIN_NAME=chief", "ADMIN_PASSWORD=chief password"], scene)
-}
-
-fn login_of(name: Str) -> Text {
-  json.object().put("name", name).put("password", "{name} password").finish()
-}
-
-fn log_in(name: Str) -> TestClient {
-  as_user(name).with_login(anonymous().post("/login", login_of(name)))
-}
-
-fn new_engineer(name: Str) -> TestClient {
-  expect log_in("chief").post("/engineers", login_of(name)).status() == 201
-  log_in(name)
-}
-
-fn register(engineer: TestClient, id: Str) -> Reply {
-  engineer.post("/pipelines", json.object().put("id", id).put("name", "The {id} line").finish())
 }
 
 // ## Accounts and pipelines
@@ -68,13 +55,6 @@ test "an engineer who's named by an email address can be disabled too" with scen
     expect ann.get("/pipelines").status() == 401
   })
 }
-
-// Restarts the server with this name in its settings.
-fn restart_for(admin: Str) {
-  start(["ADMIN_NAME={admin}", "ADMIN_PASSWORD={admin} password"])
-}
-
-fn disable(admin: TestClient, name: Str) -> Reply { admin.post("/engineers/{name}/disable", "") }
 
 test "a new admin can shut out an earlier one for good" with scenarios {
   with_server(() => {
@@ -191,47 +171,6 @@ test "an engineer can replace the password that the admin chose" with scenarios 
 }
 
 // ## Uploads
-
-// A scene starts on 2027-03-01, at 09:00 UTC.
-data Sent {
-  rows: Text,
-  file_fields: List<Text> = ["readings"],
-  file_name: Text = "day.csv",
-  columns: Text = "chainage_m,on_mv,off_mv",
-  pipeline: Text = "north",
-  day: Text = "2027-02-10",
-  cycle: Text = "cycle_on_ms=800 cycle_off_ms=200",
-  measured: Text = "measured_on_ms=801 measured_off_ms=199.5",
-  max_step_m: Text? = none,
-  key: Text? = none,
-}
-
-// `rows` has a space between the rows of the file, and a ~ for a space within one.
-fn upload(engineer: TestClient, sent: Sent) -> Reply {
-  fields = "surveyed_on={sent.day} {sent.cycle} {sent.measured}"
-  file = "{sent.columns}\n{sent.rows.replace(" ", "\n").replace("~", " ")}"
-  var parts = List<multipart.Part>()
-  for field in fields.words() {
-    (name, value) = field.cut('=')
-    parts.push(:field(name, value else ""))
-  }
-
-  if sent.max_step_m is some(step) { parts.push(:field("max_step_m", step)) }
-  for name in sent.file_fields { parts.push(:file(name, sent.file_name, "text/csv", file)) }
-  form = multipart.encode(parts) catch _ { panic("the names are plain") }
-  sender = sent.key.map(key => engineer.with_header("idempotency-key", key)) else engineer
-  sender.with_header("content-type", form.content_type)
-    .call_with_bytes("POST", "/pipelines/{sent.pipeline}/surveys", form.body)
-}
-
-// Runs a scene in which Ann has registered the pipeline "north".
-fn with_north(scene: fn(TestClient)) {
-  with_server(() => {
-    ann = new_engineer("ann")
-    expect register(ann, "north").status() == 201
-    scene(ann)
-  })
-}
 
 test "a survey is listed with its timing, its extent and who sent it" with scenarios {
   with_north(ann => {
@@ -357,22 +296,6 @@ test "a survey may be dated tomorrow once that day has begun somewhere" with sce
 
 // ## Profiles
 
-// One line for each item of a reply's list, made of the fields that are named.
-fn lines_of(reply: Reply, list: Str, fields: Str) -> List<Text> {
-  expect reply.status() == 200
-  List.filled_by(reply.int_at("{list}.size"), i => {
-    fields.words().map(field => reply.json_at("{list}.{i}.{field}").replace(`"`, "")).join(" ")
-  })
-}
-
-fn profile_of(engineer: TestClient, query: Str = "") -> List<Text> {
-  lines_of(
-    engineer.get("/pipelines/north/profile?{query}"),
-    "stations",
-    "chainage_m verdict survey",
-  )
-}
-
 test "each station has its readings, a verdict and the criterion" with scenarios {
   with_north(ann => {
     _ = upload(ann, Sent { rows: "10,-1100,-850 2.5,-1300,-849.99" })
@@ -427,10 +350,6 @@ test "a long profile is compressed for a client that accepts it" with scenarios 
 
 // ## The work list
 
-fn work_of(engineer: TestClient, query: Str = "") -> List<Text> {
-  lines_of(engineer.get("/pipelines/north/work-list?{query}"), "stations", "chainage_m action")
-}
-
 test "failed stations are listed for digging, and unverified ones for a repeat" with scenarios {
   with_north(ann => {
     _ = upload(ann, Sent { rows: "0,-1100,-900 2,-1100,-800 6,-1100,-900 8,-900,-700" })
@@ -455,11 +374,6 @@ test "a spot check settles just the stations that it measured again" with scenar
 
 // ## Sheets
 
-fn sheet_lines(reply: Reply) -> List<Text> {
-  expect reply.status() == 200 and reply.header("content-type").starts_with("text/csv")
-  csv.rows(reply.body, ',').map(row => row.join(","))
-}
-
 test "verdicts and the dig list are exported as CSV" with scenarios {
   with_north(ann => {
     _ = upload(ann, Sent { rows: "0,-1100,-900 2.5,-1100,-800" })
@@ -483,11 +397,6 @@ test "verdicts and the dig list are exported as CSV" with scenarios {
 }
 
 // ## The archive
-
-fn archive_of(engineer: TestClient, query: Str = "") -> List<Text> {
-  reply = engineer.get("/pipelines/north/archive?{query}")
-  lines_of(reply, "readings", "chainage_m off_mv survey status")
-}
 
 test "replaced readings stay in the archive, by chainage and then by date" with scenarios {
   with_north(ann => {
@@ -524,8 +433,6 @@ test "no list answers a mistaken request with nothing to do" with scenarios {
 
 // ## Polarization
 
-const with_depolarized = "chainage_m,on_mv,off_mv,depolarized_mv"
-
 test "a depolarized reading and its verdict reach every reply" with scenarios {
   with_north(ann => {
     rows = "0,-900,-750,-650 1,-900,-749.99,-650 2,-900,-750, 3,-1100,-860,-800"
@@ -556,19 +463,6 @@ test "a depolarized reading and its verdict reach every reply" with scenarios {
 }
 
 // ## Readings that can't be right
-
-const odd_rows =
-  "10,-9999,-9999, 11,-3200,-3000, 12,-3200,-3000.01, 13,-880,-900, 14,-879.99,-900, "
-    + "15,-600,-700, 16,-600,-700,-550 17,-900,-700,-200 18,-900,-700,-199.99"
-
-// The chainages on the list for this action, which have to be the same in JSON and in CSV.
-fn listed_for(engineer: TestClient, action: Str) -> Text {
-  list = engineer.get("/pipelines/north/work-list?action={action}")
-  sheet = engineer.get("/pipelines/north/work-list.csv?action={action}")
-  chainages = lines_of(list, "stations", "chainage_m")
-  expect sheet_lines(sheet)[1..].map(line => copy line.cut(',').0) == chainages
-  chainages.join(" ")
-}
 
 test "a station that would pass on impossible figures is listed for a repeat" with scenarios {
   with_north(ann => {
@@ -637,18 +531,6 @@ test "an unverified survey outranks an earlier walk, until it's withdrawn" with 
 }
 
 // ## Pages
-
-// Follows a list's cursors to its end, and returns each page's lines. `path` has a query.
-fn pages_of(engineer: TestClient, path: Str, list: Str, fields: Str) -> List<List<Text>> {
-  var pages = List<List<Text>>(), cursor = ""
-  loop {
-    reply = engineer.get("{path}&cursor={cursor}")
-    pages.push(lines_of(reply, list, fields))
-    if reply.json_at("next") == "null" { return pages }
-    expect reply.text_at("next") != cursor
-    cursor = reply.text_at("next")
-  }
-}
 
 test "the pipelines are read in pages, by id" with scenarios {
   with_north(ann => {
@@ -765,10 +647,6 @@ test "a cursor that isn't this list's gets the first page, and hides no station"
 
 // ## Withdrawals
 
-fn withdraw(admin: TestClient, number: Int) -> Reply {
-  admin.post("/pipelines/north/surveys/{number}/withdraw", `{"reason":"It was the south line."}`)
-}
-
 test "withdrawing a mistaken survey brings back the readings that it hid" with scenarios {
   with_north(ann => {
     _ = upload(ann, Sent { rows: "0,-900,-700" })
@@ -791,30 +669,6 @@ test "withdrawing a mistaken survey brings back the readings that it hid" with s
 }
 
 // ## Re-surveys
-
-// A survey with a reading for each word, such as F2.5. P passes, F fails and X is suspect.
-fn walked(day: Str, readings: Str) -> Sent {
-  rows = readings.words().map(word => match word[0] {
-    'P' => "{word[1..]},-1100,-900"
-    'F' => "{word[1..]},-900,-700"
-    else => "{word[1..]},-9999,-9999"
-  })
-
-  Sent { rows: rows.join(" "), day, measured: "measured_on_ms=800 measured_off_ms=200" }
-}
-
-// The profile's chainages, which have to be the same in JSON and in CSV.
-fn chainages_of(engineer: TestClient) -> Text {
-  chainages = lines_of(engineer.get("/pipelines/north/profile"), "stations", "chainage_m")
-  sheet = engineer.get("/pipelines/north/verdicts.csv")
-  expect sheet_lines(sheet)[1..].map(line => copy line.cut(',').0) == chainages
-  chainages.join(" ")
-}
-
-fn marks_of(engineer: TestClient, survey: Int) -> List<Text> {
-  reply = engineer.get("/pipelines/north/archive?survey={survey}")
-  lines_of(reply, "readings", "chainage_m status replaced_by")
-}
 
 test "a re-survey replaces the stretch that it walked, until it's withdrawn" with scenarios {
   with_north(ann => {
@@ -870,10 +724,6 @@ test "a re-survey replaces the stretch that it walked, until it's withdrawn" wit
   })
 }
 
-fn replaced_and_dig_counts(created: Reply) -> (Int, Int) {
-  (created.int_at("replaced_count"), created.int_at("replaced_dig_count"))
-}
-
 test "an upload's reply counts the readings that it took off the dig list" with scenarios {
   with_north(ann => {
     morning = walked("2026-08-01", "P10 P12.5 P15")
@@ -927,29 +777,6 @@ test "a reading's replacement is found among a hundred surveys" with scenarios {
 }
 
 // ## Rounding
-
-fn logged_on(day: Str, rows: Str) -> Sent {
-  Sent { rows, day, measured: "measured_on_ms=800 measured_off_ms=200" }
-}
-
-// The counts of rounded rows and of replaced readings, in the reply to an upload that's accepted.
-fn counts_in(created: Reply) -> (Int, Int) {
-  expect created.status() == 201
-  (created.int_at("rounded_count"), created.int_at("replaced_count"))
-}
-
-// The profile, which has to be the same in JSON and in CSV.
-fn stations_of(engineer: TestClient) -> List<Text> {
-  stations = lines_of(engineer.get("/pipelines/north/profile"), "stations", station_fields)
-  expect sheet_lines(engineer.get("/pipelines/north/verdicts.csv"))[1..]
-    == stations.map(line => line.replace("null", "").replace(" ", ","))
-  stations
-}
-
-fn figures_of(engineer: TestClient, survey: Int) -> List<Text> {
-  reply = engineer.get("/pipelines/north/archive?survey={survey}")
-  lines_of(reply, "readings", "chainage_m on_mv off_mv")
-}
 
 test "a logger's decimals are rounded, and the reply counts the rows" with scenarios {
   with_north(ann => {
@@ -1040,17 +867,6 @@ test "a station with a full 100 mV of polarization keeps its pass once it's roun
 }
 
 // ## Retries
-
-// An upload's status, and then its survey's number or its error's code.
-fn answer_to(engineer: TestClient, sent: Sent) -> Text {
-  reply = upload(engineer, sent)
-  detail = if reply.status() == 201 { reply.json_at("number") } else { reply.text_at("error") }
-  "{reply.status()} {detail}"
-}
-
-fn survey_count(engineer: TestClient, pipeline: Str = "north") -> Int {
-  engineer.get("/pipelines/{pipeline}/surveys").int_at("surveys.size")
-}
 
 test "a late retry saves nothing, and so hides no failure that was found since" with scenarios {
   with_north(ann => {
