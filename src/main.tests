@@ -9,10 +9,10 @@ import server/scenarios {
 import server/two_worlds
 import ./model { Model, Peg, Walk, archive_fields, station_fields }
 import ./scenes/helpers {
-  Sent, answer_to, archive_of, chainages_of, counts_in, disable, figures_of, lines_of, listed_for,
-  log_in, logged_on, login_of, marks_of, new_engineer, odd_rows, pages_of, profile_of, register,
-  replaced_and_dig_counts, restart_for, sheet_lines, stations_of, survey_count, upload, walked,
-  with_depolarized, with_north, withdraw, work_of,
+  Sent, answer_to, archive_of, chainages_in, Counts, StationList, as_sheet_lines, stations_in,
+  counts_in, disable, lines_of, log_in, login_of, new_engineer, odd_rows, pages_of, profile_of,
+  register, restart_for, sheet_lines, survey_count, upload, walked, with_depolarized, with_north,
+  withdraw, work_of,
 }
 
 pub fn with_server(scene: fn()) {
@@ -249,7 +249,7 @@ test "a bad upload is refused, and none of it is kept" with scenarios {
     expect upload(ann, Sent { ..good, pipeline: "south" }).status() == 404
     expect upload(anonymous(), good).status() == 401
     expect ann.post("/pipelines/north/surveys", `{}`).status() == 415
-    expect ann.get("/pipelines/north/surveys").int_at("surveys.size") == 0
+    expect survey_count(ann) == 0
   })
 }
 
@@ -263,7 +263,7 @@ test "a file whose remark runs over several lines is refused, and isn't kept" wi
       expect refusal.status() == 400 and refusal.contains("line 2")
     }
 
-    expect ann.get("/pipelines/north/surveys").int_at("surveys.size") == 0
+    expect survey_count(ann) == 0
   })
 }
 
@@ -277,7 +277,7 @@ test "an upload reads depolarised_mv, and names the columns that it ignored" wit
     expect created.status() == 201 and created.int_at("reading_count") == 2
     expect created.int_at("outranked_count") == 0
     expect created.json_at("ignored_columns") == `["Remark","gps"]`
-    expect lines_of(ann.get("/pipelines/north/profile"), "stations", "verdict criterion")
+    expect stations_in(ann, :profile, "verdict criterion")
       == ["passed polarization_100_mv", "passed instant_off_850_mv"]
 
     both = Sent { columns: "{with_depolarized},depolarised_mv", rows: "5,-900,-700,-550,-550" }
@@ -300,8 +300,7 @@ test "each station has its readings, a verdict and the criterion" with scenarios
   with_north(ann => {
     _ = upload(ann, Sent { rows: "10,-1100,-850 2.5,-1300,-849.99" })
     _ = upload(ann, Sent { rows: "12,-1200,-1000", measured: "" })
-    reply = ann.get("/pipelines/north/profile")
-    expect lines_of(reply, "stations", "chainage_m on_mv off_mv verdict criterion timing action")
+    expect stations_in(ann, :profile, "chainage_m on_mv off_mv verdict criterion timing action")
       == [
         "2.50 -1300.00 -849.99 failed instant_off_850_mv verified dig",
         "10.00 -1100.00 -850.00 passed instant_off_850_mv verified null",
@@ -449,10 +448,9 @@ test "a depolarized reading and its verdict reach every reply" with scenarios {
       "4.00 -750.00 -500.00 unverified instant_off_850_mv repeat",
     ]
     fields = "chainage_m off_mv depolarized_mv verdict criterion action"
-    expect lines_of(ann.get("/pipelines/north/profile"), "stations", fields) == stations
-    expect lines_of(ann.get("/pipelines/north/work-list"), "stations", fields)
-      == [stations[1], stations[2], stations[4]]
-    expect lines_of(ann.get("/pipelines/north/archive"), "readings", "depolarized_mv")
+    expect stations_in(ann, :profile, fields) == stations
+    expect stations_in(ann, :work, fields) == [stations[1], stations[2], stations[4]]
+    expect archive_of(ann, fields: "depolarized_mv")
       == ["-650.00", "-650.00", "null", "-800.00", "-500.00"]
 
     passed = "0.00,-900.00,-750.00,-650.00,passed,polarization_100_mv,verified,,1,2027-02-10"
@@ -467,12 +465,12 @@ test "a depolarized reading and its verdict reach every reply" with scenarios {
 test "a station that would pass on impossible figures is listed for a repeat" with scenarios {
   with_north(ann => {
     expect upload(ann, Sent { rows: odd_rows, columns: with_depolarized }).status() == 201
-    expect listed_for(ann, "repeat") == "10.00 12.00 14.00 16.00"
-    expect listed_for(ann, "dig") == "15.00 18.00"
+    expect chainages_in(ann, :repeat) == "10.00 12.00 14.00 16.00"
+    expect chainages_in(ann, :dig) == "15.00 18.00"
 
     expect upload(ann, Sent { rows: "20,-9999,-9999", measured: "" }).status() == 201
     fields = "chainage_m verdict criterion action"
-    expect lines_of(ann.get("/pipelines/north/profile"), "stations", fields) == [
+    expect stations_in(ann, :profile, fields) == [
       "10.00 suspect instant_off_850_mv repeat",
       "11.00 passed instant_off_850_mv null",
       "12.00 suspect instant_off_850_mv repeat",
@@ -491,15 +489,15 @@ test "a station that would pass on impossible figures is listed for a repeat" wi
 test "a file in volts is refused, and puts no station on the dig list" with scenarios {
   with_north(ann => {
     for rows in ["0,-1.104,-0.912 2.5,-1.05,-0.701 5,-9999,-9999", "0,-10.004,10"] {
-      refusal = upload(ann, logged_on("2026-08-01", rows))
+      refusal = upload(ann, walked("2026-08-01", rows))
       expect refusal.status() == 400
       expect refusal.text_at("message")
         == "the potentials look like volts, and must be in millivolts"
     }
 
-    expect answer_to(ann, logged_on("2026-08-01", "0,-10.005,-5")) == "201 1"
-    expect answer_to(ann, logged_on("2026-08-01", "0,-1100,-900 2.5,0,0")) == "201 2"
-    expect listed_for(ann, "dig") == "2.50"
+    expect answer_to(ann, walked("2026-08-01", "0,-10.005,-5")) == "201 1"
+    expect answer_to(ann, walked("2026-08-01", "0,-1100,-900 2.5,0,0")) == "201 2"
+    expect chainages_in(ann, :dig) == "2.50"
   })
 }
 
@@ -514,10 +512,10 @@ test "an upload's reply counts the readings that lost to a later walk" with scen
     early = upload(ann, Sent { rows, day: "2026-01-05" })
     expect early.status() == 201 and early.int_at("outranked_count") == 2
     expect early.json_at("ignored_columns") == "[]"
-    expect listed_for(ann, "dig") == "15.00 18.00 30.00"
+    expect chainages_in(ann, :dig) == "15.00 18.00 30.00"
 
     expect upload(ann, Sent { rows, day: "2026-06-01" }).int_at("outranked_count") == 0
-    expect listed_for(ann, "dig") == "1.00 2.00 15.00 18.00 30.00"
+    expect chainages_in(ann, :dig) == "1.00 2.00 15.00 18.00 30.00"
   })
 }
 
@@ -670,14 +668,16 @@ test "withdrawing a mistaken survey brings back the readings that it hid" with s
 
 // ## Re-surveys
 
+const marks = "chainage_m status replaced_by"
+
 test "a re-survey replaces the stretch that it walked, until it's withdrawn" with scenarios {
   with_north(ann => {
     first = upload(ann, walked("2026-03-01", "F0 F2 F4 F6 F10 F14 F20 F30"))
     expect first.json_at("max_step_m") == "5.00" and first.int_at("replaced_count") == 0
     expect upload(ann, walked("2026-06-01", "P1 P4 P9 P14.01 P19")).int_at("replaced_count") == 3
-    expect chainages_of(ann) == "0.00 1.00 4.00 9.00 10.00 14.00 14.01 19.00 20.00 30.00"
-    expect listed_for(ann, "dig") == "0.00 10.00 14.00 20.00 30.00"
-    expect marks_of(ann, 1) == [
+    expect chainages_in(ann, :profile) == "0.00 1.00 4.00 9.00 10.00 14.00 14.01 19.00 20.00 30.00"
+    expect chainages_in(ann, :dig) == "0.00 10.00 14.00 20.00 30.00"
+    expect archive_of(ann, "survey=1", marks) == [
       "0.00 current null", "2.00 replaced 2", "4.00 replaced 2", "6.00 replaced 2",
       "10.00 current null", "14.00 current null", "20.00 current null", "30.00 current null",
     ]
@@ -686,36 +686,38 @@ test "a re-survey replaces the stretch that it walked, until it's withdrawn" wit
     untimed = upload(ann, Sent { ..walked("2026-06-02", "P19 P21"), measured: "" })
     spot_check = upload(ann, Sent { ..walked("2026-06-02", "P29 P31"), max_step_m: "0" })
     expect untimed.int_at("replaced_count") == 1 and spot_check.int_at("replaced_count") == 0
-    expect listed_for(ann, "dig") == "0.00 10.00 14.00 20.00 30.00"
-    expect listed_for(ann, "repeat") == "19.00 21.00"
+    expect chainages_in(ann, :dig) == "0.00 10.00 14.00 20.00 30.00"
+    expect chainages_in(ann, :repeat) == "19.00 21.00"
 
     // A suspect reading neither breaks a step nor bridges one.
     patchy = upload(ann, walked("2026-06-03", "P9.5 X11 P13 X15 P18.5"))
     expect patchy.int_at("replaced_count") == 1
-    expect listed_for(ann, "dig") == "0.00 14.00 20.00 30.00"
-    expect listed_for(ann, "repeat") == "11.00 15.00 19.00 21.00"
+    expect chainages_in(ann, :dig) == "0.00 14.00 20.00 30.00"
+    expect chainages_in(ann, :repeat) == "11.00 15.00 19.00 21.00"
 
     // A late upload covers what was walked before it, even with readings that are replaced.
     late = upload(ann, Sent { ..walked("2026-04-01", "F3 F12 F22"), max_step_m: "10" })
     expect late.int_at("outranked_count") == 2 and late.int_at("replaced_count") == 2
-    expect listed_for(ann, "dig") == "0.00 22.00 30.00"
-    expect marks_of(ann, 6) == ["3.00 replaced 2", "12.00 replaced 5", "22.00 current null"]
-    expect marks_of(ann, 1) == [
+    expect chainages_in(ann, :dig) == "0.00 22.00 30.00"
+    expect archive_of(ann, "survey=6", marks)
+      == ["3.00 replaced 2", "12.00 replaced 5", "22.00 current null"]
+    expect archive_of(ann, "survey=1", marks) == [
       "0.00 current null", "2.00 replaced 2", "4.00 replaced 6", "6.00 replaced 6",
       "10.00 replaced 6", "14.00 replaced 6", "20.00 replaced 6", "30.00 current null",
     ]
 
     chief = log_in("chief")
     expect withdraw(chief, 2).status() == 200
-    expect listed_for(ann, "dig") == "0.00 2.00 3.00 22.00 30.00"
+    expect chainages_in(ann, :dig) == "0.00 2.00 3.00 22.00 30.00"
     expect withdraw(chief, 6).status() == 200
 
     for _ in 0..2 {
-      expect listed_for(ann, "dig") == "0.00 2.00 4.00 6.00 14.00 20.00 30.00"
-      expect marks_of(ann, 1).filter(mark => not mark.ends_with("current null"))
+      expect chainages_in(ann, :dig) == "0.00 2.00 4.00 6.00 14.00 20.00 30.00"
+      expect archive_of(ann, "survey=1", marks).filter(mark => not mark.ends_with("current null"))
         == ["10.00 replaced 5"]
-      expect (marks_of(ann, 2) + marks_of(ann, 6)).count(mark => mark.ends_with("withdrawn null"))
-        == 8
+      expect (archive_of(ann, "survey=2", marks) + archive_of(ann, "survey=6", marks)).count(
+        mark => mark.ends_with("withdrawn null")
+      ) == 8
       expect lines_of(ann.get("/pipelines/north/surveys"), "surveys", "max_step_m")
         == ["5.00", "5.00", "5.00", "0.00", "5.00", "10.00"]
       power_loss()
@@ -727,22 +729,22 @@ test "a re-survey replaces the stretch that it walked, until it's withdrawn" wit
 test "an upload's reply counts the readings that it took off the dig list" with scenarios {
   with_north(ann => {
     morning = walked("2026-08-01", "P10 P12.5 P15")
-    spot_check = Sent { ..logged_on("2026-08-01", "11,-1100,-700"), max_step_m: "0" }
-    expect replaced_and_dig_counts(upload(ann, Sent { ..morning, measured: "" })) == (0, 0)
-    expect replaced_and_dig_counts(upload(ann, spot_check)) == (0, 0)
-    expect replaced_and_dig_counts(upload(ann, morning)) == (4, 1)
-    expect listed_for(ann, "dig") == ""
-    expect replaced_and_dig_counts(upload(ann, spot_check)) == (0, 0)
-    expect listed_for(ann, "dig") == "11.00"
+    spot_check = Sent { ..walked("2026-08-01", "11,-1100,-700"), max_step_m: "0" }
+    expect counts_in(upload(ann, Sent { ..morning, measured: "" })) == Counts {}
+    expect counts_in(upload(ann, spot_check)) == Counts {}
+    expect counts_in(upload(ann, morning)) == Counts { replaced: 4, replaced_dig: 1 }
+    expect chainages_in(ann, :dig) == ""
+    expect counts_in(upload(ann, spot_check)) == Counts {}
+    expect chainages_in(ann, :dig) == "11.00"
 
-    early = upload(ann, walked("2026-07-01", "P11"))
-    expect early.int_at("outranked_count") == 1 and replaced_and_dig_counts(early) == (0, 0)
+    expect counts_in(upload(ann, walked("2026-07-01", "P11"))) == Counts { outranked: 1 }
 
     // It's counted whatever replaces it.
-    expect replaced_and_dig_counts(upload(ann, logged_on("2026-08-01", "11,-1100,-710"))) == (1, 1)
-    expect listed_for(ann, "dig") == "11.00"
-    expect replaced_and_dig_counts(upload(ann, walked("2026-08-01", "X11"))) == (1, 1)
-    expect listed_for(ann, "dig") == "" and listed_for(ann, "repeat") == "11.00"
+    one_dig = Counts { replaced: 1, replaced_dig: 1 }
+    expect counts_in(upload(ann, walked("2026-08-01", "11,-1100,-710"))) == one_dig
+    expect chainages_in(ann, :dig) == "11.00"
+    expect counts_in(upload(ann, walked("2026-08-01", "X11"))) == one_dig
+    expect chainages_in(ann, :dig) == "" and chainages_in(ann, :repeat) == "11.00"
   })
 }
 
@@ -758,54 +760,56 @@ test "a reading's replacement is found among a hundred surveys" with scenarios {
 
     var current = List<Int>()
     for survey in surveys {
-      var marks = List<Text>()
+      var expected = List<Text>()
       for at in [survey.2, survey.3] {
         replacing = surveys.filter(other => other > survey and other.2 <= at <= other.3)
         if replacing.min() is some(first) {
-          marks.push("{at}.00 replaced {first.1}")
+          expected.push("{at}.00 replaced {first.1}")
         } else {
-          marks.push("{at}.00 current null")
+          expected.push("{at}.00 current null")
           current.push(at)
         }
       }
 
-      expect marks_of(ann, survey.1) == marks
+      expect archive_of(ann, "survey={survey.1}", marks) == expected
     }
 
-    expect listed_for(ann, "dig") == current.sorted().map(at => "{at}.00").join(" ")
+    expect chainages_in(ann, :dig) == current.sorted().map(at => "{at}.00").join(" ")
   })
 }
 
 // ## Rounding
 
+const figures = "chainage_m on_mv off_mv"
+
 test "a logger's decimals are rounded, and the reply counts the rows" with scenarios {
   with_north(ann => {
     in_feet = upload(
       ann,
-      logged_on(
+      walked(
         "2026-07-01",
         "0,-1100,-900 0.762,-1104.126,-912.3333 1.524,-950.5,-701.999 2.2860000000000005,-1100,-900",
       ),
     )
-    expect counts_in(in_feet) == (3, 0)
+    expect counts_in(in_feet) == Counts { rounded: 3 }
     expect in_feet.int_at("reading_count") == 4 and in_feet.json_at("to_m") == "2.29"
-    expect chainages_of(ann) == "0.00 0.76 1.52 2.29"
-    expect stations_of(ann)[1].starts_with("0.76 -1104.13 -912.33 null passed")
-    expect stations_of(ann)[2].starts_with("1.52 -950.50 -702.00 null failed")
-    expect listed_for(ann, "dig") == "1.52"
+    expect chainages_in(ann, :profile) == "0.00 0.76 1.52 2.29"
+    expect stations_in(ann, :profile)[1].starts_with("0.76 -1104.13 -912.33 null passed")
+    expect stations_in(ann, :profile)[2].starts_with("1.52 -950.50 -702.00 null failed")
+    expect chainages_in(ann, :dig) == "1.52"
 
     halves = "-1.005,-1100.005,-912.335 11.005,-1100.004,-900.994999 20.500,-1100.000,-900.0"
-    expect counts_in(upload(ann, logged_on("2026-07-02", halves))) == (2, 0)
-    expect figures_of(ann, 2)
+    expect counts_in(upload(ann, walked("2026-07-02", halves))) == Counts { rounded: 2 }
+    expect archive_of(ann, "survey=2", figures)
       == ["-1.01 -1100.01 -912.34", "11.01 -1100.00 -900.99", "20.50 -1100.00 -900.00"]
 
     located =
-      logged_on("2026-07-03", "1.5249,-950,-780.126,-600.554,51.123456 30,-1100,-900,,51.123457")
+      walked("2026-07-03", "1.5249,-950,-780.126,-600.554,51.123456 30,-1100,-900,,51.123457")
     expect counts_in(upload(ann, Sent { ..located, columns: "{with_depolarized},latitude" }))
-      == (1, 1)
-    expect stations_of(ann)[3]
+      == Counts { rounded: 1, replaced: 1, replaced_dig: 1 }
+    expect stations_in(ann, :profile)[3]
       .starts_with("1.52 -950.00 -780.13 -600.55 passed polarization_100_mv")
-    expect listed_for(ann, "dig") == ""
+    expect chainages_in(ann, :dig) == ""
 
     twice = upload(ann, Sent { rows: "40.001,-1100,-900 41,-1100,-900 39.996,-1100,-900" })
     expect twice.status() == 400 and twice.contains("lines 2 and 4")
@@ -817,11 +821,12 @@ test "a logger's decimals are rounded, and the reply counts the rows" with scena
       expect refusal.status() == 400 and refusal.text_at("field") == field
     }
 
-    expect ann.get("/pipelines/north/surveys").int_at("surveys.size") == 3
+    expect survey_count(ann) == 3
 
-    long = logged_on("2026-07-04", "-0.004,-1100,-950 50.{"9".repeat(60)},-1100,-950")
-    expect counts_in(upload(ann, long)) == (2, 1)
-    expect figures_of(ann, 4) == ["0.00 -1100.00 -950.00", "51.00 -1100.00 -950.00"]
+    long = walked("2026-07-04", "-0.004,-1100,-950 50.{"9".repeat(60)},-1100,-950")
+    expect counts_in(upload(ann, long)) == Counts { rounded: 2, replaced: 1 }
+    expect archive_of(ann, "survey=4", figures)
+      == ["0.00 -1100.00 -950.00", "51.00 -1100.00 -950.00"]
 
     // Only a file's numbers are rounded.
     timed = upload(ann, Sent { ..long, measured: "measured_on_ms=800.001 measured_off_ms=200" })
@@ -831,8 +836,8 @@ test "a logger's decimals are rounded, and the reply counts the rows" with scena
 
     kill()
     start([])
-    expect chainages_of(ann) == "-1.01 0.00 0.76 1.52 2.29 11.01 20.50 30.00 51.00"
-    expect stations_of(ann).all(station => station.contains(" passed "))
+    expect chainages_in(ann, :profile) == "-1.01 0.00 0.76 1.52 2.29 11.01 20.50 30.00 51.00"
+    expect stations_in(ann, :profile).all(station => station.contains(" passed "))
   })
 }
 
@@ -841,9 +846,9 @@ test "a station that only just misses a limit is still on a work list once it's 
   with_north(ann => {
     _ = upload(ann, Sent { rows: "1,-1100,-849.996 2,-3200,-3000.004 3,-879.996,-900" })
     _ = upload(ann, Sent { rows: "4,-1100,-849.996", measured: "" })
-    expect listed_for(ann, "dig") == "1.00"
-    expect listed_for(ann, "repeat") == "2.00 3.00 4.00"
-    expect lines_of(ann.get("/pipelines/north/archive"), "readings", "on_mv off_mv")
+    expect chainages_in(ann, :dig) == "1.00"
+    expect chainages_in(ann, :repeat) == "2.00 3.00 4.00"
+    expect archive_of(ann, fields: "on_mv off_mv")
       == ["-1100.00 -849.99", "-3200.00 -3000.01", "-879.99 -900.00", "-1100.00 -850.00"]
   })
 }
@@ -853,16 +858,16 @@ test "a station with a full 100 mV of polarization keeps its pass once it's roun
   with_north(ann => {
     rows = "0,-1100,-849.996,-749.996 1,-1100,-849.9999,-749.9968 2,-1100,-849.986,-749.986 "
       + "3,-1100,-849.996,-750 4,-1100,-849.996,-700.004"
-    _ = upload(ann, Sent { ..logged_on("2026-08-01", rows), columns: with_depolarized })
+    _ = upload(ann, Sent { ..walked("2026-08-01", rows), columns: with_depolarized })
     fields = "off_mv depolarized_mv verdict criterion"
-    expect lines_of(ann.get("/pipelines/north/profile"), "stations", fields) == [
+    expect stations_in(ann, :profile, fields) == [
       "-849.99 -749.99 passed polarization_100_mv",
       "-849.99 -749.99 passed polarization_100_mv",
       "-849.99 -749.99 passed polarization_100_mv",
       "-849.99 -750.00 failed polarization_100_mv",
       "-849.99 -700.00 passed polarization_100_mv",
     ]
-    expect listed_for(ann, "dig") == "3.00"
+    expect chainages_in(ann, :dig) == "3.00"
   })
 }
 
@@ -870,9 +875,9 @@ test "a station with a full 100 mV of polarization keeps its pass once it's roun
 
 test "a late retry saves nothing, and so hides no failure that was found since" with scenarios {
   with_north(ann => {
-    first = Sent { ..logged_on("2026-08-01", "10,-1100,-900"), key: "k1" }
+    first = Sent { ..walked("2026-08-01", "10,-1100,-900"), key: "k1" }
     expect answer_to(ann, first) == "201 1"
-    expect answer_to(ann, logged_on("2026-08-01", "10,-1100,-700")) == "201 2"
+    expect answer_to(ann, walked("2026-08-01", "10,-1100,-700")) == "201 2"
 
     wait(25h)
     expect answer_to(ann, first) == "409 already_done"
@@ -883,7 +888,7 @@ test "a late retry saves nothing, and so hides no failure that was found since" 
     start([])
     ann_later = log_in("ann")
     expect answer_to(ann_later, first) == "409 already_done"
-    expect survey_count(ann_later) == 2 and listed_for(ann_later, "dig") == "10.00"
+    expect survey_count(ann_later) == 2 and chainages_in(ann_later, :dig) == "10.00"
   })
 }
 
@@ -891,10 +896,10 @@ test "a late retry saves nothing, and so hides no failure that was found since" 
 test "another upload under a used key is told that it wasn't saved" with scenarios {
   with_north(ann => {
     expect register(ann, "feet").status() == 201
-    first = Sent { ..logged_on("2026-08-01", "10,-1100,-900"), key: "k1" }
+    first = Sent { ..walked("2026-08-01", "10,-1100,-900"), key: "k1" }
     other_file = Sent { ..first, rows: "20,-1100,-700" }
     expect answer_to(ann, first) == "201 1"
-    expect answer_to(ann, logged_on("2026-08-01", "10,-1100,-700")) == "201 2"
+    expect answer_to(ann, walked("2026-08-01", "10,-1100,-700")) == "201 2"
 
     expect answer_to(ann, first) == "409 already_done"
     for other in [
@@ -1088,20 +1093,21 @@ fn expect_pages(pages: [List<Text>], lines: [Text], limit: SmallPage) {
   expect pages == if lines.is_empty() { [[]] } else { lines.chunks(limit).map(page => copy page) }
 }
 
+table verdicts_in(list: StationList) -> Str {
+  :profile => "passed suspect failed unverified"
+  :work    => "suspect failed unverified"
+  :dig     => "failed"
+  :repeat  => "suspect unverified"
+}
+
 fn expect_same_lists(ann: TestClient, model: Model, pipeline: Str, asked: Asked) {
   (from, to) = (min(asked.ends.0, asked.ends.1), max(asked.ends.0, asked.ends.1))
   (at, stretch) = ("/pipelines/{pipeline}", "from_m={from}&to_m={to}")
-  for (list, sheet, verdicts) in [
-    ("profile?", "verdicts.csv?", "passed suspect failed unverified"),
-    ("work-list?", "work-list.csv?", "suspect failed unverified"),
-    ("work-list?action=dig&", "work-list.csv?action=dig&", "failed"),
-    ("work-list?action=repeat&", "work-list.csv?action=repeat&", "suspect unverified"),
-  ] {
-    lines = model.stations(pipeline, from, to, verdicts)
-    pages = pages_of(ann, "{at}/{list}{stretch}&limit={asked.limit}", "stations", station_fields)
-    expect_pages(pages, lines, asked.limit)
-    expect sheet_lines(ann.get("{at}/{sheet}{stretch}"))[1..]
-      == lines.map(line => line.replace("null", "").replace(" ", ","))
+  for list in StationList.all {
+    lines = model.stations(pipeline, from, to, verdicts_in(list))
+    path = "{at}/{list.pages}{stretch}&limit={asked.limit}"
+    expect_pages(pages_of(ann, path, "stations", station_fields), lines, asked.limit)
+    expect sheet_lines(ann.get("{at}/{list.sheet}{stretch}"))[1..] == as_sheet_lines(lines)
   }
 
   for survey in 0..=model.survey_count(pipeline) {
@@ -1124,10 +1130,12 @@ test "every list and sheet agrees with a plain model" (steps: Steps, asked: Aske
           before = copy model
           created = upload(ann, sent_for(walk))
           expect created.int_at("number") == model.add(walk)
-          expect created.int_at("outranked_count") == model.outranked_count()
           replaced = model.replaced_actions(before, walk.pipeline())
-          expect replaced_and_dig_counts(created)
-            == (replaced.size, replaced.count(it => it == "dig"))
+          expect counts_in(created) == Counts {
+            outranked: model.outranked_count(),
+            replaced: replaced.size,
+            replaced_dig: replaced.count(it => it == "dig"),
+          }
         }
         :add_bad_file(walk) => {
           twice = (walk.rows() + walk.rows()).join(" ")
@@ -1170,7 +1178,7 @@ test "overlapping uploads and a withdrawal give one profile, in any order" with 
     }))
 
     expect statuses.sorted() == [200, 201, 201, 201, 409]
-    expect lines_of(ann.get("/pipelines/north/profile"), "stations", "chainage_m off_mv")
+    expect stations_in(ann, :profile, "chainage_m off_mv")
       == ["0.00 -902.00", "3.00 -902.00", "10.00 -900.00", "20.00 -901.00", "30.00 -902.00"]
     expect archive_of(ann).size == 11
   })
@@ -1182,11 +1190,11 @@ test "whatever fails, an acknowledged survey is kept, and none is half saved" wi
 
     for i, reply in replies {
       if reply.end is not :status(201) { continue }
-      kept = ann.get("/pipelines/north/archive?survey={reply.int_at("number")}")
-      expect lines_of(kept, "readings", "off_mv") == ["-90{i}.00", "-90{i}.00", "-90{i}.00"]
+      kept = archive_of(ann, "survey={reply.int_at("number")}", "off_mv")
+      expect kept == ["-90{i}.00", "-90{i}.00", "-90{i}.00"]
     }
 
-    saved = ann.get("/pipelines/north/surveys").int_at("surveys.size")
+    saved = survey_count(ann)
     expect archive_of(ann).size == 3 * saved
     expect profile_of(ann).size == if saved == 0 { 0 } else { saved + 2 }
   })
@@ -1200,7 +1208,7 @@ test "whatever fails, a key saves one survey, and only its retry is already done
     power_loss()
     start([])
 
-    kept = lines_of(ann.get("/pipelines/north/archive"), "readings", "off_mv")
+    kept = archive_of(ann, fields: "off_mv")
     expect kept.size <= 1
     for i, reply in replies {
       if reply.end is :status(201) { expect kept == [offs[i]] }

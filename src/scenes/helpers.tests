@@ -65,19 +65,17 @@ pub const odd_rows =
   "10,-9999,-9999, 11,-3200,-3000, 12,-3200,-3000.01, 13,-880,-900, 14,-879.99,-900, "
     + "15,-600,-700, 16,-600,-700,-550 17,-900,-700,-200 18,-900,-700,-199.99"
 
-pub fn logged_on(day: Str, rows: Str) -> Sent {
-  Sent { rows, day, measured: "measured_on_ms=800 measured_off_ms=200" }
-}
-
-// A survey with a reading for each word, such as F2.5. P passes, F fails and X is suspect.
-pub fn walked(day: Str, readings: Str) -> Sent {
-  rows = readings.words().map(word => match word[0] {
-    'P' => "{word[1..]},-1100,-900"
-    'F' => "{word[1..]},-900,-700"
-    else => "{word[1..]},-9999,-9999"
+// A survey whose timing was measured just as it was set. A row may be written short, as in F2.5,
+// where P passes, F fails and X is suspect.
+pub fn walked(day: Str, rows: Str) -> Sent {
+  in_full = rows.words().map(row => match row[0] {
+    'P' => "{row[1..]},-1100,-900"
+    'F' => "{row[1..]},-900,-700"
+    'X' => "{row[1..]},-9999,-9999"
+    else => copy row
   })
 
-  Sent { rows: rows.join(" "), day, measured: "measured_on_ms=800 measured_off_ms=200" }
+  Sent { rows: in_full.join(" "), day, measured: "measured_on_ms=800 measured_off_ms=200" }
 }
 
 // `rows` has a space between the rows of the file, and a ~ for a space within one.
@@ -105,14 +103,17 @@ pub fn answer_to(engineer: TestClient, sent: Sent) -> Text {
   "{reply.status()} {detail}"
 }
 
-// The counts of rounded rows and of replaced readings, in the reply to an upload that's accepted.
-pub fn counts_in(created: Reply) -> (Int, Int) {
-  expect created.status() == 201
-  (created.int_at("rounded_count"), created.int_at("replaced_count"))
-}
+pub data Counts { outranked: Int = 0, replaced: Int = 0, replaced_dig: Int = 0, rounded: Int = 0 }
 
-pub fn replaced_and_dig_counts(created: Reply) -> (Int, Int) {
-  (created.int_at("replaced_count"), created.int_at("replaced_dig_count"))
+// The counts in the reply to an upload, which has to have been saved.
+pub fn counts_in(created: Reply) -> Counts {
+  expect created.status() == 201
+  Counts {
+    outranked: created.int_at("outranked_count"),
+    replaced: created.int_at("replaced_count"),
+    replaced_dig: created.int_at("replaced_dig_count"),
+    rounded: created.int_at("rounded_count"),
+  }
 }
 
 pub fn withdraw(admin: TestClient, number: Int) -> Reply {
@@ -162,42 +163,38 @@ pub fn work_of(engineer: TestClient, query: Str = "") -> List<Text> {
   lines_of(engineer.get("/pipelines/north/work-list?{query}"), "stations", "chainage_m action")
 }
 
-// The chainages on the list for this action, which have to be the same in JSON and in CSV.
-pub fn listed_for(engineer: TestClient, action: Str) -> Text {
-  list = engineer.get("/pipelines/north/work-list?action={action}")
-  sheet = engineer.get("/pipelines/north/work-list.csv?action={action}")
-  chainages = lines_of(list, "stations", "chainage_m")
-  expect sheet_lines(sheet)[1..].map(line => copy line.cut(',').0) == chainages
-  chainages.join(" ")
+pub table StationList | pages: Str                 | sheet: Str {
+  profile             | "profile?"                 | "verdicts.csv?"
+  work                | "work-list?"               | "work-list.csv?"
+  dig                 | "work-list?action=dig&"    | "work-list.csv?action=dig&"
+  repeat              | "work-list?action=repeat&" | "work-list.csv?action=repeat&"
 }
 
-// The profile's chainages, which have to be the same in JSON and in CSV.
-pub fn chainages_of(engineer: TestClient) -> Text {
-  chainages = lines_of(engineer.get("/pipelines/north/profile"), "stations", "chainage_m")
-  sheet = engineer.get("/pipelines/north/verdicts.csv")
-  expect sheet_lines(sheet)[1..].map(line => copy line.cut(',').0) == chainages
-  chainages.join(" ")
+// Lines of `station_fields`, as a sheet has them.
+pub fn as_sheet_lines(stations: [Text]) -> List<Text> {
+  stations.map(line => line.replace("null", "").replace(" ", ","))
 }
 
-// The profile, which has to be the same in JSON and in CSV.
-pub fn stations_of(engineer: TestClient) -> List<Text> {
-  stations = lines_of(engineer.get("/pipelines/north/profile"), "stations", station_fields)
-  expect sheet_lines(engineer.get("/pipelines/north/verdicts.csv"))[1..]
-    == stations.map(line => line.replace("null", "").replace(" ", ","))
-  stations
+// A whole list, which has to be the same in JSON and in CSV.
+pub fn stations_in(
+  engineer: TestClient,
+  list: StationList,
+  fields: Str = station_fields,
+) -> List<Text> {
+  reply = engineer.get("/pipelines/north/{list.pages}")
+  expect sheet_lines(engineer.get("/pipelines/north/{list.sheet}"))[1..]
+    == as_sheet_lines(lines_of(reply, "stations", station_fields))
+  lines_of(reply, "stations", fields)
 }
 
-pub fn archive_of(engineer: TestClient, query: Str = "") -> List<Text> {
-  reply = engineer.get("/pipelines/north/archive?{query}")
-  lines_of(reply, "readings", "chainage_m off_mv survey status")
+pub fn chainages_in(engineer: TestClient, list: StationList) -> Text {
+  stations_in(engineer, list, "chainage_m").join(" ")
 }
 
-pub fn marks_of(engineer: TestClient, survey: Int) -> List<Text> {
-  reply = engineer.get("/pipelines/north/archive?survey={survey}")
-  lines_of(reply, "readings", "chainage_m status replaced_by")
-}
-
-pub fn figures_of(engineer: TestClient, survey: Int) -> List<Text> {
-  reply = engineer.get("/pipelines/north/archive?survey={survey}")
-  lines_of(reply, "readings", "chainage_m on_mv off_mv")
+pub fn archive_of(
+  engineer: TestClient,
+  query: Str = "",
+  fields: Str = "chainage_m off_mv survey status",
+) -> List<Text> {
+  lines_of(engineer.get("/pipelines/north/archive?{query}"), "readings", fields)
 }
