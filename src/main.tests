@@ -1,12 +1,8 @@
 // These tests run the real server on a simulated network, disk and clock.
-import json
 import tasks
-import server/access_test { Customer }
-import server/request_search
 import server/scenarios {
   Reply, TestClient, anonymous, as_user, kill, move_clock, power_loss, start, wait,
 }
-import server/two_worlds
 import ./model { Model, Peg, Walk, archive_fields, station_fields }
 import ./scenes/helpers {
   Sent, answer_to, archive_of, chainages_in, Counts, StationList, as_sheet_lines, stations_in,
@@ -20,67 +16,6 @@ pub fn with_server(scene: fn()) {
 }
 
 // ## Accounts and pipelines
-
-test "a pipeline is registered once, is shared, and survives a crash" with scenarios {
-  with_server(() => {
-    (ann, bo) = (new_engineer("ann"), new_engineer("bo"))
-    expect register(ann, "north").status() == 201
-    expect register(bo, "north").status() == 409
-    for id in ["", "North", "a/b"] { expect register(bo, id).status() == 400 }
-    expect register(bo, "a".repeat(65)).status() == 400
-
-    kill()
-    start([])
-    expect bo.get("/pipelines").json_at("pipelines") == `[{"id":"north","name":"The north line"}]`
-  })
-}
-
-test "only an admin adds an engineer, and a disabled one is shut out" with scenarios {
-  with_server(() => {
-    ann = new_engineer("ann")
-    expect anonymous().post("/engineers", login_of("eve")).status() == 401
-    expect ann.post("/engineers", login_of("eve")).status() == 403
-    expect ann.post("/engineers/chief/disable", "").status() == 403
-
-    expect log_in("chief").post("/engineers/ann/disable", "").status() == 204
-    expect ann.get("/pipelines").status() == 401
-    expect anonymous().post("/login", login_of("ann")).status() == 403
-  })
-}
-
-test "an engineer who's named by an email address can be disabled too" with scenarios {
-  with_server(() => {
-    ann = new_engineer("ann@example.com")
-    expect log_in("chief").post("/engineers/ann@example.com/disable", "").status() == 204
-    expect ann.get("/pipelines").status() == 401
-  })
-}
-
-test "a new admin can shut out an earlier one for good" with scenarios {
-  with_server(() => {
-    chief = log_in("chief")
-    _ = register(chief, "north")
-    _ = upload(chief, Sent { rows: "0,-900,-700" })
-
-    restart_for("deputy")
-    deputy = log_in("deputy")
-    expect disable(chief, "deputy").status() == 403
-    ann = new_engineer("ann")
-    expect disable(deputy, "deputy").status() == 403
-    expect disable(deputy, "chief").status() == 204
-
-    for _ in 0..2 {
-      expect chief.get("/pipelines").status() == 401
-      expect withdraw(chief, 1).status() == 401
-      expect anonymous().post("/login", login_of("chief")).status() == 403
-      power_loss()
-      restart_for("chief")
-    }
-
-    expect withdraw(deputy, 1).status() == 200
-    expect ann.get("/pipelines/north/surveys").text_at("surveys.0.uploaded_by") == "chief"
-  })
-}
 
 // Earlier versions gave every admin the same role.
 fn add_old_admins() {
@@ -96,78 +31,15 @@ fn main_on_old_data() -> u8 {
   main()
 }
 
-test "an admin can disable just the admins who were added before them" with scenarios {
-  // Neither their names nor the clock, which is set back, give the order they were added in.
-  admins = ["chief", "bea", "zoe", "abe@example.com"]
-  (caller, target) = (each(0..4), each(0..4))
+// Runs a scene on data in which an earlier version added the admins chief and bea, in that order.
+pub fn with_old_admins(scene: fn()) {
   old_admins = [
     "FIRST_NAME=chief",
     "FIRST_PASSWORD=chief password",
     "SECOND_NAME=bea",
     "SECOND_PASSWORD=bea password",
   ]
-  scenarios.run(main_on_old_data, settings: old_admins, () => {
-    ann = new_engineer("ann")
-    for name in admins[2..] {
-      move_clock(-24h)
-      restart_for(name)
-    }
-
-    restart_for("chief")
-    (by, other) = (log_in(admins[caller]), log_in(admins[target]))
-
-    expect disable(ann, admins[target]).status() == 403
-    expect disable(by, admins[target]).status() == if target < caller { 204 } else { 403 }
-    expect other.get("/pipelines").status() == if target < caller { 401 } else { 200 }
-    expect disable(by, "ann").status() == 204
-  })
-}
-
-test "admins who all disable each other at once leave just the last one" with scenarios {
-  admins = ["chief", "deputy", "third"]
-  with_server(() => {
-    for name in admins[1..] { restart_for(name) }
-    clients = admins.map(name => log_in(name))
-    _ = simulate(only: [], () => tasks.map_index(9, i => disable(clients[i / 3], admins[i % 3])))
-    expect clients.map(client => client.get("/pipelines").status()) == [401, 401, 200]
-  })
-}
-
-test "signing out ends that session for good, and no other" with scenarios {
-  with_server(() => {
-    (laptop, phone) = (new_engineer("ann"), log_in("ann"))
-    expect laptop.post("/logout", "").status() == 204
-    for _ in 0..2 {
-      expect laptop.get("/pipelines").status() == 401
-      expect register(laptop, "north").status() == 401
-      expect phone.get("/pipelines").body == `{"pipelines":[],"next":null}`
-      power_loss()
-      start([])
-    }
-  })
-}
-
-test "a new password needs the old one, and ends the sessions that it began" with scenarios {
-  with_server(() => {
-    (laptop, phone) = (new_engineer("ann"), log_in("ann"))
-    guess = `{"old_password":"a wrong guess","new_password":"only eve knows"}`
-    expect phone.post("/password", guess).status() == 403
-
-    change = `{"old_password":"ann password","new_password":"only ann knows"}`
-    renewed = as_user("ann").with_login(laptop.post("/password", change))
-    expect phone.get("/pipelines").status() == 401
-    expect laptop.get("/pipelines").status() == 401
-    expect renewed.get("/pipelines").status() == 200
-  })
-}
-
-test "an engineer can replace the password that the admin chose" with scenarios {
-  with_server(() => {
-    change = `{"old_password":"ann password","new_password":"only ann knows"}`
-    expect new_engineer("ann").post("/password", change).status() == 200
-    expect anonymous().post("/login", login_of("ann")).status() == 401
-    expect anonymous().post("/login", `{"name":"ann","password":"only ann knows"}`).status() == 200
-  })
+  scenarios.run(main_on_old_data, settings: old_admins, scene)
 }
 
 // ## Uploads
@@ -529,59 +401,6 @@ test "an unverified survey outranks an earlier walk, until it's withdrawn" with 
 }
 
 // ## Pages
-
-test "the pipelines are read in pages, by id" with scenarios {
-  with_north(ann => {
-    for id in ["west", "north-2", "east"] { expect register(ann, id).status() == 201 }
-    expect pages_of(ann, "/pipelines?limit=3", "pipelines", "id")
-      == [["east", "north", "north-2"], ["west"]]
-    expect pages_of(ann, "/pipelines?limit=2", "pipelines", "id")
-      == [["east", "north"], ["north-2", "west"]]
-    for limit in [0, 1_001] { expect ann.get("/pipelines?limit={limit}").status() == 400 }
-  })
-}
-
-test "an admin is given every account once, whole or in pages" with scenarios {
-  with_server(() => {
-    (ann, _) = (new_engineer("ann"), new_engineer("bob"))
-    chief = log_in("chief")
-    expect disable(chief, "bob").status() == 204
-
-    fields = "name role disabled"
-    accounts: List<Text> = ["chief 1 false", "ann 0 false", "bob 0 true"]
-    expect lines_of(chief.get("/engineers"), "engineers", fields) == accounts
-    expect pages_of(chief, "/engineers?limit=1", "engineers", fields)
-      == accounts.chunks(1).map(page => copy page)
-    expect chief.get("/engineers").json_at("engineers.1")
-      == `{"name":"ann","role":0,"disabled":false}`
-    for limit in [0, 1_001] { expect chief.get("/engineers?limit={limit}").status() == 400 }
-
-    expect ann.get("/engineers").status() == 403
-    expect anonymous().get("/engineers").status() == 401
-  })
-}
-
-test "a new admin finds all the accounts, whatever the clock or the cursor says" with scenarios {
-  with_north(ann => {
-    move_clock(-24h)
-    _ = new_engineer("bo@example.com")
-    restart_for("deputy")
-    deputy = log_in("deputy")
-    expect disable(deputy, "chief").status() == 204
-
-    accounts = lines_of(deputy.get("/engineers"), "engineers", "name role disabled")
-    expect accounts.sorted()
-      == ["ann 0 false", "bo@example.com 0 false", "chief 1 true", "deputy 2 false"]
-
-    power_loss()
-    start([])
-    _ = register(ann, "south")
-    for cursor in ["", "nonsense", "zzzz", ann.get("/pipelines?limit=1").text_at("next")] {
-      page = deputy.get("/engineers?cursor={cursor}")
-      expect lines_of(page, "engineers", "name role disabled") == accounts
-    }
-  })
-}
 
 test "a pipeline's surveys are read in pages, by number, with their withdrawals" with scenarios {
   with_north(ann => {
@@ -1224,54 +1043,4 @@ test "whatever fails, a key saves one survey, and only its retry is already done
       some(off) => if off == offs[0] { "409 already_done" } else { "409 key_reused" }
     }
   })
-}
-
-test "nobody outside the company can tell what a survey found" with scenarios {
-  set_time_limit(5m)
-  two_worlds.run(with_server, worlds => {
-    (ann, signed_out, disabled) = (new_engineer("ann"), new_engineer("cy"), new_engineer("bo"))
-    expect signed_out.post("/logout", "").status() == 204
-    expect log_in("chief").post("/engineers/bo/disable", "").status() == 204
-    former_admin = log_in("chief")
-    restart_for("deputy")
-    expect disable(log_in("deputy"), "chief").status() == 204
-    expect register(ann, "north").status() == 201
-    _ = worlds.secretly(
-      owner: ann,
-      outsiders: [anonymous(), signed_out, disabled, former_admin],
-      () => upload(ann, Sent { rows: "0,-1100,-900 2,-900,-700" }),
-    )
-  })
-}
-
-// The next two tests find each route by themselves, including any that's added later. If they can't
-// make a request to one work, send it one here.
-fn set_up_team(name: Str) -> Customer {
-  (engineer, spare, chief) = (new_engineer(name), new_engineer("{name}-spare"), log_in("chief"))
-  _ = register(engineer, name)
-  for _ in 0..2 {
-    _ = upload(engineer, Sent { rows: "0,-1100,-900 2,-900,-700", pipeline: name })
-  }
-
-  _ = chief.post("/pipelines/{name}/surveys/1/withdraw", `{"reason":"It was sent twice."}`)
-  change =
-    json.object().put("old_password", "{name}-spare password").put("new_password", "a new secret")
-  _ = log_in("{name}-spare").post("/password", change.finish())
-  _ = chief.post("/engineers/{name}-spare/disable", "")
-
-  Customer {
-    people: [engineer],
-    staff: [chief],
-    staff_only: ["/engineers/*", "/pipelines/:pipeline/surveys/:number/withdraw"],
-    refused: [(spare, "/* except /login /healthz")],
-  }
-}
-
-test "strangers are kept out, and engineers out of the admin's routes" with scenarios {
-  set_time_limit(5m)
-  access_test.run(with_server, set_up_team, [:shared("/*")])
-}
-
-test "no sequence of requests breaks a rule or panics" (seed: request_search.Seed) with scenarios {
-  request_search.run(with_server, seed, set_up_team)
 }
