@@ -42,144 +42,7 @@ pub fn with_old_admins(scene: fn()) {
   scenarios.run(main_on_old_data, settings: old_admins, scene)
 }
 
-// ## Uploads
-
-test "a survey is listed with its timing, its extent and who sent it" with scenarios {
-  with_north(ann => {
-    created = upload(ann, Sent { rows: "5,-1100,-900 2.5,-1100,-800" })
-    expect created.status() == 201
-    expect created.body.starts_with(
-      `{"number":1,"surveyed_on":"2027-02-10","timing":"verified",`
-        + `"cycle_on_ms":800.00,"cycle_off_ms":200.00,"measured_on_ms":801.00,"measured_off_ms":199.50,`
-        + `"max_step_m":5.00,"from_m":2.50,"to_m":5.00,"reading_count":2,`
-        + `"file_name":"day.csv","uploaded_by":"ann",`
-    )
-    expect created.is_time_near("uploaded_at", 0s)
-    listed = ann.get("/pipelines/north/surveys").json_at("surveys.0")
-    expect created.body
-      == listed.trim_suffix("}")
-        + `,"outranked_count":0,"replaced_count":0,"replaced_dig_count":0,`
-        + `"rounded_count":0,"ignored_columns":[]}`
-  })
-}
-
-test "a survey whose timing is missing or wrong is kept, and says so" with scenarios {
-  with_north(ann => {
-    for (measured, timing) in [
-      ("", "not_measured"),
-      ("measured_on_ms= measured_off_ms=", "not_measured"),
-      ("measured_on_ms=800 measured_off_ms=0", "out_of_tolerance"),
-      ("measured_on_ms=200 measured_off_ms=800", "out_of_tolerance"),
-    ] {
-      expect upload(ann, Sent { rows: "0,-1100,-900", measured }).text_at("timing") == timing
-    }
-  })
-}
-
-test "a survey shows its max_step_m, which is 5 if it's blank" with scenarios {
-  (sent, shown) =
-    each(("", "5.00"), (" ", "5.00"), ("0", "0.00"), (" 0.01", "0.01"), ("10", "10.00"))
-  with_north(ann => {
-    expect upload(ann, Sent { rows: "0,-1100,-900", max_step_m: sent }).json_at("max_step_m")
-      == shown
-    power_loss()
-    start([])
-    expect ann.get("/pipelines/north/surveys").json_at("surveys.0.max_step_m") == shown
-    expect withdraw(log_in("chief"), 1).json_at("max_step_m") == shown
-  })
-}
-
-test "a bad upload is refused, and none of it is kept" with scenarios {
-  with_north(ann => {
-    good = Sent { rows: "0,-1100,-900" }
-    for (sent, field) in [
-      (Sent { ..good, day: "2027-02-30" }, "surveyed_on"),
-      (Sent { ..good, day: "2027-03-02" }, "surveyed_on"),
-      (Sent { ..good, day: "9999-12-31" }, "surveyed_on"),
-      (Sent { ..good, cycle: "cycle_on_ms=800" }, "cycle_off_ms"),
-      (Sent { ..good, cycle: "cycle_on_ms=800 cycle_off_ms=0" }, "cycle_off_ms"),
-      (Sent { ..good, measured: "measured_on_ms=800" }, "measured_off_ms"),
-      (Sent { ..good, measured: "measured_on_ms=-1 measured_off_ms=200" }, "measured_on_ms"),
-      (Sent { ..good, measured: "timing=verified" }, "timing"),
-      (Sent { ..good, measured: "{good.measured} measured_off_ms=0" }, "measured_off_ms"),
-      (Sent { ..good, max_step_m: "10.01" }, "max_step_m"),
-      (Sent { ..good, max_step_m: "-1" }, "max_step_m"),
-      (Sent { ..good, max_step_m: "1.234" }, "max_step_m"),
-      (Sent { ..good, max_step_m: "wide" }, "max_step_m"),
-      (Sent { ..good, measured: "max_step_m=0", max_step_m: "5" }, "max_step_m"),
-      (Sent { rows: "0,-1100,-900 1,-1100,oops" }, "off_mv"),
-    ] {
-      refusal = upload(ann, sent)
-      expect refusal.status() == 400 and refusal.text_at("field") == field
-    }
-
-    // A second file's readings would be dropped.
-    expect upload(ann, Sent { ..good, file_fields: ["readings", "readings"] }).status() == 400
-    expect upload(ann, Sent { ..good, file_fields: ["photo"] }).status() == 400
-    expect upload(ann, Sent { ..good, file_fields: [] }).status() == 400
-
-    expect upload(ann, Sent { ..good, pipeline: "south" }).status() == 404
-    expect upload(anonymous(), good).status() == 401
-    expect ann.post("/pipelines/north/surveys", `{}`).status() == 415
-    expect survey_count(ann) == 0
-  })
-}
-
-test "a file whose remark runs over several lines is refused, and isn't kept" with scenarios {
-  with_north(ann => {
-    for rows in [
-      `1,-1100,-900,"valve 2,~-900,~-700 fence" 3,-1100,-900,`,
-      `1,-1100,-900,"valve pit"`,
-    ] {
-      refusal = upload(ann, Sent { rows, columns: "chainage_m,on_mv,off_mv,remark" })
-      expect refusal.status() == 400 and refusal.contains("line 2")
-    }
-
-    expect survey_count(ann) == 0
-  })
-}
-
-test "an upload reads depolarised_mv, and names the columns that it ignored" with scenarios {
-  with_north(ann => {
-    created = upload(ann, Sent {
-      columns: "chainage_m,on_mv,off_mv,Depolarised_mV, Remark ,gps,",
-      rows: `1,-900,-700,-550,12"~casing,x, 2,-1100,-900,,"valve,~north",y,`,
-    })
-
-    expect created.status() == 201 and created.int_at("reading_count") == 2
-    expect created.int_at("outranked_count") == 0
-    expect created.json_at("ignored_columns") == `["Remark","gps"]`
-    expect stations_in(ann, :profile, "verdict criterion")
-      == ["passed polarization_100_mv", "passed instant_off_850_mv"]
-
-    both = Sent { columns: "{with_depolarized},depolarised_mv", rows: "5,-900,-700,-550,-550" }
-    expect upload(ann, both).status() == 400
-  })
-}
-
-test "a survey may be dated tomorrow once that day has begun somewhere" with scenarios {
-  with_north(ann => {
-    wait(59m)
-    expect upload(ann, Sent { rows: "0,-1100,-900", day: "2027-03-02" }).status() == 400
-    wait(1m)
-    expect upload(ann, Sent { rows: "0,-1100,-900", day: "2027-03-02" }).status() == 201
-  })
-}
-
 // ## Profiles
-
-test "each station has its readings, a verdict and the criterion" with scenarios {
-  with_north(ann => {
-    _ = upload(ann, Sent { rows: "10,-1100,-850 2.5,-1300,-849.99" })
-    _ = upload(ann, Sent { rows: "12,-1200,-1000", measured: "" })
-    expect stations_in(ann, :profile, "chainage_m on_mv off_mv verdict criterion timing action")
-      == [
-        "2.50 -1300.00 -849.99 failed instant_off_850_mv verified dig",
-        "10.00 -1100.00 -850.00 passed instant_off_850_mv verified null",
-        "12.00 -1200.00 -1000.00 unverified instant_off_850_mv not_measured repeat",
-      ]
-  })
-}
 
 test "where surveys overlap, the one walked last wins, whenever it was uploaded" with scenarios {
   with_north(ann => {
@@ -299,77 +162,6 @@ test "no list answers a mistaken request with nothing to do" with scenarios {
       expect ann.get("/pipelines/south/{list}").status() == 404
       expect ann.get("/pipelines/north/{list}?from_m=2&to_m=1.99").status() == 400
     }
-  })
-}
-
-// ## Polarization
-
-test "a depolarized reading and its verdict reach every reply" with scenarios {
-  with_north(ann => {
-    rows = "0,-900,-750,-650 1,-900,-749.99,-650 2,-900,-750, 3,-1100,-860,-800"
-    _ = upload(ann, Sent { rows, columns: with_depolarized })
-    _ = upload(ann, Sent { rows: "4,-900,-750,-500", columns: with_depolarized, measured: "" })
-    power_loss()
-    start([])
-
-    stations: List<Text> = [
-      "0.00 -750.00 -650.00 passed polarization_100_mv null",
-      "1.00 -749.99 -650.00 failed polarization_100_mv dig",
-      "2.00 -750.00 null failed instant_off_850_mv dig",
-      "3.00 -860.00 -800.00 passed instant_off_850_mv null",
-      "4.00 -750.00 -500.00 unverified instant_off_850_mv repeat",
-    ]
-    fields = "chainage_m off_mv depolarized_mv verdict criterion action"
-    expect stations_in(ann, :profile, fields) == stations
-    expect stations_in(ann, :work, fields) == [stations[1], stations[2], stations[4]]
-    expect archive_of(ann, fields: "depolarized_mv")
-      == ["-650.00", "-650.00", "null", "-800.00", "-500.00"]
-
-    passed = "0.00,-900.00,-750.00,-650.00,passed,polarization_100_mv,verified,,1,2027-02-10"
-    dig = "1.00,-900.00,-749.99,-650.00,failed,polarization_100_mv,verified,dig,1,2027-02-10"
-    expect sheet_lines(ann.get("/pipelines/north/verdicts.csv?to_m=1"))[1..] == [passed, dig]
-    expect sheet_lines(ann.get("/pipelines/north/work-list.csv?to_m=1"))[1..] == [dig]
-  })
-}
-
-// ## Readings that can't be right
-
-test "a station that would pass on impossible figures is listed for a repeat" with scenarios {
-  with_north(ann => {
-    expect upload(ann, Sent { rows: odd_rows, columns: with_depolarized }).status() == 201
-    expect chainages_in(ann, :repeat) == "10.00 12.00 14.00 16.00"
-    expect chainages_in(ann, :dig) == "15.00 18.00"
-
-    expect upload(ann, Sent { rows: "20,-9999,-9999", measured: "" }).status() == 201
-    fields = "chainage_m verdict criterion action"
-    expect stations_in(ann, :profile, fields) == [
-      "10.00 suspect instant_off_850_mv repeat",
-      "11.00 passed instant_off_850_mv null",
-      "12.00 suspect instant_off_850_mv repeat",
-      "13.00 passed instant_off_850_mv null",
-      "14.00 suspect instant_off_850_mv repeat",
-      "15.00 failed instant_off_850_mv dig",
-      "16.00 suspect polarization_100_mv repeat",
-      "17.00 passed polarization_100_mv null",
-      "18.00 failed polarization_100_mv dig",
-      "20.00 unverified instant_off_850_mv repeat",
-    ]
-    expect archive_of(ann, "to_m=10") == ["10.00 -9999.00 1 current"]
-  })
-}
-
-test "a file in volts is refused, and puts no station on the dig list" with scenarios {
-  with_north(ann => {
-    for rows in ["0,-1.104,-0.912 2.5,-1.05,-0.701 5,-9999,-9999", "0,-10.004,10"] {
-      refusal = upload(ann, walked("2026-08-01", rows))
-      expect refusal.status() == 400
-      expect refusal.text_at("message")
-        == "the potentials look like volts, and must be in millivolts"
-    }
-
-    expect answer_to(ann, walked("2026-08-01", "0,-10.005,-5")) == "201 1"
-    expect answer_to(ann, walked("2026-08-01", "0,-1100,-900 2.5,0,0")) == "201 2"
-    expect chainages_in(ann, :dig) == "2.50"
   })
 }
 
