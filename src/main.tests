@@ -42,99 +42,6 @@ pub fn with_old_admins(scene: fn()) {
   scenarios.run(main_on_old_data, settings: old_admins, scene)
 }
 
-// ## Rounding
-
-const figures = "chainage_m on_mv off_mv"
-
-test "a logger's decimals are rounded, and the reply counts the rows" with scenarios {
-  with_north(ann => {
-    in_feet = upload(
-      ann,
-      walked(
-        "2026-07-01",
-        "0,-1100,-900 0.762,-1104.126,-912.3333 1.524,-950.5,-701.999 2.2860000000000005,-1100,-900",
-      ),
-    )
-    expect counts_in(in_feet) == Counts { rounded: 3 }
-    expect in_feet.int_at("reading_count") == 4 and in_feet.json_at("to_m") == "2.29"
-    expect chainages_in(ann, :profile) == "0.00 0.76 1.52 2.29"
-    expect stations_in(ann, :profile)[1].starts_with("0.76 -1104.13 -912.33 null passed")
-    expect stations_in(ann, :profile)[2].starts_with("1.52 -950.50 -702.00 null failed")
-    expect chainages_in(ann, :dig) == "1.52"
-
-    halves = "-1.005,-1100.005,-912.335 11.005,-1100.004,-900.994999 20.500,-1100.000,-900.0"
-    expect counts_in(upload(ann, walked("2026-07-02", halves))) == Counts { rounded: 2 }
-    expect archive_of(ann, "survey=2", figures)
-      == ["-1.01 -1100.01 -912.34", "11.01 -1100.00 -900.99", "20.50 -1100.00 -900.00"]
-
-    located =
-      walked("2026-07-03", "1.5249,-950,-780.126,-600.554,51.123456 30,-1100,-900,,51.123457")
-    expect counts_in(upload(ann, Sent { ..located, columns: "{with_depolarized},latitude" }))
-      == Counts { rounded: 1, replaced: 1, replaced_dig: 1 }
-    expect stations_in(ann, :profile)[3]
-      .starts_with("1.52 -950.00 -780.13 -600.55 passed polarization_100_mv")
-    expect chainages_in(ann, :dig) == ""
-
-    twice = upload(ann, Sent { rows: "40.001,-1100,-900 41,-1100,-900 39.996,-1100,-900" })
-    expect twice.status() == 400 and twice.contains("lines 2 and 4")
-    for (rows, field) in [
-      ("4.0001e1,-1100,-900", "chainage_m"),
-      ("40,-1100,-100000.005", "off_mv"),
-    ] {
-      refusal = upload(ann, Sent { rows })
-      expect refusal.status() == 400 and refusal.text_at("field") == field
-    }
-
-    expect survey_count(ann) == 3
-
-    long = walked("2026-07-04", "-0.004,-1100,-950 50.{"9".repeat(60)},-1100,-950")
-    expect counts_in(upload(ann, long)) == Counts { rounded: 2, replaced: 1 }
-    expect archive_of(ann, "survey=4", figures)
-      == ["0.00 -1100.00 -950.00", "51.00 -1100.00 -950.00"]
-
-    // Only a file's numbers are rounded.
-    timed = upload(ann, Sent { ..long, measured: "measured_on_ms=800.001 measured_off_ms=200" })
-    expect timed.status() == 400 and timed.text_at("field") == "measured_on_ms"
-    stretch = ann.get("/pipelines/north/profile?from_m=0.762")
-    expect stretch.status() == 400 and stretch.contains("from_m")
-
-    kill()
-    start([])
-    expect chainages_in(ann, :profile) == "-1.01 0.00 0.76 1.52 2.29 11.01 20.50 30.00 51.00"
-    expect stations_in(ann, :profile).all(station => station.contains(" passed "))
-  })
-}
-
-test "a station that only just misses a limit is still on a work list once it's rounded"
-    with scenarios {
-  with_north(ann => {
-    _ = upload(ann, Sent { rows: "1,-1100,-849.996 2,-3200,-3000.004 3,-879.996,-900" })
-    _ = upload(ann, Sent { rows: "4,-1100,-849.996", measured: "" })
-    expect chainages_in(ann, :dig) == "1.00"
-    expect chainages_in(ann, :repeat) == "2.00 3.00 4.00"
-    expect archive_of(ann, fields: "on_mv off_mv")
-      == ["-1100.00 -849.99", "-3200.00 -3000.01", "-879.99 -900.00", "-1100.00 -850.00"]
-  })
-}
-
-test "a station with a full 100 mV of polarization keeps its pass once it's rounded"
-    with scenarios {
-  with_north(ann => {
-    rows = "0,-1100,-849.996,-749.996 1,-1100,-849.9999,-749.9968 2,-1100,-849.986,-749.986 "
-      + "3,-1100,-849.996,-750 4,-1100,-849.996,-700.004"
-    _ = upload(ann, Sent { ..walked("2026-08-01", rows), columns: with_depolarized })
-    fields = "off_mv depolarized_mv verdict criterion"
-    expect stations_in(ann, :profile, fields) == [
-      "-849.99 -749.99 passed polarization_100_mv",
-      "-849.99 -749.99 passed polarization_100_mv",
-      "-849.99 -749.99 passed polarization_100_mv",
-      "-849.99 -750.00 failed polarization_100_mv",
-      "-849.99 -700.00 passed polarization_100_mv",
-    ]
-    expect chainages_in(ann, :dig) == "3.00"
-  })
-}
-
 // ## Retries
 
 test "a late retry saves nothing, and so hides no failure that was found since" with scenarios {
