@@ -1,5 +1,5 @@
-// A slow, plain version of the service, for main.tests to compare it with. It's written from
-// README.md, and imports none of the service's code, so that no slip can be in both.
+// A slow, plain version of the service, which scenes/against_model.tests compares it with. It's
+// written from README.md, and imports none of the service's code, so that no slip can be in both.
 
 // There are few of each, so that surveys often share a day and some stations, and sit on a limit.
 pub type Peg = Int where -2 <= it <= 2
