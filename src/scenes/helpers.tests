@@ -116,8 +116,9 @@ pub fn counts_in(created: Reply) -> Counts {
   }
 }
 
-pub fn withdraw(admin: TestClient, number: Int) -> Reply {
-  admin.post("/pipelines/north/surveys/{number}/withdraw", `{"reason":"It was the south line."}`)
+pub fn withdraw(admin: TestClient, number: Int, reason: Str = "It was the south line.") -> Reply {
+  why = json.object().put("reason", reason).finish()
+  admin.post("/pipelines/north/surveys/{number}/withdraw", why)
 }
 
 // ## Reading the lists

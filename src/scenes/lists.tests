@@ -7,6 +7,9 @@ import ./helpers {
 
 with scenarios
 
+const header =
+  "chainage_m,on_mv,off_mv,depolarized_mv,verdict,criterion,timing,action,survey,surveyed_on"
+
 // ## What each list has
 
 test "a profile can be cut to a stretch and read in pages" {
@@ -53,8 +56,6 @@ test "verdicts and the dig list are exported as CSV" {
   with_north(ann => {
     _ = upload(ann, Sent { rows: "0,-1100,-900 2.5,-1100,-800" })
     _ = upload(ann, Sent { rows: "5,-1100,-900", measured: "" })
-    header =
-      "chainage_m,on_mv,off_mv,depolarized_mv,verdict,criterion,timing,action,survey,surveyed_on"
     passed = "0.00,-1100.00,-900.00,,passed,instant_off_850_mv,verified,,1,2027-02-10"
     dig = "2.50,-1100.00,-800.00,,failed,instant_off_850_mv,verified,dig,1,2027-02-10"
     again = "5.00,-1100.00,-900.00,,unverified,instant_off_850_mv,not_measured,repeat,2,2027-02-10"
@@ -68,6 +69,20 @@ test "verdicts and the dig list are exported as CSV" {
     expect sheet_lines(dig_list) == [header, dig]
     expect dig_list.header("content-disposition").contains("north-dig-list.csv")
     expect ann.get("/pipelines/south/work-list.csv").status() == 404
+  })
+}
+
+test "a pipeline with no survey has sheets of just the header row, named after it" {
+  (route, name) = each(
+    ("verdicts.csv", "bare-verdicts.csv"),
+    ("work-list.csv", "bare-work-list.csv"),
+    ("work-list.csv?action=repeat", "bare-repeat-list.csv"),
+  )
+  with_north(ann => {
+    expect register(ann, "bare").status() == 201
+    sheet = ann.get("/pipelines/bare/{route}")
+    expect sheet_lines(sheet) == [header]
+    expect sheet.header("content-disposition").contains("filename=\"{name}\"")
   })
 }
 
@@ -119,6 +134,17 @@ test "no list answers a mistaken request with nothing to do" {
 }
 
 // ## Pages
+
+test "a page's limit is 1 to 100,000" {
+  with_north(ann => {
+    _ = upload(ann, Sent { rows: "2,-1100,-700 22,-1100,-700" })
+    for list in ["profile", "work-list", "archive"] {
+      for (limit, status) in [(100_000, 200), (0, 400), (100_001, 400)] {
+        expect ann.get("/pipelines/north/{list}?limit={limit}").status() == status
+      }
+    }
+  })
+}
 
 test "a pipeline's surveys are read in pages, by number, with their withdrawals" {
   with_north(ann => {

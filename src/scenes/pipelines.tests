@@ -1,4 +1,5 @@
 // Registering and listing pipelines.
+import json
 import server/scenarios { kill, start }
 import ../main { with_server }
 import ./helpers { new_engineer, pages_of, register, with_north }
@@ -16,6 +17,15 @@ test "a pipeline is registered once, is shared, and survives a crash" {
     kill()
     start([])
     expect bo.get("/pipelines").json_at("pipelines") == `[{"id":"north","name":"The north line"}]`
+  })
+}
+
+test "a pipeline's name may have 200 letters, and no more" {
+  with_north(ann => {
+    for (size, status) in [(201, 400), (200, 201)] {
+      named = json.object().put("id", "long").put("name", "x".repeat(size)).finish()
+      expect ann.post("/pipelines", named).status() == status
+    }
   })
 }
 

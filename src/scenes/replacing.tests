@@ -168,7 +168,7 @@ test "withdrawing a mistaken survey brings back the readings that it replaced" {
     chief = log_in("chief")
     expect withdraw(ann, 2).status() == 403
     expect withdraw(chief, 3).status() == 404
-    expect chief.post("/pipelines/north/surveys/2/withdraw", `{"reason":""}`).status() == 400
+    expect withdraw(chief, 2, reason: "").status() == 400
     withdrawn = withdraw(chief, 2)
     expect withdrawn.status() == 200 and withdrawn.is_time_near("withdrawal.at", 0s)
     expect withdraw(chief, 2).status() == 409
@@ -186,5 +186,14 @@ test "an unverified survey outranks an earlier walk, until it's withdrawn" {
     expect upload(ann, Sent { rows: "0,-900,-700" }).int_at("outranked_count") == 1
     expect withdraw(log_in("chief"), 1).status() == 200
     expect upload(ann, Sent { rows: "0,-900,-700" }).int_at("outranked_count") == 0
+  })
+}
+
+test "a withdrawal's reason may have 1,000 letters, and no more" {
+  with_north(ann => {
+    _ = upload(ann, walked("2026-09-01", "2,-1100,-700 22,-1100,-700"))
+    chief = log_in("chief")
+    expect withdraw(chief, 1, reason: "x".repeat(1_001)).status() == 400
+    expect withdraw(chief, 1, reason: "x".repeat(1_000)).status() == 200
   })
 }

@@ -1,5 +1,6 @@
 // Uploads under an Idempotency-Key.
-import server/scenarios { kill, power_loss, start, wait }
+import server/scenarios { as_user, kill, power_loss, start, wait }
+import ../main { with_server }
 import ./helpers {
   Sent, answer_to, chainages_in, log_in, new_engineer, register, survey_count, upload, walked,
   with_north, withdraw,
@@ -69,6 +70,38 @@ test "a blank key, or a second one, refuses the upload" {
   with_north(ann => {
     expect answer_to(ann, Sent { rows: "10,-1100,-900", key }) == "400 odd_key"
     expect survey_count(ann) == 0
+  })
+}
+
+test "a key is case-sensitive, outlasts a new password, and is apart from other routes' keys" {
+  with_server(() => {
+    ann = new_engineer("ann")
+    expect register(ann.with_header("idempotency-key", "t1"), "tidy").status() == 201
+    first = Sent {
+      ..walked("2026-09-01", "2,-1100,-700 22,-1100,-700"),
+      pipeline: "tidy",
+      key: "t1",
+    }
+
+    expect answer_to(ann, first) == "201 1"
+
+    change = `{"old_password":"ann password","new_password":"only ann knows"}`
+    renewed = as_user("ann").with_login(ann.post("/password", change))
+    expect answer_to(renewed, first) == "409 already_done"
+    expect answer_to(renewed, Sent { ..first, key: "T1" }) == "201 2"
+  })
+}
+
+test "a file in volts gets 400 even under a used key, and uses up no new one" {
+  with_north(ann => {
+    first = Sent { ..walked("2026-09-01", "2,-1100,-700 22,-1100,-700"), key: "t1" }
+    expect answer_to(ann, first) == "201 1"
+    for key in ["t1", "t2"] {
+      expect answer_to(ann, Sent { ..first, rows: "40,-1.1,-0.9", key }) == "400 bad_request"
+    }
+
+    expect answer_to(ann, Sent { ..first, rows: "40,-1.1,-900 50,-9999,-900", key: "t2" })
+      == "201 2"
   })
 }
 

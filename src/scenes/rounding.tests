@@ -82,6 +82,15 @@ test "a reading replaces one whose chainage rounds to the same centimetre" {
   })
 }
 
+test "a step is measured between rounded chainages" {
+  with_north(ann => {
+    _ = upload(ann, walked("2026-09-01", "2,-1100,-700 22,-1100,-700"))
+    expect counts_in(upload(ann, walked("2026-09-01", "P0 P5.004 P20 P25.005")))
+      == Counts { rounded: 2, replaced: 1, replaced_dig: 1 }
+    expect chainages_in(ann, :dig) == "22.00"
+  })
+}
+
 test "rounded readings outlast a kill" {
   with_north(ann => {
     for sent in [in_feet(), with_halves(), with_latitudes(), with_long_decimals()] {

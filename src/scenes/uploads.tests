@@ -81,6 +81,30 @@ test "a survey may be dated tomorrow once that day has begun somewhere" {
   })
 }
 
+test "a time may be up to an hour" {
+  with_north(ann => {
+    longest = Sent {
+      ..walked("2026-09-01", "2,-1100,-700 22,-1100,-700"),
+      cycle: "cycle_on_ms=3600000 cycle_off_ms=200",
+      measured: "measured_on_ms=3600000 measured_off_ms=200",
+    }
+
+    for (sent, field) in [
+      (Sent { ..longest, cycle: "cycle_on_ms=3600000.01 cycle_off_ms=200" }, "cycle_on_ms"),
+      (
+        Sent { ..longest, measured: "measured_on_ms=3600000.01 measured_off_ms=200" },
+        "measured_on_ms",
+      ),
+    ] {
+      refusal = upload(ann, sent)
+      expect refusal.status() == 400 and refusal.text_at("field") == field
+    }
+
+    created = upload(ann, longest)
+    expect created.int_at("number") == 1 and created.text_at("timing") == "verified"
+  })
+}
+
 // ## Refusals
 
 test "a bad upload is refused, and none of it is kept" {

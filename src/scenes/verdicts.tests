@@ -1,8 +1,8 @@
 // Each station's verdict, criterion and action, as the replies give them.
 import server/scenarios { power_loss, start }
 import ./helpers {
-  Sent, archive_of, chainages_in, odd_rows, sheet_lines, stations_in, upload, with_depolarized,
-  with_north,
+  Sent, answer_to, archive_of, chainages_in, odd_rows, sheet_lines, stations_in, upload, walked,
+  with_depolarized, with_north,
 }
 
 with scenarios
@@ -69,5 +69,12 @@ test "a station that would pass on impossible figures is listed for a repeat" {
       "20.00 unverified instant_off_850_mv repeat",
     ]
     expect archive_of(ann, "to_m=10") == ["10.00 -9999.00 1 current"]
+  })
+}
+
+test "an on reading in volts makes a station suspect, but one of -9999 doesn't" {
+  with_north(ann => {
+    expect answer_to(ann, walked("2026-09-01", "40,-1.1,-900 50,-9999,-900")) == "201 1"
+    expect stations_in(ann, :profile, "chainage_m verdict") == ["40.00 suspect", "50.00 passed"]
   })
 }
