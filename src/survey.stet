@@ -41,6 +41,7 @@ pub data Survey {
   coverage: Frozen<Coverage> = Frozen.of(Coverage {}),
 }
 
+// This is the rule under "Re-surveys" in README.md, going by the coverage that's stored.
 pub spec fn Survey.covers(self, chainage: Chainage) -> Bool {
   opaque
   @extent.covers(chainage) and @coverage.has(chainage)
