@@ -5,9 +5,10 @@ import system
 import time
 import server/http { Request, Response, SignedIn }
 import server/verbs { Verbs }
+import ./coverage_index { CoverageIndex }
 import ./criteria { Potential, Potentials, Timing }
 import ./pipelines
-import ./profile { Covers }
+import ./profile
 import ./report
 import ./state { database, State }
 import ./stretch { LongPaging, Stretch }
@@ -42,22 +43,22 @@ spec fn is_first_to_replace(
 // A reading's status, and the survey that replaced it.
 fn mark_of(
   state: State,
-  covers: Covers,
+  index: CoverageIndex,
   pipeline: Str,
   chainage: Chainage,
   rank: SurveyRank,
 ) -> (Status, SurveyRank?) {
-  claim if state.is_valid() and covers.are_of(state, pipeline) {
+  claim if state.is_valid() and index.is_of(state, pipeline) {
     result.0 == true_status(state, pipeline, chainage, rank)
   }
 
   claim (result.1 is not none) == (result.0 is :replaced)
-  claim if state.is_valid() and covers.are_of(state, pipeline) and result.1 is some(by) {
+  claim if state.is_valid() and index.is_of(state, pipeline) and result.1 is some(by) {
     is_first_to_replace(state, pipeline, chainage, rank, by)
   }
 
   if state.is_withdrawn(pipeline, rank.number) { return (:withdrawn, none) }
-  replacement = profile.first_replacement(state, covers, pipeline, chainage, rank)
+  replacement = index.first_replacement(state, pipeline, chainage, rank)
   (if replacement is none { :current } else { :replaced }, replacement)
 }
 
@@ -94,19 +95,19 @@ spec fn ArchivedReading.is_true_of(self, state: State, pipeline: Text) -> Bool {
 
 fn view_of(
   state: State,
-  covers: Covers,
+  index: CoverageIndex,
   pipeline: Str,
   chainage_m: Chainage,
   rank: SurveyRank,
   potentials: Potentials,
 ) -> ArchivedReading {
   claim if state.is_valid()
-      and covers.are_of(state, pipeline)
+      and index.is_of(state, pipeline)
       and state.archive.row((pipeline, chainage_m, rank)) == some(potentials) {
     result.is_true_of(state, pipeline)
   }
 
-  (status, replacement) = mark_of(state, covers, pipeline, chainage_m, rank)
+  (status, replacement) = mark_of(state, index, pipeline, chainage_m, rank)
   ArchivedReading {
     chainage_m,
     on_mv: potentials.on_mv,
@@ -176,14 +177,14 @@ fn page_of(
     state.archive.row((pipeline, chainage, rank)) == some(potentials)
   }
 
-  covers = Covers.of(state, pipeline)
+  index = CoverageIndex.of(state, pipeline)
   var readings = List<ArchivedReading>()
   for (chainage, rank, potentials) in page.items {
     invariant if state.is_valid() {
       every reading in readings { reading.is_true_of(state, pipeline) }
     }
 
-    readings.push(view_of(state, covers, pipeline, chainage, rank, potentials))
+    readings.push(view_of(state, index, pipeline, chainage, rank, potentials))
   }
 
   ReadingPage { readings, next: page.next }

@@ -4,6 +4,7 @@
 // those of any number of earlier ones, which would be more rows than one change can write.
 import time
 import ./coverage { Coverage, Span, is_in_span }
+import ./coverage_index { CoverageIndex }
 import ./state { State, Station }
 import ./survey { Chainage, Extent, Reading, Survey, SurveyRank }
 
@@ -15,7 +16,12 @@ pub spec fn is_covering(state: State, pipeline: Text, chainage: Chainage, by: Su
     and state.withdrawals.row((pipeline, by.number)) is none
 }
 
-pub spec fn is_hidden(state: State, pipeline: Text, chainage: Chainage, rank: SurveyRank) -> Bool {
+pub spec fn is_covered_later(
+  state: State,
+  pipeline: Text,
+  chainage: Chainage,
+  rank: SurveyRank,
+) -> Bool {
   opaque
   any by: SurveyRank { by > rank and is_covering(state, pipeline, chainage, by) }
 }
@@ -23,7 +29,7 @@ pub spec fn is_hidden(state: State, pipeline: Text, chainage: Chainage, rank: Su
 // Whether the profile has this survey's reading at this chainage.
 pub spec fn is_shown(state: State, pipeline: Text, chainage: Chainage, rank: SurveyRank) -> Bool {
   state.latest.row((pipeline, chainage))?.survey == some(rank)
-    and not is_hidden(state, pipeline, chainage, rank)
+    and not is_covered_later(state, pipeline, chainage, rank)
 }
 
 // Whether `by` replaces this survey's reading. This goes by the archived readings alone.
@@ -92,182 +98,16 @@ pub proof fn only_standing_surveys_matter(
   }
 }
 
-// ## Finding the surveys that cover a chainage
-
-data Cover { survey: SurveyRank, extent: Extent, coverage: Frozen<Coverage> }
-
-fn Cover.replaces(self, chainage: Chainage, rank: SurveyRank) -> Bool {
-  @extent.from_m <= chainage <= @extent.to_m and @survey > rank and @coverage.has(chainage)
-}
-
-spec fn Cover.has(self, chainage: Chainage) -> Bool {
-  @extent.covers(chainage) and @coverage.has(chainage)
-}
-
-spec fn lists(covers: [Cover], chainage: Chainage, by: SurveyRank) -> Bool {
-  any cover in covers { cover.survey == by and cover.has(chainage) }
-}
-
-// Surveys that begin near each other, and a stretch that takes in all of them. A line may have
-// thousands of surveys, and this lets a search pass over most of them.
-data Group { from_m: Chainage, to_m: Chainage, covers: List<Cover> }
-
-spec fn Group.lists(self, chainage: Chainage, by: SurveyRank) -> Bool {
-  @from_m <= chainage <= @to_m and lists(@covers, chainage, by)
-}
-
-spec fn Group.spans_its_covers(self) -> Bool {
-  every cover in @covers {
-    @from_m <= cover.extent.from_m and cover.extent.to_m <= @to_m
-  }
-}
-
-spec fn any_lists(groups: [Group], chainage: Chainage, by: SurveyRank) -> Bool {
-  any group in groups { group.lists(chainage, by) }
-}
-
-const group_size = 32
-
-fn grouped(covers: [Cover]) -> List<Group> {
-  claim every chainage: Chainage {
-    every by: SurveyRank {
-      any_lists(result, chainage, by) == lists(covers, chainage, by)
-    }
-  }
-
-  in_order = covers.sorted_by(cover => cover.extent.from_m)
-  var groups = List<Group>()
-  for done, cover in in_order {
-    invariant every group in groups { group.spans_its_covers() }
-    invariant every chainage: Chainage {
-      every by: SurveyRank {
-        any_lists(groups, chainage, by) == lists(in_order[..done], chainage, by)
-      }
-    }
-
-    Extent { from_m, to_m, .. } = cover.extent
-    if edit groups.last() is some(group) and group.covers.size < group_size {
-      group.from_m = min(group.from_m, from_m)
-      group.to_m = max(group.to_m, to_m)
-      group.covers.push(cover)
-    } else {
-      groups.push(Group { from_m, to_m, covers: [cover] })
-    }
-  }
-
-  groups
-}
-
-// What a pipeline's surveys cover, leaving out those that are withdrawn. It's gathered once for a
-// request, which may then ask about a million readings.
-pub type Covers { groups: List<Group> }
-
-pub spec fn Covers.are_of(self, state: State, pipeline: Text) -> Bool {
-  opaque
-  every chainage: Chainage {
-    every by: SurveyRank {
-      any_lists(@groups, chainage, by) == is_covering(state, pipeline, chainage, by)
-    }
-  }
-}
-
-pub fn Covers.of(state: State, pipeline: Str) -> Covers {
-  claim result.are_of(state, pipeline)
-
-  var all = List<Cover>()
-  for row in state.surveys.all().under(pipeline) {
-    invariant every chainage: Chainage {
-      every by: SurveyRank {
-        lists(all, chainage, by)
-          == (is_covering(state, pipeline, chainage, by)
-            and not _rest.rows_left().has((pipeline, by.number)))
-      }
-    }
-
-    (number, survey) = (row.key().1, row.value())
-    if survey.coverage.spans.is_empty() or state.is_withdrawn(pipeline, number) { continue }
-    rank = SurveyRank { surveyed_on: survey.surveyed_on, number }
-    all.push(Cover { survey: rank, extent: survey.extent, coverage: survey.coverage })
-  }
-
-  Covers { groups: grouped(all) }
-}
-
-// The earliest of the surveys after `rank` that cover this chainage.
-fn Covers.first_after(self, chainage: Chainage, rank: SurveyRank) -> SurveyRank? {
-  claim if result is some(by) { by > rank and any_lists(@groups, chainage, by) }
-  claim every by: SurveyRank {
-    if by > rank and any_lists(@groups, chainage, by) { result is some(first) and first <= by }
-  }
-
-  var first: SurveyRank? = none
-  for i, group in @groups {
-    invariant if first is some(by) { by > rank and any_lists(@groups, chainage, by) }
-
-    if not (group.from_m <= chainage <= group.to_m) { continue }
-    for j, cover in group.covers {
-      invariant every by: SurveyRank {
-        if by > rank
-            and (any_lists(@groups[..i], chainage, by) or lists(group.covers[..j], chainage, by)) {
-          first is some(it) and it <= by
-        }
-      }
-
-      if cover.replaces(chainage, rank) { first = earlier_of(first, cover.survey) }
-    }
-  }
-
-  first
-}
-
-fn earlier_of(a: SurveyRank?, b: SurveyRank?) -> SurveyRank? {
-  if a is some(first) and b is some(second) { min(first, second) } else { a else b }
-}
-
-// Whether a survey after `rank` covers this chainage.
-pub fn Covers.hide(self, chainage: Chainage, rank: SurveyRank) -> Bool {
-  claim every state: State {
-    every pipeline: Text {
-      if @are_of(state, pipeline) { result == is_hidden(state, pipeline, chainage, rank) }
-    }
-  }
-
-  @groups.any(group => {
-    group.from_m <= chainage <= group.to_m and group.covers.any(it => it.replaces(chainage, rank))
-  })
-}
-
-// ## What was replaced
-
-// The earliest of the surveys that replace this reading, if any does.
-pub fn first_replacement(
-  state: State,
-  covers: Covers,
-  pipeline: Str,
-  chainage: Chainage,
-  rank: SurveyRank,
-) -> SurveyRank? {
-  claim if state.is_valid() and covers.are_of(state, pipeline) and result is some(by) {
-    replaces(state, pipeline, chainage, rank, by)
-  }
-
-  claim if state.is_valid() and covers.are_of(state, pipeline) {
-    every by: SurveyRank {
-      if replaces(state, pipeline, chainage, rank, by) { result is some(first) and first <= by }
-    }
-  }
-
-  earlier_of(state.next_survey_at(pipeline, chainage, rank), covers.first_after(chainage, rank))
-}
+// ## What an upload replaces
 
 // How many of a survey's readings aren't in the profile.
 pub fn count_outranked(state: State, pipeline: Str, rank: SurveyRank, readings: [Reading]) -> Int {
   claim result == readings.count(reading => not is_shown(state, pipeline, reading.chainage_m, rank))
 
-  covers = Covers.of(state, pipeline)
+  index = CoverageIndex.of(state, pipeline)
   readings.count(reading => {
     state.latest.get((pipeline, reading.chainage_m))?.survey != some(rank)
-      or covers.hide(reading.chainage_m, rank)
+      or index.is_covered_later(reading.chainage_m, rank)
   })
 }
 
@@ -276,11 +116,11 @@ pub fn count_outranked(state: State, pipeline: Str, rank: SurveyRank, readings: 
 spec fn yields_to(state: State, pipeline: Text, chainage: Chainage, day: time.Date) -> Bool {
   state.latest.row((pipeline, chainage)) is some(held)
     and held.survey.surveyed_on <= day
-    and not is_hidden(state, pipeline, chainage, held.survey)
+    and not is_covered_later(state, pipeline, chainage, held.survey)
 }
 
-fn is_yielding(covers: Covers, chainage: Chainage, held: Station, day: time.Date) -> Bool {
-  held.survey.surveyed_on <= day and not covers.hide(chainage, held.survey)
+fn is_yielding(index: CoverageIndex, chainage: Chainage, held: Station, day: time.Date) -> Bool {
+  held.survey.surveyed_on <= day and not index.is_covered_later(chainage, held.survey)
 }
 
 pub spec fn would_displace(
@@ -307,9 +147,9 @@ pub fn displaced_by(
     result.has(at) == would_displace(state, pipeline, survey, readings, at)
   }
 
-  covers = Covers.of(state, pipeline)
+  index = CoverageIndex.of(state, pipeline)
   var displaced =
-    displaced_within(state, covers, pipeline, survey.surveyed_on, survey.coverage.spans)
+    displaced_within(state, index, pipeline, survey.surveyed_on, survey.coverage.spans)
   for done, reading in readings {
     invariant every at: Chainage {
       displaced.has(at) == would_displace(state, pipeline, survey, readings[..done], at)
@@ -317,7 +157,7 @@ pub fn displaced_by(
 
     chainage = reading.chainage_m
     held = state.latest.get((pipeline, chainage)) else continue
-    if is_yielding(covers, chainage, held, survey.surveyed_on) { displaced.add(chainage) }
+    if is_yielding(index, chainage, held, survey.surveyed_on) { displaced.add(chainage) }
   }
 
   displaced
@@ -325,12 +165,12 @@ pub fn displaced_by(
 
 fn displaced_within(
   state: State,
-  covers: Covers,
+  index: CoverageIndex,
   pipeline: Str,
   day: time.Date,
   spans: [Span],
 ) -> Set<Chainage> {
-  proved require covers.are_of(state, pipeline)
+  proved require index.is_of(state, pipeline)
   claim every at: Chainage {
     result.has(at) == (is_in_span(spans, at) and yields_to(state, pipeline, at, day))
   }
@@ -354,7 +194,7 @@ fn displaced_within(
       }
 
       (chainage, held) = (row.key().1, row.value())
-      if is_yielding(covers, chainage, held, day) { displaced.add(chainage) }
+      if is_yielding(index, chainage, held, day) { displaced.add(chainage) }
     }
   }
 

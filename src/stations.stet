@@ -5,10 +5,11 @@ import server/http { Request, Response, SignedIn }
 import server/sheets
 import server/store
 import server/verbs { Verbs }
+import ./coverage_index { CoverageIndex }
 import ./criteria { Action, Outcome, action_for, judge }
 import ./station_cursor
 import ./pipelines
-import ./profile { Covers }
+import ./profile
 import ./report { Selection, StationReport }
 import ./state { database, State, Station }
 import ./stretch { LongPageSize, LongPaging, Stretch }
@@ -121,20 +122,20 @@ fn along(
 // The report on a chainage's latest reading, if it's in the profile and the list takes it.
 fn listed(
   state: State,
-  covers: Covers,
+  index: CoverageIndex,
   pipeline: Str,
   selection: Selection,
   chainage: Chainage,
   latest: Station,
 ) -> StationReport? {
-  proved require covers.are_of(state, pipeline)
+  proved require index.is_of(state, pipeline)
   proved require state.latest.row((pipeline, chainage)) == some(latest)
   claim (result is not none) == is_selected(state, pipeline, selection, chainage)
   claim if result is some(found) {
     found.chainage_m == chainage and found.is_true_of(state, pipeline)
   }
 
-  if covers.hide(chainage, latest.survey) { return none }
+  if index.is_covered_later(chainage, latest.survey) { return none }
   found = report.on_station(state, pipeline, chainage, latest)
   if selection.has(found) { found } else { none }
 }
@@ -188,7 +189,7 @@ fn stations_after(
     }
   }
 
-  covers = Covers.of(state, pipeline)
+  index = CoverageIndex.of(state, pipeline)
   var stations = List<StationReport>()
   for row in along(state, pipeline, stretch, last) {
     invariant every chainage: Chainage {
@@ -211,7 +212,7 @@ fn stations_after(
     chainage_m = row.key().1
     prove row.key().0 == pipeline and stretch.covers(chainage_m) and is_past(chainage_m, last)
 
-    found = listed(state, covers, pipeline, selection, chainage_m, row.value()) else continue
+    found = listed(state, index, pipeline, selection, chainage_m, row.value()) else continue
     if stations.size == limit { return (stations, true) }
     stations.push(found)
   }
@@ -321,7 +322,7 @@ fn sheet_of(state: State, pipeline: Str, stretch: Stretch, selection: Selection)
     }
   }
 
-  covers = Covers.of(state, pipeline)
+  index = CoverageIndex.of(state, pipeline)
   var sheet = csv.Writer.for_people(',')
   sheet.write_header<StationReport>()
   for row in along(state, pipeline, stretch) {
@@ -338,7 +339,7 @@ fn sheet_of(state: State, pipeline: Str, stretch: Stretch, selection: Selection)
       }
     }
 
-    found = listed(state, covers, pipeline, selection, row.key().1, row.value()) else continue
+    found = listed(state, index, pipeline, selection, row.key().1, row.value()) else continue
     add_row(edit sheet, found)
   }
 
