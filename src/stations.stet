@@ -49,7 +49,7 @@ spec fn is_selected(
 ) -> Bool {
   opaque
   state.latest.row((pipeline, chainage)) is some(latest)
-    and profile.is_shown(state, pipeline, chainage, latest.survey)
+    and profile.is_in_profile(state, pipeline, chainage, latest.survey)
     and report.verdict_at(state, pipeline, chainage) is some(verdict)
     and selection.takes(verdict.outcome)
 }
@@ -74,7 +74,7 @@ pub proof fn no_station_leaves_a_list_unmeasured(
     }
   }
 
-  profile.shows_what_is_not_replaced(state, pipeline, chainage, rank)
+  profile.has_what_is_not_replaced(state, pipeline, chainage, rank)
 }
 
 spec fn was_measured_around(

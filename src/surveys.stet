@@ -11,13 +11,13 @@ import server/verbs { Verbs }
 import ./coverage { Coverage }
 import ./criteria { MeasuredTime, SetTime, Timing }
 import ./pipelines { Paging }
-import ./profile
 import ./report
 import ./state { database, KeyUse, State, UploadKey }
 import ./survey {
   Chainage, MaxStep, Reading, Reason, Survey, SurveyRank, Withdrawal, could_have_been_walked,
 }
 import ./survey_form { Upload }
+import ./upload_counts
 import ./upload_keys
 
 pub fn add_routes(edit router: http.Router<Text>) {
@@ -111,13 +111,13 @@ fn upload(
   sent = request.compute(() => Frozen.of(survey_form.read(form)))
   key = upload_keys.sent_with(request, caller.id)
   database.write(request, rules.caller(caller).ignore_idempotency_key(), (state, tx) => {
-    (number, survey, displaced, dig_count) =
+    (number, survey, replaced, dig_count) =
       save(edit state, pipeline, sent, key, author_of(tx), tx.now)
     rank = SurveyRank { surveyed_on: survey.surveyed_on, number }
     receipt = Receipt {
       survey: Flat(view_of(number, survey, withdrawal: none)),
-      outranked_count: profile.count_outranked(state, pipeline, rank, sent.readings),
-      replaced_count: displaced.size,
+      outranked_count: upload_counts.count_outranked(state, pipeline, rank, sent.readings),
+      replaced_count: replaced.size,
       replaced_dig_count: dig_count,
       rounded_count: sent.rounded_count,
       ignored_columns: sent.ignored_columns,
@@ -174,7 +174,8 @@ fn save(
 
   claim if succeeds and (old state).is_valid() {
     every chainage: Chainage {
-      result.2.has(chainage) == profile.has_left(old state, state, pipeline, chainage)
+      result.2.has(chainage)
+        == upload_counts.is_newly_replaced(old state, state, pipeline, chainage)
     }
   }
 
@@ -200,16 +201,16 @@ fn save(
     coverage: Frozen.of(Coverage.of(sent.readings, sent.interruption.timing(), sent.max_step_m)),
   }
 
-  displaced = profile.displaced_by(state, pipeline, survey, sent.readings)
-  dig_count = displaced.count(chainage => report.calls_for_digging(state, pipeline, chainage))
+  replaced = upload_counts.chainages_replaced_by(state, pipeline, survey, sent.readings)
+  dig_count = replaced.count(chainage => report.calls_for_digging(state, pipeline, chainage))
   number = state.add_survey(pipeline, survey, sent.readings)
   prove every chainage: Chainage {
     if (old state).is_valid() {
-      profile.would_displace(old state, pipeline, survey, sent.readings, chainage)
-        == profile.has_left(old state, state, pipeline, chainage)
+      upload_counts.would_replace(old state, pipeline, survey, sent.readings, chainage)
+        == upload_counts.is_newly_replaced(old state, state, pipeline, chainage)
     }
   } by {
-    profile.upload_displaces(
+    upload_counts.upload_replaces_as_foreseen(
       old state,
       state,
       pipeline,
@@ -224,7 +225,7 @@ fn save(
     state.upload_keys.insert(it, KeyUse { pipeline, number, file_hash: sent.file_hash })
   }
 
-  (number, survey, displaced, dig_count)
+  (number, survey, replaced, dig_count)
 }
 
 data Why is Json { reason: Reason }
