@@ -137,7 +137,7 @@ fn narrowed(state: State, pipeline: Str, stretch: Stretch, wanted: Wanted) -> St
   claim if succeeds and state.is_valid() {
     every key: (Text, Chainage, SurveyRank) {
       if key.0 == pipeline and wanted.has(key.2) and state.archive.row(key) is not none {
-        result.covers(key.1) == stretch.covers(key.1)
+        result.contains(key.1) == stretch.contains(key.1)
       }
     }
   }

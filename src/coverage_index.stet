@@ -14,7 +14,7 @@ fn Entry.covers_later(self, chainage: Chainage, rank: SurveyRank) -> Bool {
 }
 
 spec fn Entry.covers(self, chainage: Chainage) -> Bool {
-  @extent.covers(chainage) and @coverage.has(chainage)
+  @extent.contains(chainage) and @coverage.has(chainage)
 }
 
 spec fn lists(entries: [Entry], chainage: Chainage, by: SurveyRank) -> Bool {

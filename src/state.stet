@@ -86,7 +86,7 @@ spec fn State.knows_survey_of_each_reading(self) -> Bool {
     if @archive.row(key) is not none {
       @surveys.row((key.0, key.2.number)) is some(survey)
         and survey.surveyed_on == key.2.surveyed_on
-        and survey.extent.covers(key.1)
+        and survey.extent.contains(key.1)
     }
   }
 }
@@ -151,7 +151,7 @@ pub proof fn new_state_is_valid() { claim State {}.is_valid() }
 // its number.
 pub fn State.add_survey(edit self, pipeline: Str, take survey: Survey, readings: [Reading]) -> Int {
   proved require have_distinct_chainages(readings)
-  proved require every reading in readings { survey.extent.covers(reading.chainage_m) }
+  proved require every reading in readings { survey.extent.contains(reading.chainage_m) }
   proved require every chainage: Chainage {
     survey.covers(chainage)
       == is_covered(readings, survey.interruption.timing(), survey.max_step_m, chainage)

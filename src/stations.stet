@@ -36,7 +36,7 @@ spec fn belongs(
   selection: Selection,
   chainage: Chainage,
 ) -> Bool {
-  stretch.covers(chainage)
+  stretch.contains(chainage)
     and state.latest.row((pipeline, chainage)) is not none
     and is_selected(state, pipeline, selection, chainage)
 }
@@ -102,7 +102,7 @@ fn along(
   claim if succeeds {
     every key: (Text, Chainage) {
       result.rows_left().get(key)
-        == if key.0 == pipeline and stretch.covers(key.1) and is_past(key.1, last) {
+        == if key.0 == pipeline and stretch.contains(key.1) and is_past(key.1, last) {
           state.latest.row(key)
         } else {
           none
@@ -210,7 +210,7 @@ fn stations_after(
     }
 
     chainage_m = row.key().1
-    prove row.key().0 == pipeline and stretch.covers(chainage_m) and is_past(chainage_m, last)
+    prove row.key().0 == pipeline and stretch.contains(chainage_m) and is_past(chainage_m, last)
 
     found = listed(state, index, pipeline, selection, chainage_m, row.value()) else continue
     if stations.size == limit { return (stations, true) }

@@ -6,7 +6,7 @@ import ./survey { Chainage, max_chainage }
 // Both ends are included. One that's left out is that end of the pipeline.
 pub data Stretch is http.Query { from_m: Chainage = -max_chainage, to_m: Chainage = max_chainage }
 
-pub spec fn Stretch.covers(self, chainage: Chainage) -> Bool { @from_m <= chainage <= @to_m }
+pub spec fn Stretch.contains(self, chainage: Chainage) -> Bool { @from_m <= chainage <= @to_m }
 
 // A backward stretch is refused, since its empty list would read as "nothing to dig".
 pub fn Stretch.check_direction(self) { error.check(@from_m <= @to_m, "from_m can't be past to_m") }

@@ -24,7 +24,7 @@ pub type MaxStep = Metres where 0 <= it <= 10
 // The stretch from a survey's first reading to its last.
 pub data Extent { from_m: Chainage, to_m: Chainage, reading_count: Size }
 
-pub spec fn Extent.covers(self, chainage: Chainage) -> Bool { @from_m <= chainage <= @to_m }
+pub spec fn Extent.contains(self, chainage: Chainage) -> Bool { @from_m <= chainage <= @to_m }
 
 // What's known about a survey apart from its readings.
 pub data Survey {
@@ -44,7 +44,7 @@ pub data Survey {
 // This is the rule under "Re-surveys" in README.md, going by the coverage that's stored.
 pub spec fn Survey.covers(self, chainage: Chainage) -> Bool {
   opaque
-  @extent.covers(chainage) and @coverage.has(chainage)
+  @extent.contains(chainage) and @coverage.has(chainage)
 }
 
 pub type Reason = Text where 1 <= it.size <= 1_000

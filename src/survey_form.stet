@@ -22,7 +22,7 @@ pub type Upload {
 }
   claim have_distinct_chainages(@readings)
   claim @extent.reading_count == @readings.size
-  claim every reading in @readings { @extent.covers(reading.chainage_m) }
+  claim every reading in @readings { @extent.contains(reading.chainage_m) }
 
 const field_names: List<Text> = [
   "surveyed_on", "cycle_on_ms", "cycle_off_ms", "measured_on_ms", "measured_off_ms", "max_step_m",
