@@ -34,7 +34,7 @@ pub type State {
   pub readonly withdrawals: store.Table<(Text, Int), Withdrawal> = store.Table(),
   pub readonly archive: store.Table<(Text, Chainage, SurveyRank), Potentials> = store.Table(),
   pub readonly latest: store.Table<(Text, Chainage), Station> = store.Table(),
-  pub upload_keys: store.Table<UploadKey, KeyUse> = store.Table(),
+  pub readonly upload_keys: store.Table<UploadKey, KeyUse> = store.Table(),
 }
 
 pub State is store.Tables { latest as "profile" }
@@ -148,8 +148,13 @@ pub proof fn new_state_is_valid() { claim State {}.is_valid() }
 // ## Changes
 
 // Archives a survey, and puts its readings in `latest` wherever no later survey has one. Returns
-// its number.
-pub fn State.add_survey(edit self, pipeline: Str, take survey: Survey, readings: [Reading]) -> Int {
+// its rank, which has its number.
+pub fn State.add_survey(
+  edit self,
+  pipeline: Str,
+  take survey: Survey,
+  readings: [Reading],
+) -> SurveyRank {
   proved require have_distinct_chainages(readings)
   proved require every reading in readings { survey.extent.contains(reading.chainage_m) }
   proved require every chainage: Chainage {
@@ -157,34 +162,11 @@ pub fn State.add_survey(edit self, pipeline: Str, take survey: Survey, readings:
       == is_covered(readings, survey.interruption.timing(), survey.max_step_m, chainage)
   }
 
-  claim @keeps_archive_of(old self)
-  claim (old @surveys).row((pipeline, result)) is none
+  claim @adds_to(old self, pipeline, result, old survey, readings)
+  claim if (old self).is_valid() { @is_valid() }
   claim if (old self).is_valid() {
     every number: Int {
-      if (old @surveys).row((pipeline, number)) is not none { number < result }
-    }
-  }
-
-  claim @surveys.differs_only_at(old @surveys, (pipeline, result))
-  claim identical(@withdrawals, old @withdrawals)
-  claim @surveys.row((pipeline, result)) == some(old survey)
-  claim if (old self).is_valid() { @is_valid() }
-  claim every reading in readings {
-    @archive.row(
-      (
-        pipeline,
-        reading.chainage_m,
-        SurveyRank { surveyed_on: (old survey).surveyed_on, number: result },
-      )
-    ) == some(reading.potentials)
-  }
-
-  // Nothing else is archived.
-  claim every key: (Text, Chainage, SurveyRank) {
-    if @archive.row(key) is some(potentials) and (old @archive).row(key) is none {
-      key.0 == pipeline
-        and key.2 == SurveyRank { surveyed_on: (old survey).surveyed_on, number: result }
-        and readings.has(Reading { chainage_m: key.1, potentials })
+      if (old @surveys).row((pipeline, number)) is not none { number < result.number }
     }
   }
 
@@ -205,10 +187,11 @@ pub fn State.add_survey(edit self, pipeline: Str, take survey: Survey, readings:
     coverage_stays_true(old self, self, pipeline, rank, old survey, readings)
   }
 
-  number
+  rank
 }
 
-// Whether this state is `before` with one more survey.
+// Whether this state is `before` with one more survey. Each of that survey's readings is archived,
+// and nothing else is.
 pub spec fn State.adds_to(
   self,
   before: State,
@@ -259,6 +242,11 @@ proof fn coverage_stays_true(
       prove after.has_walked(key.0, key.1, key.2) == before.has_walked(key.0, key.1, key.2)
     }
   }
+}
+
+// Records which survey was saved under a key. The key must not have been used already.
+pub fn State.use_key(edit self, take key: UploadKey, take key_use: KeyUse) {
+  @upload_keys.insert(key, key_use)
 }
 
 pub fn State.is_withdrawn(self, pipeline: Str, number: Int) -> Bool {

@@ -30,7 +30,7 @@ fn Walk.pipeline(self) -> Str {
 fn State.add_walk(edit self, walk: Walk) -> Int {
   readings =
     walk.offs.map((peg, off) => Reading { chainage_m: Chainage(peg), potentials: off_at(off) })
-  @add_survey(walk.pipeline(), survey_on(walk.day), readings)
+  @add_survey(walk.pipeline(), survey_on(walk.day), readings).number
 }
 
 // The plain version: go through the days in order, and let each walk overwrite those before it.

@@ -111,11 +111,10 @@ fn upload(
   sent = request.compute(() => Frozen.of(survey_form.read(form)))
   key = upload_keys.sent_with(request, caller.id)
   database.write(request, rules.caller(caller).ignore_idempotency_key(), (state, tx) => {
-    (number, survey, replaced, dig_count) =
+    (rank, survey, replaced, dig_count) =
       save(edit state, pipeline, sent, key, author_of(tx), tx.now)
-    rank = SurveyRank { surveyed_on: survey.surveyed_on, number }
     receipt = Receipt {
-      survey: Flat(view_of(number, survey, withdrawal: none)),
+      survey: Flat(view_of(rank.number, survey, withdrawal: none)),
       outranked_count: upload_counts.count_outranked(state, pipeline, rank, sent.readings),
       replaced_count: replaced.size,
       replaced_dig_count: dig_count,
@@ -127,7 +126,7 @@ fn upload(
   })
 }
 
-// Returns the new survey's number, the survey, the chainages of the readings that it took out of
+// Returns the new survey's rank, the survey, the chainages of the readings that it took out of
 // the profile, and how many of those were on the dig list.
 fn save(
   edit state: State,
@@ -136,40 +135,17 @@ fn save(
   upload_key: UploadKey?,
   by: Str,
   now: Moment,
-) -> (Int, Survey, Set<Chainage>, Int) {
+) -> (SurveyRank, Survey, Set<Chainage>, Int) {
   claim succeeds
     == ((old state).pipelines.has(pipeline)
       and could_have_been_walked(sent.surveyed_on, now)
       and not (upload_key is some(it) and (old state).upload_keys.has(it)))
   claim if succeeds and upload_key is some(it) { upload_keys.is_retry(state, it, pipeline, sent) }
   claim if succeeds {
-    state.surveys.row((pipeline, result.0)) == some(result.1)
+    state.adds_to(old state, pipeline, result.0, result.1, sent.readings)
       and result.1.surveyed_on == sent.surveyed_on
       and result.1.interruption == sent.interruption
       and result.1.max_step_m == sent.max_step_m
-  }
-
-  claim if succeeds {
-    every reading in sent.readings {
-      state.archive.row(
-        (
-          pipeline,
-          reading.chainage_m,
-          SurveyRank { surveyed_on: sent.surveyed_on, number: result.0 },
-        )
-      ) == some(reading.potentials)
-    }
-  }
-
-  // Nothing else is archived.
-  claim if succeeds {
-    every key: (Text, Chainage, SurveyRank) {
-      if state.archive.row(key) is some(potentials) and (old state).archive.row(key) is none {
-        key.0 == pipeline
-          and key.2 == SurveyRank { surveyed_on: sent.surveyed_on, number: result.0 }
-          and sent.readings.has(Reading { chainage_m: key.1, potentials })
-      }
-    }
   }
 
   claim if succeeds and (old state).is_valid() {
@@ -203,7 +179,7 @@ fn save(
 
   replaced = upload_counts.chainages_replaced_by(state, pipeline, survey, sent.readings)
   dig_count = replaced.count(chainage => report.calls_for_digging(state, pipeline, chainage))
-  number = state.add_survey(pipeline, survey, sent.readings)
+  rank = state.add_survey(pipeline, survey, sent.readings)
   prove every chainage: Chainage {
     if (old state).is_valid() {
       upload_counts.would_replace(old state, pipeline, survey, sent.readings, chainage)
@@ -214,7 +190,7 @@ fn save(
       old state,
       state,
       pipeline,
-      SurveyRank { surveyed_on: survey.surveyed_on, number },
+      rank,
       survey,
       sent.readings,
       chainage,
@@ -222,10 +198,10 @@ fn save(
   }
 
   if upload_key is some(it) {
-    state.upload_keys.insert(it, KeyUse { pipeline, number, file_hash: sent.file_hash })
+    state.use_key(it, KeyUse { pipeline, number: rank.number, file_hash: sent.file_hash })
   }
 
-  (number, survey, replaced, dig_count)
+  (rank, survey, replaced, dig_count)
 }
 
 data Why is Json { reason: Reason }
