@@ -155,13 +155,7 @@ pub fn State.add_survey(
   take survey: Survey,
   readings: [Reading],
 ) -> SurveyRank {
-  proved require have_distinct_chainages(readings)
-  proved require every reading in readings { survey.extent.contains(reading.chainage_m) }
-  proved require every chainage: Chainage {
-    survey.covers(chainage)
-      == is_covered(readings, survey.interruption.timing(), survey.max_step_m, chainage)
-  }
-
+  proved require survey.fits(readings)
   claim @adds_to(old self, pipeline, result, old survey, readings)
   claim if (old self).is_valid() { @is_valid() }
   claim if (old self).is_valid() {

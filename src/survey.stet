@@ -1,6 +1,6 @@
 // A day's survey, and the readings that it's made of.
 import time
-import ./coverage { Coverage }
+import ./coverage { Coverage, is_covered }
 import ./criteria { Interruption, Potentials }
 
 pub type Metres = Decimal(2)
@@ -45,6 +45,15 @@ pub data Survey {
 pub spec fn Survey.covers(self, chainage: Chainage) -> Bool {
   opaque
   @extent.contains(chainage) and @coverage.has(chainage)
+}
+
+// Whether these can be this survey's readings, given its extent and its coverage.
+pub spec fn Survey.fits(self, readings: [Reading]) -> Bool {
+  have_distinct_chainages(readings)
+    and (every reading in readings { @extent.contains(reading.chainage_m) })
+    and every chainage: Chainage {
+      @covers(chainage) == is_covered(readings, @interruption.timing(), @max_step_m, chainage)
+    }
 }
 
 pub type Reason = Text where 1 <= it.size <= 1_000

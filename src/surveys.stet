@@ -17,7 +17,7 @@ import ./survey {
   Chainage, MaxStep, Reading, Reason, Survey, SurveyRank, Withdrawal, could_have_been_walked,
 }
 import ./survey_form { Upload }
-import ./upload_counts
+import ./upload_counts { Added }
 import ./upload_keys
 
 pub fn add_routes(edit router: http.Router<Text>) {
@@ -111,13 +111,12 @@ fn upload(
   sent = request.compute(() => Frozen.of(survey_form.read(form)))
   key = upload_keys.sent_with(request, caller.id)
   database.write(request, rules.caller(caller).ignore_idempotency_key(), (state, tx) => {
-    (rank, survey, replaced, dig_count) =
-      save(edit state, pipeline, sent, key, author_of(tx), tx.now)
+    added = save(edit state, pipeline, sent, key, author_of(tx), tx.now)
     receipt = Receipt {
-      survey: Flat(view_of(rank.number, survey, withdrawal: none)),
-      outranked_count: upload_counts.count_outranked(state, pipeline, rank, sent.readings),
-      replaced_count: replaced.size,
-      replaced_dig_count: dig_count,
+      survey: Flat(view_of(added.rank.number, added.survey, withdrawal: none)),
+      outranked_count: added.outranked_count,
+      replaced_count: added.replaced.size,
+      replaced_dig_count: added.replaced_dig_count,
       rounded_count: sent.rounded_count,
       ignored_columns: sent.ignored_columns,
     }
@@ -126,47 +125,53 @@ fn upload(
   })
 }
 
-// Returns the new survey's rank, the survey, the chainages of the readings that it took out of
-// the profile, and how many of those were on the dig list.
 fn save(
   edit state: State,
   pipeline: Str,
   sent: Upload,
-  upload_key: UploadKey?,
+  key: UploadKey?,
   by: Str,
   now: Moment,
-) -> (SurveyRank, Survey, Set<Chainage>, Int) {
+) -> Added {
   claim succeeds
     == ((old state).pipelines.has(pipeline)
       and could_have_been_walked(sent.surveyed_on, now)
-      and not (upload_key is some(it) and (old state).upload_keys.has(it)))
-  claim if succeeds and upload_key is some(it) { upload_keys.is_retry(state, it, pipeline, sent) }
+      and not (key is some(it) and (old state).upload_keys.has(it)))
+  claim if succeeds and key is some(it) { upload_keys.is_retry(state, it, pipeline, sent) }
   claim if succeeds {
-    state.adds_to(old state, pipeline, result.0, result.1, sent.readings)
-      and result.1.surveyed_on == sent.surveyed_on
-      and result.1.interruption == sent.interruption
-      and result.1.max_step_m == sent.max_step_m
-  }
-
-  claim if succeeds and (old state).is_valid() {
-    every chainage: Chainage {
-      result.2.has(chainage)
-        == upload_counts.is_newly_replaced(old state, state, pipeline, chainage)
-    }
+    result.survey.surveyed_on == sent.surveyed_on
+      and result.survey.interruption == sent.interruption
+      and result.survey.max_step_m == sent.max_step_m
   }
 
   claim if succeeds {
-    result.3
-      == result.2.count(at => report.verdict_at(old state, pipeline, at)?.outcome is some(:failed))
+    state.adds_to(old state, pipeline, result.rank, result.survey, sent.readings)
+      and result.has_true_counts(old state, state, pipeline, sent.readings)
   }
 
-  if upload_key is some(it) { upload_keys.check_unused(state, it, pipeline, sent) }
+  claim if (old state).is_valid() { state.is_valid() }
+
+  check_upload(state, pipeline, sent, key, now)
+  added =
+    upload_counts.add_and_count(edit state, pipeline, survey_from(sent, by, now), sent.readings)
+  if key is some(it) {
+    state.use_key(it, KeyUse { pipeline, number: added.rank.number, file_hash: sent.file_hash })
+  }
+
+  added
+}
+
+// The key is checked first, so any other upload under a used one is told that it needs a new key.
+fn check_upload(state: State, pipeline: Str, sent: Upload, key: UploadKey?, now: Moment) {
+  if key is some(it) { upload_keys.check_unused(state, it, pipeline, sent) }
   pipelines.check_registered(state, pipeline)
   if not could_have_been_walked(sent.surveyed_on, now) {
     fail error.with_field(error.bad_request("can't be in the future"), "surveyed_on")
   }
+}
 
-  survey = Survey {
+fn survey_from(sent: Upload, by: Str, now: Moment) -> Survey {
+  Survey {
     surveyed_on: sent.surveyed_on,
     interruption: sent.interruption,
     extent: sent.extent,
@@ -176,32 +181,6 @@ fn save(
     max_step_m: sent.max_step_m,
     coverage: Frozen.of(Coverage.of(sent.readings, sent.interruption.timing(), sent.max_step_m)),
   }
-
-  replaced = upload_counts.chainages_replaced_by(state, pipeline, survey, sent.readings)
-  dig_count = replaced.count(chainage => report.calls_for_digging(state, pipeline, chainage))
-  rank = state.add_survey(pipeline, survey, sent.readings)
-  prove every chainage: Chainage {
-    if (old state).is_valid() {
-      upload_counts.would_replace(old state, pipeline, survey, sent.readings, chainage)
-        == upload_counts.is_newly_replaced(old state, state, pipeline, chainage)
-    }
-  } by {
-    upload_counts.upload_replaces_as_foreseen(
-      old state,
-      state,
-      pipeline,
-      rank,
-      survey,
-      sent.readings,
-      chainage,
-    )
-  }
-
-  if upload_key is some(it) {
-    state.use_key(it, KeyUse { pipeline, number: rank.number, file_hash: sent.file_hash })
-  }
-
-  (rank, survey, replaced, dig_count)
 }
 
 data Why is Json { reason: Reason }

@@ -3,11 +3,78 @@ import time
 import ./coverage { Span, is_in_span }
 import ./coverage_index { CoverageIndex }
 import ./profile { is_covered_later, is_covering, is_in_profile }
+import ./report
 import ./state { State, Station }
 import ./survey { Chainage, Reading, Survey, SurveyRank }
 
+// A survey that has just been added. `replaced` has the chainages of the readings that it took out
+// of the profile.
+pub data Added {
+  survey: Survey,
+  rank: SurveyRank,
+  outranked_count: Int,
+  replaced: Set<Chainage>,
+  replaced_dig_count: Int,
+}
+
+pub spec fn Added.has_true_counts(
+  self,
+  before: State,
+  after: State,
+  pipeline: Text,
+  readings: [Reading],
+) -> Bool {
+  @outranked_count
+      == readings.count(reading => not is_in_profile(after, pipeline, reading.chainage_m, @rank))
+    and @replaced_dig_count
+      == @replaced.count(at => report.verdict_at(before, pipeline, at)?.outcome is some(:failed))
+    and if before.is_valid() {
+      every at: Chainage {
+        @replaced.has(at) == is_newly_replaced(before, after, pipeline, at)
+      }
+    }
+}
+
+// Whether the profile had a reading at this chainage that it no longer has.
+spec fn is_newly_replaced(before: State, after: State, pipeline: Text, chainage: Chainage) -> Bool {
+  before.latest.row((pipeline, chainage)) is some(held)
+    and is_in_profile(before, pipeline, chainage, held.survey)
+    and not is_in_profile(after, pipeline, chainage, held.survey)
+}
+
+// Counting goes on both sides of adding. The readings that the survey replaces have to be found
+// while they're still in the profile, and its own are looked for once it's there.
+pub fn add_and_count(
+  edit state: State,
+  pipeline: Str,
+  survey: Survey,
+  readings: [Reading],
+) -> Added {
+  proved require survey.fits(readings)
+  proved require every at: Chainage { survey.covers(at) == is_in_span(survey.coverage.spans, at) }
+  claim result.survey == survey
+    and state.adds_to(old state, pipeline, result.rank, survey, readings)
+  claim result.has_true_counts(old state, state, pipeline, readings)
+  claim if (old state).is_valid() { state.is_valid() }
+
+  replaced = chainages_replaced_by(state, pipeline, survey, readings)
+  replaced_dig_count = replaced.count(at => report.calls_for_digging(state, pipeline, at))
+  rank = state.add_survey(pipeline, survey, readings)
+  prove every at: Chainage {
+    if (old state).is_valid() {
+      would_replace(old state, pipeline, survey, readings, at)
+        == is_newly_replaced(old state, state, pipeline, at)
+    }
+  } by {
+    upload_replaces_as_foreseen(old state, state, pipeline, rank, survey, readings, at)
+  }
+
+  outranked_count = count_outranked(state, pipeline, rank, readings)
+  Added { survey, rank, outranked_count, replaced, replaced_dig_count }
+}
+
 // How many of a survey's readings aren't in the profile.
-pub fn count_outranked(state: State, pipeline: Str, rank: SurveyRank, readings: [Reading]) -> Int {
+fn count_outranked(state: State, pipeline: Str, rank: SurveyRank, readings: [Reading]) -> Int {
   claim result
     == readings.count(reading => not is_in_profile(state, pipeline, reading.chainage_m, rank))
 
@@ -17,6 +84,8 @@ pub fn count_outranked(state: State, pipeline: Str, rank: SurveyRank, readings: 
       or index.is_covered_later(reading.chainage_m, rank)
   })
 }
+
+// ## Finding what a survey will replace
 
 // Whether the profile has a reading here that's earlier than a new upload which was walked on
 // `day`.
@@ -40,7 +109,7 @@ fn is_earlier_reading(
   held.survey.surveyed_on <= day and not index.is_covered_later(chainage, held.survey)
 }
 
-pub spec fn would_replace(
+spec fn would_replace(
   state: State,
   pipeline: Text,
   survey: Survey,
@@ -51,9 +120,9 @@ pub spec fn would_replace(
     and (survey.covers(chainage) or any reading in readings { reading.chainage_m == chainage })
 }
 
-// The chainages of the readings that would leave the profile if this survey were uploaded now. It
-// looks only where the survey went, since a spot check's two ends may be a whole line apart.
-pub fn chainages_replaced_by(
+// The chainages of the readings that this survey would replace if it were uploaded now. It looks
+// only where the survey went, since a spot check's two ends may be a whole line apart.
+fn chainages_replaced_by(
   state: State,
   pipeline: Str,
   survey: Survey,
@@ -119,19 +188,7 @@ fn chainages_replaced_within(
   replaced
 }
 
-// Whether the profile had a reading at this chainage that it no longer has.
-pub spec fn is_newly_replaced(
-  before: State,
-  after: State,
-  pipeline: Text,
-  chainage: Chainage,
-) -> Bool {
-  before.latest.row((pipeline, chainage)) is some(held)
-    and is_in_profile(before, pipeline, chainage, held.survey)
-    and not is_in_profile(after, pipeline, chainage, held.survey)
-}
-
-pub proof fn upload_replaces_as_foreseen(
+proof fn upload_replaces_as_foreseen(
   before: State,
   after: State,
   pipeline: Text,
