@@ -47,9 +47,17 @@ pub fn Logged.ceiling(self) -> Int {
   if @needs_rounding() and not @is_negative { @hundredths + 1 } else { @hundredths }
 }
 
-// Says exactly whether one negative number is more than `hundredths` above another.
-pub fn Logged.is_more_than_above(self, hundredths: Int, other: Logged) -> Bool {
+// A difference in hundredths, rounded each way. That's enough to compare it exactly with a limit.
+pub data Difference { floor: Int, ceiling: Int }
+
+pub fn Logged.minus(self, other: Logged) -> Difference {
   require @is_negative and other.is_negative
 
-  (@hundredths - hundredths, other.further_digits) > (other.hundredths, @further_digits)
+  // Further digits take a negative number down by less than a hundredth, so the number with the
+  // greater ones loses more. They never end in a zero, and so sort as text just as fractions do.
+  whole = @hundredths - other.hundredths
+  Difference {
+    floor: if @further_digits > other.further_digits { whole - 1 } else { whole },
+    ceiling: if @further_digits < other.further_digits { whole + 1 } else { whole },
+  }
 }

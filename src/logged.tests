@@ -80,3 +80,17 @@ test "rounding agrees with exact arithmetic" (millionths: Millionths) {
 test "rounding agrees with exact arithmetic at every millionth around zero" {
   for millionths in -20_000..=20_000 { expect_exact_rounding(millionths) }
 }
+
+// Digits of unequal length, such as "5" and "05" or "5" and "51", are where text could sort
+// wrongly.
+const past_hundredths = [0, 1, 500, 4_999, 5_000, 5_100, 9_999, 10_000, 10_001]
+
+test "a difference agrees with exact arithmetic" {
+  (a_past, b_past, apart) = (each(past_hundredths), each(past_hundredths), each(-20, 0, 100))
+  a = SixPlaces(-850 + apart) - SixPlaces.units(a_past)
+  b = SixPlaces(-850) - SixPlaces.units(b_past)
+  (a_text, b_text) = (a.text(), b.text())
+  Difference { floor, ceiling } = logged(a_text).minus(logged(b_text))
+  expect TwoPlaces.from_decimal(a - b, :floor) == some(TwoPlaces.units(floor))
+  expect TwoPlaces.from_decimal(a - b, :ceiling) == some(TwoPlaces.units(ceiling))
+}

@@ -29,7 +29,7 @@ spec fn LoggedPotentials.forbid(self, verdict: Verdict) -> Bool {
   verdict.outcome is :passed
     and (verdict.criterion is :instant_off_850_mv and @off.ceiling() > -850_00
       or @off.floor() < -3_000_00
-      or @on.is_more_than_above(20_00, @off))
+      or @on.minus(@off).ceiling > 20_00)
 }
 
 // Whether the station passes on the numbers in its file. Only negative ones can be compared.
@@ -38,11 +38,11 @@ spec fn LoggedPotentials.earn_pass(self, timing: Timing) -> Bool {
     and @on.ceiling() < 0
     and @off.ceiling() < 0
     and @off.floor() >= -3_000_00
-    and not @on.is_more_than_above(20_00, @off)
+    and @on.minus(@off).ceiling <= 20_00
     and (@off.ceiling() <= -850_00
       or @depolarized is some(base)
         and base.ceiling() <= -200_00
-        and not @off.is_more_than_above(-100_00, base))
+        and base.minus(@off).floor >= 100_00)
 }
 
 pub fn LoggedPotentials.rounded(self, timing: Timing) -> Potentials {
@@ -75,7 +75,7 @@ pub fn LoggedPotentials.rounded(self, timing: Timing) -> Potentials {
   // The first two make the station suspect, so they leave no pass for the third to take away.
   if @off.floor() < lowest_off.units {
     Potentials { ..nearest, off_mv: potential(@off.floor()) }
-  } else if @on.is_more_than_above(most_on_above_off.units, @off) {
+  } else if @on.minus(@off).ceiling > most_on_above_off.units {
     if @on.ceiling() > @on.nearest() {
       Potentials { ..nearest, on_mv: potential(@on.ceiling()) }
     } else {
@@ -99,7 +99,7 @@ pub fn LoggedPotentials.rounded(self, timing: Timing) -> Potentials {
 
 fn is_polarized(off: Logged, depolarized: Logged) -> Bool {
   depolarized.ceiling() <= highest_depolarized.units
-    and not off.is_more_than_above(-least_polarization.units, depolarized)
+    and depolarized.minus(off).floor >= least_polarization.units
 }
 
 fn LoggedPotentials.nearest(self) -> Potentials {
