@@ -77,18 +77,18 @@ as -912.34. Two chainages that round to the same centimetre refuse the file. In 
 `rounded_count` is the number of rows in which rounding changed a number. The form's fields, and a
 list's `from_m` and `to_m`, take at most two decimal places.
 
-Verdicts are given on the archived numbers. So in three cases, where the nearest hundredths would
-pass a station that its file doesn't, one number goes to the hundredth on its other side:
+Verdicts are given on the archived numbers. So where the nearest hundredths would give a station a
+pass that its file rules out, the first row that fits says which number goes to the hundredth on its
+other side:
 
-| In the file | Example | Archived | Verdict |
-|-|-|-|-|
-| Off is below -3000 mV | off -3000.004 | off -3000.01 | `suspect` |
-| On is more than 20 mV above off | on -879.996, off -900 | on -879.99 | `suspect` |
-| Off is above -850 mV | off -849.996 | off -849.99 | `failed`, unless it passes on polarization |
+| In the file | Goes | Example | Archived | Verdict |
+|-|-|-|-|-|
+| Off is below -3000 mV | Off down | off -3000.004 | off -3000.01 | `suspect` |
+| On is more than 20 mV above off, and would be rounded down | On up | on -879.996, off -900 | on -879.99 | `suspect` |
+| On is more than 20 mV above off | Off down | on -880, off -900.004 | off -900.01 | `suspect` |
+| Off is above -850 mV, and raising it alone would lose a pass on polarization | Off and depolarized up | off -849.996, depolarized -749.996 | off -849.99, depolarized -749.99 | `passed` on polarization |
+| Off is above -850 mV | Off up | off -849.996 | off -849.99 | `failed`, unless it passes on polarization |
 
-In the second case it's the off reading that moves, if the on reading was exact or was already
-rounded upward. In the third, the depolarized reading moves too if that's needed to keep a pass that
-the file earns: off -849.996 and depolarized -749.996 are archived as -849.99 and -749.99, and pass.
 So rounding never costs a station its pass. Close to the limits of the 100 mV criterion, it can give
 one. Stored surveys aren't rounded again.
 

@@ -30,6 +30,7 @@ test "figures that are only just impossible still make a station suspect" {
     ("-3200 -3000.004", "-3200.00 -3000.01"),
     ("-100000.004 -3000.{tiny}", "-100000.00 -3000.01"),
     ("-879.996 -900", "-879.99 -900.00"),
+    ("-880 -900.004", "-880.00 -900.01"),
     ("-880 -900.{tiny}", "-880.00 -900.01"),
     ("-880.001 -900.0011", "-880.00 -900.01"),
     ("-880.006 -900.007", "-880.00 -900.01"),
