@@ -108,37 +108,22 @@ fn left_open_on(line: Int) -> Text {
   "400 a quoted cell that opens on line {line} must close on that line"
 }
 
-test "ditto marks in the remarks can't swallow the rows between them" {
-  refusal = left_open_on(2)
-  expect refusal_of("chainage_m,on_mv,off_mv,remark\n1,-1100,-900,\"\n2,-900,-700,\"\n") == refusal
-  expect refusal_of("remark,chainage_m,on_mv,off_mv\r\n\",1,-900,-700\r\n\",2,-1100,-900")
-    == refusal
-}
-
-test "ditto marks can't give a station the next row's readings" {
-  expect refusal_of("chainage_m,remark,on_mv,off_mv\n1,\",,-700\n2,\",-1100,-900\n")
-    == left_open_on(2)
-}
-
-test "ditto marks can't hide a bad row, or one after a lone CR" {
-  hidden = each("\n2,,-700,", "\n2,-900,-7OO,", "\n2,-700,", "\r2,-900,-700,")
-  expect refusal_of("chainage_m,on_mv,off_mv,remark\n1,-1100,-900,\"{hidden}\"\n")
-    == left_open_on(2)
-}
-
-test "ditto marks can't swallow a row that has a space after each comma" {
-  expect refusal_of("remark, chainage_m, on_mv, off_mv\n\", 1, , -700\n\", 2, -1100, -900\n")
-    == left_open_on(2)
-}
-
-test "a stray quote in the header can't swallow rows" {
-  expect refusal_of("chainage_m,on_mv,off_mv,\"remark\n1,-900,-700,casing 12\"\n2,-1100,-900,\n")
-    == left_open_on(1)
-}
-
-test "a remark can't swallow a short row that has a space after each comma" {
-  rows = "1,-1100,-900,\"valve\n2, -900, -700\nfence\"\n3,-1100,-900,\n"
-  expect refusal_of("chainage_m,on_mv,off_mv,remark\n{rows}") == left_open_on(2)
+test "a quote that's still open at the end of its line refuses the file, whatever follows" {
+  remark_last = "chainage_m,on_mv,off_mv,remark\n1,-1100,-900,"
+  for (file, line) in [
+    ("{remark_last}\"\n2,-900,-700,\"\n", 2),
+    ("{remark_last}\"\n2,,-700,\"\n", 2),
+    ("{remark_last}\"\n2,-900,-7OO,\"\n", 2),
+    ("{remark_last}\"\n2,-700,\"\n", 2),
+    ("{remark_last}\"\r2,-900,-700,\"\n", 2),
+    ("{remark_last}\"valve\n2, -900, -700\nfence\"\n3,-1100,-900,\n", 2),
+    ("remark,chainage_m,on_mv,off_mv\r\n\",1,-900,-700\r\n\",2,-1100,-900", 2),
+    ("remark, chainage_m, on_mv, off_mv\n\", 1, , -700\n\", 2, -1100, -900\n", 2),
+    ("chainage_m,remark,on_mv,off_mv\n1,\",,-700\n2,\",-1100,-900\n", 2),
+    ("chainage_m,on_mv,off_mv,\"remark\n1,-900,-700,casing 12\"\n2,-1100,-900,\n", 1),
+  ] {
+    expect refusal_of(file) == left_open_on(line)
+  }
 }
 
 test "a quoted cell with any line break is refused, with the line where it opens" {
