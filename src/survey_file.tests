@@ -29,7 +29,7 @@ test "a logger's file is read by its column names, whichever way it was walked" 
 test "a bad file is refused, and the message says where" {
   expect refusal_of("") == "400 the file has no readings"
   expect refusal_of(header) == "400 the file has no readings"
-  expect refusal_of("{header}1,-1,-1\n2,-1,-1\n1.0,-2,-2")
+  expect refusal_of("{header}1,-1100,-900\n2,-1100,-900\n1.0,-1200,-950")
     == "400 lines 2 and 4 have the same chainage"
   expect refusal_of("chainage_m,on_mv\n1,-900").starts_with("400 off_mv")
   expect refusal_of("{header}1,-900").starts_with("400")
@@ -38,12 +38,15 @@ test "a bad file is refused, and the message says where" {
 test "a bad number is refused in any column, and a short row is too" {
   columns = "chainage_m,on_mv,off_mv,depolarized_mv\n"
   for (row, reason) in [
-    ("100000000.01,-1,-1,", "chainage_m: must be -100000000 to 100000000"),
-    (" ,-1,-1,", "chainage_m: is empty"),
-    ("1,-11OO,-1,", "on_mv: must be a number, with no exponent or thousands separator"),
-    ("1,-1,-1,n/a", "depolarized_mv: must be a number, with no exponent or thousands separator"),
-    ("1,-1,-1,-100000.01", "depolarized_mv: must be -100000 to 100000"),
-    ("1,-1,-1", "a row has a different number of cells than the header"),
+    ("100000000.01,-1100,-900,", "chainage_m: must be -100000000 to 100000000"),
+    (" ,-1100,-900,", "chainage_m: is empty"),
+    ("1,-11OO,-900,", "on_mv: must be a number, with no exponent or thousands separator"),
+    (
+      "1,-1100,-900,n/a",
+      "depolarized_mv: must be a number, with no exponent or thousands separator",
+    ),
+    ("1,-1100,-900,-100000.01", "depolarized_mv: must be -100000 to 100000"),
+    ("1,-1100,-900", "a row has a different number of cells than the header"),
   ] {
     expect refusal_of("{columns}\n{row}") == "400 {reason}, on line 3"
   }
@@ -59,10 +62,10 @@ test "a number's limits apply once it's rounded" {
       == [Reading { chainage_m: Chainage(100_000_000 * factor), potentials }]
 
     for (beyond, column) in [
-      ("{sign}100000000.005,-1,-1,", "chainage_m"),
-      ("1,{sign}100000.005,-1,", "on_mv"),
-      ("1,-1,{sign}100000.005,", "off_mv"),
-      ("1,-1,-1,{sign}100000.005", "depolarized_mv"),
+      ("{sign}100000000.005,-1100,-900,", "chainage_m"),
+      ("1,{sign}100000.005,-900,", "on_mv"),
+      ("1,-1100,{sign}100000.005,", "off_mv"),
+      ("1,-1100,-900,{sign}100000.005", "depolarized_mv"),
     ] {
       expect refusal_of(columns + beyond).starts_with("400 {column}: must be -100000")
     }
@@ -70,7 +73,7 @@ test "a number's limits apply once it's rounded" {
 }
 
 test "two chainages that round to the same centimetre refuse the file" {
-  expect refusal_of("{header}-0.004,-1,-1\n2,-1,-1\n0.004,-1,-1")
+  expect refusal_of("{header}-0.004,-1100,-900\n2,-1100,-900\n0.004,-1100,-900")
     == "400 lines 2 and 4 have the same chainage"
   expect refusal_of("{header}1.0049,-1100,-900\n1.005,-1100,-900") == "accepted"
 }
@@ -79,7 +82,8 @@ test "a row counts as rounded once, if any of its four numbers changed" {
   endings = ["", "000", "0001"]
   (chainage, on, off, depolarized) = (each(endings), each(endings), each(endings), each(endings))
   row = "1.25{chainage},-1100.25{on},-900.25{off},-600.25{depolarized},51.123456"
-  file = "chainage_m,on_mv,off_mv,depolarized_mv,latitude\n{row}\n2,-1100,-849.999,,\n3,-1,-1,,"
+  file =
+    "chainage_m,on_mv,off_mv,depolarized_mv,latitude\n{row}\n2,-1100,-849.999,,\n3,-1100,-900,,"
   expect contents_of(file).rounded_count
     == if [chainage, on, off, depolarized].has("0001") { 2 } else { 1 }
 }
