@@ -100,11 +100,15 @@ pub proof fn better_off_reading_passes_too(passing: Potentials, other: Potential
   }
 }
 
-// A potential that isn't negative has most likely lost its sign, or is a logger's 0 for "not
-// measured". A depolarized one that's near 0 was written in volts, or cut short. Neither may keep a
-// station off the dig list.
+// An off reading that isn't negative has most likely lost its sign, or is a logger's 0 for "not
+// measured". It mustn't keep a station off the dig list.
 pub proof fn no_pass_rests_on_a_lost_sign(potentials: Potentials, timing: Timing) {
   claim if potentials.off_mv >= 0 { judge(potentials, timing).outcome is :failed | :unverified }
+}
+
+// Nor may a depolarized reading above -200 mV, which has most likely lost its sign, or was written
+// in volts, or cut short.
+pub proof fn no_pass_rests_on_a_high_depolarized_reading(potentials: Potentials, timing: Timing) {
   claim if potentials.off_mv > -850 and potentials.depolarized_mv is some(base) and base > -200 {
     judge(potentials, timing).outcome is :failed | :unverified
   }

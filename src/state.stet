@@ -37,6 +37,8 @@ pub type State {
   pub readonly upload_keys: store.Table<UploadKey, KeyUse> = store.Table(),
 }
 
+// `latest` was the whole profile until a survey could cover other readings. Existing data folders
+// have it under that name.
 pub State is store.Tables { latest as "profile" }
 
 pub const database = saved_state.Database<State>.new()

@@ -1,4 +1,4 @@
-// Uploading and listing a pipeline's surveys.
+// Uploading, withdrawing and listing a pipeline's surveys.
 import error
 import format { Flat }
 import json { Json }
