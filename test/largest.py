@@ -5,7 +5,7 @@ import io
 import json
 from decimal import ROUND_HALF_UP, Decimal
 
-from service import MAX_READINGS, call, log_in, post, send_survey, start
+from service import MAX_READINGS, Server, call, post, send_survey
 
 SURVEYS = 4
 STATIONS = SURVEYS * MAX_READINGS
@@ -43,9 +43,7 @@ def off_mv_at(chainage):
     return -849.99 if chainage % 7 == 0 else -850
 
 
-server = start()
-try:
-    log_in()
+with Server() as server:
     post("/pipelines", 201, {"id": "north", "name": "North"})
     for first in range(0, STATIONS, MAX_READINGS):
         upload(reversed(range(first, first + MAX_READINGS)), off_mv_at)
@@ -93,9 +91,7 @@ try:
     keyed = {"pipeline": "south", "key": "k" * 30_000}
     upload(range(MAX_READINGS), off_mv_at, **keyed)
 
-    server.kill()
-    server.wait()
-    server = start()
+    server.kill_and_restart()
 
     # The second of these differs only in its last row.
     assert upload(range(MAX_READINGS), off_mv_at, 409, **keyed)["error"] == "already_done"
@@ -113,7 +109,4 @@ try:
         assert [(float(it["chainage_m"]), it["verdict"]) for it in stations] == expected
     assert len(all_pages("archive", "readings")) == STATIONS + MAX_READINGS
 
-    server.terminate()
-    assert server.wait(timeout=20) == 0
-finally:
-    server.kill()
+    server.stop()

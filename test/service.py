@@ -22,11 +22,42 @@ def unpack(old_data):
             pathlib.Path(file.name).write_bytes(old.extractfile(file).read())
 
 
-def start():
-    settings = dict(os.environ, ADMIN_NAME=ADMIN["name"], ADMIN_PASSWORD=ADMIN["password"])
-    server = subprocess.Popen([os.environ["PROGRAM"]], env=settings, stdout=subprocess.PIPE)
-    assert server.stdout.readline().startswith(b"ready")
-    return server
+class Server:
+    """Runs PROGRAM on a data folder for the length of a `with`, and signs in as the admin."""
+
+    def __init__(self, data="data"):
+        self.settings = dict(
+            os.environ, DATA=data, ADMIN_NAME=ADMIN["name"], ADMIN_PASSWORD=ADMIN["password"])
+
+    def __enter__(self):
+        try:
+            self.start()
+            headers.pop("authorization", None)
+            headers["authorization"] = "Bearer " + post("/login", 200, ADMIN)["token"]
+        except BaseException:
+            self.kill()
+            raise
+        return self
+
+    def __exit__(self, *_):
+        self.kill()
+
+    def start(self):
+        self.process = subprocess.Popen(
+            [os.environ["PROGRAM"]], env=self.settings, stdout=subprocess.PIPE)
+        assert self.process.stdout.readline().startswith(b"ready")
+
+    def kill(self):
+        self.process.kill()
+        self.process.wait()
+
+    def kill_and_restart(self):
+        self.kill()
+        self.start()
+
+    def stop(self):
+        self.process.terminate()
+        assert self.process.wait(timeout=20) == 0
 
 
 def call(path, status=200, body=None, content_type="application/json", key=None):
@@ -46,10 +77,6 @@ def call(path, status=200, body=None, content_type="application/json", key=None)
 
 def post(path, status, value):
     return json.loads(call(path, status, json.dumps(value).encode()))
-
-
-def log_in():
-    headers["authorization"] = "Bearer " + post("/login", 200, ADMIN)["token"]
 
 
 def send_survey(pipeline, file, status=201, key=None, **settings):

@@ -7,7 +7,7 @@ eleventh replaces half a million readings at once, and its withdrawal brings the
 import json
 import time
 
-from service import MAX_READINGS, call, log_in, post, send_survey, start
+from service import MAX_READINGS, Server, call, post, send_survey
 
 YEARS = 10
 PAGE = 100_000
@@ -43,9 +43,7 @@ def page(route, name):
     return json.loads(timed(route, lambda: call(f"/pipelines/north/{route}")))[name]
 
 
-server = start()
-try:
-    log_in()
+with Server():
     post("/pipelines", 201, {"id": "north", "name": "North"})
     for year in range(YEARS):
         assert walk(2010 + year, every_metre(1 + year), -700, 0) == (0, 0)
@@ -63,5 +61,3 @@ try:
     timed("withdrawal", lambda: post("/pipelines/north/surveys/11/withdraw", 200, why))
     surveys = [it["survey"] for it in page("work-list?action=dig", "stations")]
     assert surveys == [12 if i % 11 == 10 else i % 11 + 1 for i in range(PAGE)]
-finally:
-    server.kill()

@@ -6,7 +6,7 @@ and 3 m.
 """
 import json
 
-from service import call, log_in, send_survey, start, unpack
+from service import Server, call, send_survey, unpack
 
 
 def listed(route, name, field):
@@ -14,9 +14,7 @@ def listed(route, name, field):
 
 
 unpack("data-before-max-step.tar.gz")
-server = start()
-try:
-    log_in()
+with Server() as server:
     assert listed("surveys", "surveys", "max_step_m") == [0, 0]
     assert listed("work-list?action=dig", "stations", "chainage_m") == [2]
 
@@ -24,11 +22,7 @@ try:
     reply = send_survey("north", file, surveyed_on="2026-06-01")
     assert (reply["replaced_count"], reply["outranked_count"]) == (3, 0)
 
-    server.kill()
-    server.wait()
-    server = start()
+    server.kill_and_restart()
     assert listed("surveys", "surveys", "max_step_m") == [0, 0, 5]
     assert listed("work-list?action=dig", "stations", "chainage_m") == []
     assert listed("archive", "readings", "replaced_by") == [3, None, 3, 3, None]
-finally:
-    server.kill()
