@@ -279,7 +279,6 @@ only a later survey or a withdrawal puts another in its place.
   race through crashes and disk faults.
 - Size. test/largest.py sends the built server its largest files, and test/ten_walks.py times it on a
   line with ten walks of 50,000 readings.
-- That earlier releases' data opens with its lists unchanged (test/upgrade.py and
-  test/upgrade_keys.py).
+- That earlier releases' data opens with its lists unchanged (test/upgrade.py).
 
 NOTES.md has the open questions and the smaller rules.

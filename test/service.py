@@ -2,9 +2,7 @@
 import gzip
 import json
 import os
-import pathlib
 import subprocess
-import tarfile
 import urllib.error
 import urllib.request
 
@@ -13,13 +11,6 @@ ADMIN = {"name": "chief", "password": "chief password"}
 
 opener = urllib.request.build_opener(urllib.request.ProxyHandler({}))
 headers = {"accept-encoding": "gzip"}
-
-
-def unpack(old_data):
-    with tarfile.open(pathlib.Path(__file__).with_name(old_data)) as old:
-        os.mkdir("data", 0o700)
-        for file in old:
-            pathlib.Path(file.name).write_bytes(old.extractfile(file).read())
 
 
 class Server:
