@@ -1,47 +1,75 @@
 # Close-Interval Survey Archive
 
-An HTTP service for corrosion engineers. It takes each day's survey of a buried pipeline, archives
-the pipe-to-soil readings by chainage, gives every station a verdict, and lists those that need
-digging or a repeat survey.
+Corrosion engineers survey a buried pipeline by walking it with a probe. Every few metres they log
+its pipe-to-soil potential twice: with the protection current on, and in the instant that an
+interrupter switches it off. Each such place is a *station*, and its distance along the pipe is its
+*chainage*.
+
+This HTTP service takes each day's survey file and archives its readings. It gives every station a
+verdict against the protection criteria, and lists those that need digging or a repeat survey. A
+pipeline's *profile* is its current reading at each station. Its *archive* also has the readings that
+later surveys have replaced.
 
 ## Running it
+
+Build the server, and start it with a name and a password for its first admin:
 
     stet build
     ADMIN_NAME=chief ADMIN_PASSWORD='a long password' tmp/main
 
 It listens on `HOST` (127.0.0.1) and `PORT` (8080), and keeps its data in the folder `DATA` (data).
-The data is also held in memory, where a million readings take about 100 MB. In another terminal:
+In another terminal, sign in, register a pipeline, upload a survey and ask for the dig list:
 
     url=http://127.0.0.1:8080
     token=$(curl -s $url/login --json '{"name":"chief","password":"a long password"}' |
       sed 's/.*"token":"\([^"]*\)".*/\1/')
-    api() { curl -s --compressed -H "Authorization: Bearer $token" "$@"; }
+    api() { curl -s --compressed -w '\n' -H "Authorization: Bearer $token" "$@"; }
 
     api $url/pipelines --json '{"id":"north","name":"North trunk line"}'
     printf 'chainage_m,on_mv,off_mv\n0,-1120,-905\n2.5,-1040,-812\n' > /tmp/day.csv
-    api $url/pipelines/north/surveys -F readings=@/tmp/day.csv -F surveyed_on=2027-01-06 \
+    api $url/pipelines/north/surveys -F readings=@/tmp/day.csv -F surveyed_on=2026-09-01 \
       -F cycle_on_ms=800 -F cycle_off_ms=200 -F measured_on_ms=801 -F measured_off_ms=199
-    api $url/pipelines/north/profile
     api "$url/pipelines/north/work-list.csv?action=dig"
 
-### Replacing an admin
+The station at 0 m passes. The one at 2.5 m has an off reading above -850 mV, so the last command
+prints this dig list:
 
-1. Restart on the same data with the new admin's `ADMIN_NAME` and `ADMIN_PASSWORD`. The name has to
-   be one that no account has had, since the settings never promote, reset or enable an account.
-2. Sign in as the new admin, and send `POST /engineers/OLD_NAME/disable`. Until then the old admin
-   keeps their powers. Afterwards their sessions are dead, and they can't sign in, even if their
-   name is put back in the settings. Their surveys still name them.
-3. Disable any engineer's account whose password the old admin may know. `GET /engineers` lists
-   them all.
+    chainage_m,on_mv,off_mv,depolarized_mv,verdict,criterion,timing,action,survey,surveyed_on
+    "2.50","-1040.00","-812.00","","failed","instant_off_850_mv","verified","dig","1","2026-09-01"
 
-An admin who tries to disable themselves, or an admin who was added after them, gets 403.
+## Uploading a survey
 
-## Survey files and verdicts
+An upload is a multipart form, which is sent to `POST /pipelines/:id/surveys` with these fields:
+
+| Field | Needed | What it holds |
+|-|-|-|
+| `readings` | Yes | The survey file |
+| `surveyed_on` | Yes | The day it was walked, as in 2026-09-01 |
+| `cycle_on_ms`, `cycle_off_ms` | Yes | The on and off times that the interrupter was set to |
+| `measured_on_ms`, `measured_off_ms` | Both or neither | The times that were measured. Leave them out if the timing wasn't measured |
+| `max_step_m` | No | The widest step that the survey covers, from 0 to 10. It's 5 if it's left out or blank. See "Re-surveys" |
+
+Each upload that's saved is a new survey, and gets 201. The reply has the survey's `number`, which
+counts from 1 within its pipeline, along with its date, settings and `timing`. It also has these:
+
+| In the reply | What it says |
+|-|-|
+| `reading_count` | How many readings were archived |
+| `replaced_count` | How many earlier readings the upload took out of the profile |
+| `replaced_dig_count` | How many of those were on the dig list, whatever replaced them, even another failure |
+| `outranked_count` | How many of its own readings didn't enter the profile, because a later survey replaces them |
+| `rounded_count` | How many rows had a number that rounding changed |
+| `ignored_columns` | The names of the file's other columns, each cut to 100 characters |
+
+Only the first of those is stored. If `replaced_count` or `outranked_count` is a surprise, check the
+survey's date. If `replaced_dig_count` isn't 0, make sure that the survey really measured those
+stations again.
+
+### The file
 
 A file is CSV with the columns `chainage_m`, `on_mv` and `off_mv`, and optionally `depolarized_mv`,
-which may be spelled `depolarised_mv`. Its rows may be in any order, and there may be 50,000 of
-them, in 16 MiB. The upload's reply names any other columns in `ignored_columns`, each cut to 100
-characters.
+which may be spelled `depolarised_mv`. Other columns, such as remarks or GPS positions, are ignored
+and aren't archived. Its rows may be in any order, and there may be 50,000 of them, in 16 MiB.
 
 Each line is one row, so a remark can't have several lines. A quoted cell with a line break in it,
 even in the header, refuses the file with 400 and the line where it opens. A quote within an
@@ -50,12 +78,26 @@ unquoted remark, as in `12" casing`, is ordinary text.
 Potentials are in millivolts, and nothing is converted. A file is refused with 400 if more than half
 of its readings have both on and off from -10 to 10 mV, both included, once rounded, since those look
 like volts. That's the only check on units. It misses a file that has volts in half of its rows or
-fewer, or in just one column, and it doesn't apply to surveys that were already stored.
+fewer, or in just one column.
 
-Leave out the form's two `measured_` fields if the timing wasn't measured. Timing is verified when
-each of them is within 5% of its `cycle_` setting.
+### Retries
 
-A station gets the first row that fits:
+Send each upload with an `Idempotency-Key` header of its own, such as a UUID. If no reply comes, send
+it again under the same key.
+
+| An upload under a key that has saved a survey | Gets | And |
+|-|-|-|
+| Has the same pipeline, field values and file contents | 409 `already_done` | was saved the first time |
+| Is any other valid upload | 409 `key_reused` | isn't saved, and needs a new key |
+
+A key never expires, and outlasts restarts and its survey's withdrawal. Each engineer's keys are
+their own, a refused upload uses up no key, and an upload without a key is always a new survey. To
+send a file again on purpose, use a new key.
+
+## Verdicts
+
+A survey's timing is verified when both of its measured times are within 5% of their settings. A
+station gets the first row that fits:
 
 | Station | Verdict | Criterion | Action |
 |-|-|-|-|
@@ -65,17 +107,16 @@ A station gets the first row that fits:
 | Depolarized is at or below -200 mV, and off is at least 100 mV below it | `passed` | `polarization_100_mv` | |
 | Otherwise | `failed` | `polarization_100_mv` | `dig` |
 
-A station that would pass is `suspect` instead if its off reading is below -3000 mV, or its on
-reading is more than 20 mV above its off reading. It names the criterion that it would have passed
-on, and its action is `repeat`.
+Readings that can't be right are archived like any others. But a station that would pass is `suspect`
+instead if its off reading is below -3000 mV, or its on reading is more than 20 mV above its off
+reading. It names the criterion that it would have passed on, and its action is `repeat`.
 
 ### Rounding
 
 A file's numbers may have any number of decimal places, but no exponent or thousands separator. Each
 is rounded to the nearest hundredth, and an exact half goes away from zero, so -912.335 is archived
-as -912.34. Two chainages that round to the same centimetre refuse the file. In the upload's reply,
-`rounded_count` is the number of rows in which rounding changed a number. The form's fields, and a
-list's `from_m` and `to_m`, take at most two decimal places.
+as -912.34. Two chainages that round to the same centimetre refuse the file. The form's fields, and a
+list's `from_m` and `to_m`, take at most two decimal places, and are never rounded.
 
 Verdicts are given on the archived numbers. So where the nearest hundredths would give a station a
 pass that its file rules out, the first row that fits says which number goes to the hundredth on its
@@ -90,51 +131,35 @@ other side:
 | Off is above -850 mV | Off up | off -849.996 | off -849.99 | `failed`, unless it passes on polarization |
 
 So rounding never costs a station its pass. Close to the limits of the 100 mV criterion, it can give
-one. Stored surveys aren't rounded again.
+one: a station that's under 0.01 mV short of 100 mV can pass, and so can one with a depolarized
+reading of -199.996.
 
 ## Re-surveys
 
-A survey covers the pipe between two of its `passed` or `failed` readings that are at most
-`max_step_m` apart. That's a field of the form, from 0 to 10, and is 5 if it's left out or blank.
-Send 0 for spot checks or infill, which then only add stations. A survey covers nothing beyond its
-ends, nothing across a wider step, and nothing at all if its timing is unverified. A `suspect`
-reading counts as if it weren't there.
-
-A reading is replaced if a later survey that isn't withdrawn has a reading at its chainage, or
+A reading is *replaced* if a later survey that isn't withdrawn has a reading at its chainage, or
 covers that chainage. The later survey is the one walked later, or on the same day the one uploaded
-later. A replaced reading is on no profile, work list or sheet. It stays in the archive, where
-`replaced_by` is the number of the earliest of the surveys that replace it. If a survey was sent
-with too wide a step, have it withdrawn, since sending it again doesn't narrow what it covers.
+later. Its reading wins a chainage that they share, even if its timing is unverified. A replaced
+reading is on no profile, work list or sheet. It stays in the archive, where `replaced_by` is the
+number of the earliest of the surveys that replace it.
 
-In an upload's reply, `replaced_count` says how many readings it took out of the profile, and
-`outranked_count` how many of its own didn't enter it. If either is a surprise, check its date.
-`replaced_dig_count` says how many of the replaced readings were on the dig list, whatever replaced
-them, even another failure. If it isn't 0, make sure that the survey really measured them again:
+A survey *covers* the pipe between two of its `passed` or `failed` readings that are at most
+`max_step_m` apart. Send 0 for spot checks or infill, which then only add stations. A survey covers
+nothing beyond its ends, nothing across a wider step, and nothing at all if its timing is unverified.
+A `suspect` reading counts as if it weren't there.
+
+An admin can *withdraw* a survey that was uploaded in error, and that can't be undone. Its readings
+leave the profile, and those that it had replaced come back, unless another survey still replaces
+them.
+
+These mistakes can take a station off the dig list:
 
 - **Whoever sends a file again,** as to supply its timing, **must then send that day's later files
   again too, in order.** Each new upload is later than the rest of its day, so the morning's passes
   would otherwise replace the afternoon's failures.
 - **A wrong unit of chainage, such as kilometres, isn't detected, and nor is a file that was cut
   short.** Its readings replace those at the chainages that it gives, until it's withdrawn.
-
-Surveys that were stored before `max_step_m` existed have 0, so upgrading changes no list. Uploading
-such a file again, with its date, applies the new rule. Take a backup before upgrading: an earlier
-release may refuse a data folder that this one has saved a survey in.
-
-## Retries
-
-Send each upload with an `Idempotency-Key` header of its own, such as a UUID. If no reply comes, send
-it again under the same key.
-
-| An upload under a key that has saved a survey | Gets | And |
-|-|-|-|
-| Has the same pipeline, field values and file contents | 409 `already_done` | was saved the first time |
-| Is any other valid upload | 409 `key_reused` | isn't saved, and needs a new key |
-
-A key is kept for at least a year. In fact it has no time limit, and outlasts restarts and its
-survey's withdrawal. Keys that were used before the release that added `replaced_dig_count` are
-forgotten. Each engineer's keys are their own, a refused upload uses up no key, and an upload without
-a key is always a new survey. To send a file again on purpose, use a new key.
+- **A survey that was sent with too wide a step has to be withdrawn,** since sending it again doesn't
+  narrow what it covers.
 
 ## Routes
 
@@ -163,7 +188,43 @@ The last three rows take `from_m` and `to_m`, which are both included. A JSON li
 and if its `next` isn't null, pass that as `cursor` for the rest. A page has up to 100,000 stations,
 and a sheet has them all. Long replies are gzipped for clients that accept it.
 
-## How sure it is
+## Looking after the server
+
+### Limits
+
+- **Stop the server before restoring or moving its data folder,** or uploads that got 201 can be lost.
+- The data is also held in memory, where a million readings take about 100 MB.
+- The archive is slow where the same chainages were read thousands of times. With 100 posts read
+  daily, a page took about 3 s after two years, and 19 s after ten.
+
+### Upgrading
+
+Take a backup first, since an earlier release may refuse a data folder that this one has saved a
+survey in. This release opens earlier releases' data with every list unchanged, so its newer rules
+don't reach what was stored before them:
+
+- Surveys that were stored before `max_step_m` existed have 0, and cover nothing. To give one a step,
+  upload its file again with its date, and then that day's later files, in order.
+- Stored surveys aren't rounded again, or checked for volts. Withdraw one that's wrong, or send its
+  file again.
+- Keys that were used before the release that added `replaced_dig_count` are forgotten, so a retry
+  that spans that upgrade is saved again.
+
+### Replacing an admin
+
+1. Restart on the same data with the new admin's `ADMIN_NAME` and `ADMIN_PASSWORD`. The name has to
+   be one that no account has had, since the settings never promote, reset or enable an account.
+2. Sign in as the new admin, and send `POST /engineers/OLD_NAME/disable`. Until then the old admin
+   keeps their powers. Afterwards their sessions are dead, and they can't sign in, even if their
+   name is put back in the settings. Their surveys still name them.
+3. The engineers whom the old admin added keep their access, so disable any whose password the old
+   admin may know. `GET /engineers` lists them all.
+
+An admin who tries to disable themselves, or an admin who was added after them, gets 403.
+
+## What's proved and what's only tested
+
+`stet prove` checks the proofs, and `stet test --scripts` runs the tests.
 
 ### Proved
 
@@ -178,7 +239,7 @@ These hold for every input, with three limits:
 **Verdicts,** which go by the archived numbers
 
 - Timing is verified exactly when it was measured and both times are within 5% of their settings.
-- A station's verdict, criterion and action are those given under "Survey files and verdicts". So it
+- A station's verdict, criterion and action are those given under "Verdicts" above. So it
   passes on -850 mV only if its off reading is at or below that, and its own survey's timing was
   verified. Without verified timing it's `unverified`.
 - A station never passes with an off reading below -3000 mV, or an on reading more than 20 mV above
@@ -255,30 +316,35 @@ step with its survey's timing, and that a number's digits are read, rounded and 
 
 ### Checked on every change
 
-A change isn't saved if it breaks one of these: the rules above on what's never changed, removed or
-added, on who withdraws and on keys, that a chainage's latest reading is an archived one, and that
-only a later survey or a withdrawal puts another in its place.
+The store also checks these as it runs, and refuses to save a change that breaks one:
+
+- No pipeline is removed, and no survey, archived reading, withdrawal or key is changed or removed.
+- A reading is archived, and a key is used up, only along with a new survey.
+- Only an admin withdraws a survey.
+- A chainage's latest reading is an archived one, and only a later survey or a withdrawal puts
+  another in its place.
 
 ### Only tested
 
-- What lies between HTTP and the proved functions: that each route passes on the pipeline, stretch,
-  filter and form that it was sent, and writing JSON, CSV and gzip. Generated runs of uploads,
-  withdrawals and power failures compare the profile, the work lists, the sheets and the archive with
-  a plain model (src/model.tests).
-- Reading a file: that each line gives its own station its own reading or else refuses the file,
-  even beside stray quotes, and that other columns and blank rows change no reading. Also which
-  columns the reply names as ignored.
-- Reading and rounding a number, which are compared with exact arithmetic, and `rounded_count`.
-- The lists of surveys, of pipelines and of accounts, with their pages.
-- Signing in, and that signing out, a new password or being disabled ends a session. No reply to a
+- Each route passes on the pipeline, stretch, filter and form that it was sent, and writes its JSON,
+  CSV and gzip correctly. Generated runs of uploads, withdrawals and power failures compare the
+  profile, the work lists, the sheets and the archive with a plain model (src/model.tests).
+- Each line of a file gives its own station its own reading or else refuses the file, even beside
+  stray quotes. Other columns and blank rows change no reading, and the reply names the columns that
+  it ignored.
+- Numbers are read, rounded and subtracted as in exact arithmetic, and `rounded_count` is right.
+- The lists of surveys, of pipelines and of accounts have each item once, whole or in pages.
+- Signing in works, and signing out, a new password or being disabled ends a session. No reply to a
   stranger, or to someone whose session has ended, depends on whether a survey was uploaded.
-- Which admins an admin can disable, and that a disabled one stays shut out after a restart.
-- That an acknowledged survey is kept whole through crashes, disk faults and uploads at the same time.
-- That a retry gets `already_done` and any other upload `key_reused`, after pauses of over a year,
+- An admin can disable just the admins who were added before them, and a disabled one stays shut out
+  after a restart.
+- An acknowledged survey is kept whole through crashes, disk faults and uploads at the same time.
+- A retry gets `already_done` and any other upload `key_reused`, after pauses of over a year,
   withdrawals and power failures. Neither is said unless the key's survey was kept, even when uploads
   race through crashes and disk faults.
-- Size. test/largest.py sends the built server its largest files, and test/ten_walks.py times it on a
-  line with ten walks of 50,000 readings.
-- That earlier releases' data opens with its lists unchanged (test/upgrade.py).
+- The built server takes its largest files (test/largest.py), and stays quick on a line with ten
+  walks of 50,000 readings (test/ten_walks.py).
+- Earlier releases' data opens with its lists unchanged (test/upgrade.py).
 
-NOTES.md has the open questions and the smaller rules.
+The tests that run the whole server are in src/scenes/, with a file for each subject. NOTES.md has
+the rules that must always hold, and the smaller ones that this page leaves out.
